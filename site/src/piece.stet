@@ -1,0 +1,137 @@
+// A piece of wood: a log, a stick or a coal. It's a row of sections, which thin as they burn. This
+// module has the rule for where it can break.
+import math { pi }
+import ./body { Body, Knot, Pose }
+import ./firebox { Point, point }
+import ./fuel { Fuel }
+import ./gas { Mass }
+
+pub const section_length = 2.0
+
+// Dry wood's mass for each square cell that it covers.
+const density = 7_000_000.0
+
+// Charcoal and ash take up this much more room than the same mass of wood.
+const charcoal_bulk = 3.0
+const ash_bulk = 4.0
+
+// A round is a log that's seen end on, and has just one section.
+pub type Cut = log | stick | round
+
+// A section's two halves burn separately, so a log chars first on the side that faces the fire.
+pub type Side = upper | lower
+
+// `laid` is the mass of the wood in it when it was new, and `radius` is how thick it was then.
+// `bend` is how far its middle is from the piece's axis.
+pub data Section { upper: Fuel, lower: Fuel, laid: Mass, radius: F64, bend: F64 }
+
+pub fn Section.new(cut: Cut, radius: F64, bend: F64, dampness: F64) -> Section {
+  half_area = if cut == :round { pi * radius * radius / 2.0 } else { radius * section_length }
+  wood = (half_area * density).to_int_clamped(1, 1_000_000_000)
+  half = Fuel(wood, gas.share_of(wood, dampness))
+  Section { upper: half, lower: half, laid: wood * 2, radius, bend }
+}
+
+pub fn Section.mass(self) -> Int { @upper.mass() + @lower.mass() }
+
+pub fn Section.sound(self) -> Int { @upper.sound() + @lower.sound() }
+
+// Too little is left when it's under a quarter of what there was. Nothing else ever breaks.
+pub fn Section.is_weak(self) -> Bool { @sound() * 4 < @laid }
+
+// How far one of its halves reaches from its middle.
+pub fn Section.thickness(self, half: Fuel) -> F64 {
+  bulk = F64(half.wood) + F64(half.charcoal) * charcoal_bulk + F64(half.ash) * ash_bulk
+  @radius * bulk * 2.0 / F64(@laid)
+}
+
+fn Section.knot(self) -> Knot {
+  (above, below) = (@thickness(@upper), @thickness(@lower))
+  Knot { offset: @bend + (below - above) / 2.0, radius: max((above + below) / 2.0, 0.3) }
+}
+
+// `grain` picks the pattern on its surface, and is measured along it so that a break doesn't move
+// the pattern.
+pub type Piece {
+  pub readonly id: Int,
+  pub readonly cut: Cut,
+  pub readonly grain: F64,
+  pub sections: List<Section> where it.size > 0,
+  pub pose: Pose,
+}
+
+pub fn Piece.new(id: Int, cut: Cut, take sections: List<Section>, pose: Pose) -> Piece {
+  Piece { id, cut, grain: F64(id % 23) * 61.0, sections, pose }
+}
+
+pub spec fn Piece.mass(self) -> Int { @sections.sum(Section.mass) }
+
+pub fn Piece.length(self) -> F64 {
+  if @cut == :round { return @sections[0].knot().radius * 2.0 }
+  F64(@sections.size) * section_length
+}
+
+pub fn Piece.body(self) -> Body {
+  Body { id: @id, pose: @pose, length: @length(), knots: @sections.map(Section.knot) }
+}
+
+// How far along the axis the middle of a section is.
+pub fn Piece.along(self, section: Int) -> F64 {
+  (F64(section) + 0.5 - F64(@sections.size) / 2.0) * section_length
+}
+
+// The thinnest of the weak sections that can't bear their load, if there are any.
+pub fn Piece.breaking_point(self) -> Int? {
+  claim if result is some(at) { 0 <= at < @sections.size and @sections[at].is_weak() }
+  claim if result is some(at) {
+    every other in 0..@sections.size {
+      not @gives_way(other) or @sections[at].sound() <= @sections[other].sound()
+    }
+  }
+
+  claim (result is none) == (every at in 0..@sections.size { not @gives_way(at) })
+
+  var thinnest: Int? = none
+  for at in 0..@sections.size {
+    if not @gives_way(at) { continue }
+    if thinnest is some(other) and @sections[other].sound() <= @sections[at].sound() { continue }
+    thinnest = at
+  }
+
+  thinnest
+}
+
+// A section bears more the farther it is from an end, and more again when the piece is knocked.
+fn Piece.gives_way(self, at: Int) -> Bool {
+  section = @sections[at]
+  overhang = F64(min(at, @sections.size - 1 - at))
+  load = 0.02 + min(overhang, 5.0) * 0.028 + min(overhang, 2.0) * @pose.jolt * 0.1
+  @sections.size > 1 and section.is_weak() and F64(section.sound()) < F64(section.laid) * load
+}
+
+// Breaks the piece at a weak section, which stays with the shorter part. The part on the right is
+// returned, with the given id.
+pub fn Piece.break_at(edit self, at: Int, id: Int) -> Piece {
+  proved require 0 <= at < @sections.size and @sections.size > 1
+  proved require @sections[at].is_weak()
+  claim identical(@sections + result.sections, old @sections)
+  claim @sections.size == at or @sections.size == at + 1
+  claim @mass() + result.mass() == old @mass()
+
+  joint = if at < @sections.size / 2 { at + 1 } else { at }
+  right = @part(joint, @sections.size, id)
+  self = @part(0, joint, @id)
+  right
+}
+
+// The sections from `from` up to `to`, as a piece that's just where they are and moves as they do.
+fn Piece.part(self, from: Int, to: Int, id: Int) -> Piece {
+  arm = @pose.axis() * ((@along(from) + @along(to - 1)) / 2.0)
+  Piece {
+    id,
+    cut: @cut,
+    grain: @grain + F64(from) * section_length,
+    sections: @sections[from..to],
+    pose: Pose { ..@pose, at: @pose.at + arm, velocity: @pose.velocity_at(arm), jolt: 0.0 },
+  }
+}
