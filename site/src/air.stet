@@ -4,13 +4,13 @@ import ./firebox { CellIndex, Patch, cell_count, columns, index, point, rows }
 import ./gas { Cell, Gas, Mass, fresh_oxygen, room_heat }
 
 // A flame that uses all of a cell's oxygen heats it by this much.
-const flame_heat = 2100.0
+const flame_heat = 1700.0
 
 // The share of the fuel and oxygen in a hot cell that meet and burn in a second.
-const mixing_rate = 13.0
+const mixing_rate = 11.0
 
 // How fast air speeds up, for each degree that it's hotter than the room.
-const lift = 0.22
+const lift = 0.34
 
 pub type Cells = List<Cell> where it.size == cell_count
 
@@ -99,7 +99,7 @@ pub fn Air.burn(edit self, seconds: F64) {
     burned = cell.burn(gas.share_of(min(cell.gas.fuel, cell.oxygen), mixing_rate * seconds))
     used = F64(burned) / F64(fresh_oxygen)
     warmth = cell.heat - room_heat
-    cell.heat += used * flame_heat - warmth * (0.5 + warmth * 0.002) * seconds
+    cell.heat += used * flame_heat - warmth * (0.3 + warmth * 0.0018) * seconds
     @flames[at] = used / seconds
   }
 }

@@ -39,6 +39,20 @@ fn Outline.reaches(self, low: Point, high: Point) -> Bool {
   low.x <= @high.x and low.y <= @high.y and @low.x <= high.x and @low.y <= high.y
 }
 
+// Two sticks that have been forced across each other can't be pushed apart, and trying would shake
+// the whole stack. So one is left to pass behind the other.
+fn Outline.crosses(self, other: Body, axis: Point) -> Bool {
+  var last_side = 0.0
+  for disc in @discs {
+    offset = disc.center - other.disc_facing(disc.center, axis).center
+    side = if offset.dot(axis).abs() < 0.01 { axis.cross(offset) } else { 0.0 }
+    if side * last_side < 0.0 { return true }
+    last_side = side
+  }
+
+  false
+}
+
 // Every place that touches now, or might within `seconds`. `ground` is the floor's y in each
 // column.
 pub fn find(bodies: [Body], ground: [F64], seconds: F64) -> List<Contact> {
@@ -49,6 +63,10 @@ pub fn find(bodies: [Body], ground: [F64], seconds: F64) -> List<Contact> {
     add_bars(edit found, first, bodies[first], outline)
     for second, other in outlines {
       if second == first or not outline.reaches(other.low, other.high) { continue }
+      if outline.crosses(bodies[second], other.axis) or other.crosses(bodies[first], outline.axis) {
+        continue
+      }
+
       for k, disc in outline.discs {
         if not other.reaches(disc.center - disc.radius, disc.center + disc.radius) { continue }
         facing = bodies[second].disc_facing(disc.center, other.axis)
@@ -61,6 +79,17 @@ pub fn find(bodies: [Body], ground: [F64], seconds: F64) -> List<Contact> {
   }
 
   found
+}
+
+// Whether a body is above the grate, and touches neither that nor any of the others.
+pub fn is_clear(body: Body, others: [Body]) -> Bool {
+  discs = body.discs()
+  discs.all(disc => disc.center.y < grate_y)
+    and bars.all(bar => body.gap_to(bar) > 0.0)
+    and others.all(
+      other => discs.all(disc => other.gap_to(disc) > 0.0)
+        and other.discs().all(disc => body.gap_to(disc) > 0.0)
+    )
 }
 
 fn add_walls(edit found: List<Contact>, first: Int, id: Int, outline: Outline, ground: [F64]) {

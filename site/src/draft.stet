@@ -1,11 +1,16 @@
 // How the air moves. Hot air rises and leaves by the flue, and since air can't be squeezed, that
 // pulls room air in at the foot of each wall and through whatever gaps it can find.
+import ./body { Body }
 import ./firebox { CellIndex, Column, Point, Row, cell_count, columns, index, point, rows }
 
-const vent_rows = 11
+const vent_rows = 20
 const flue_from = 12
 const flue_to = columns - flue_from
 const top_speed = 75.0
+
+// A chimney draws a little even when it's cold.
+const chimney_pull = 1.5
+const drag = 12.0
 const pressure_rounds = 12
 
 type Field = List<F64> where it.size == cell_count
@@ -31,6 +36,7 @@ pub fn Draft.new() -> Draft {
     }
   }
 
+  for x in 0..columns { draft.pressure[index(x, 0)] = -chimney_pull }
   draft.set_damper(1.0)
   draft
 }
@@ -69,21 +75,22 @@ pub fn Draft.push(edit self, cell: CellIndex, change: Point) {
 }
 
 // Takes a share of a cell's speed away, from 0.0 to 1.0.
-pub fn Draft.slow(edit self, cell: CellIndex, share: F64) {
+fn Draft.slow(edit self, cell: CellIndex, share: F64) {
   @across[cell] *= 1.0 - share
   @down[cell] *= 1.0 - share
 }
 
-// The air carries its own motion along with it.
+// The air carries its own motion along with it, and loses some to the back wall.
 pub fn Draft.coast(edit self, seconds: F64) {
+  kept = 1.0 - seconds * 0.9
   var across = zeros(), down = zeros()
   for y in 1..rows - 1 {
     for x in 1..columns {
       cell = index(x, y)
       from = firebox.center_of(x, y) - @velocity(cell) * seconds
       patch = firebox.patch_at(from.x.clamp(1.5, firebox.right + 0.5), max(from.y, 1.5))
-      across[cell] = patch.blend(other => @across[other]).clamp(-top_speed, top_speed)
-      down[cell] = patch.blend(other => @down[other]).clamp(-top_speed, top_speed)
+      across[cell] = patch.blend(other => @across[other]).clamp(-top_speed, top_speed) * kept
+      down[cell] = patch.blend(other => @down[other]).clamp(-top_speed, top_speed) * kept
     }
   }
 
@@ -119,6 +126,25 @@ fn Draft.relax_pressure(edit self) {
         + below * @pressure[cell + columns]
       balanced = (around - outflow) / (left + right + above + below)
       @pressure[cell] += (balanced - @pressure[cell]) * 1.8
+    }
+  }
+}
+
+// Air can pass in front of a body and behind it, but much more slowly than through a gap.
+pub fn Draft.obstruct(edit self, bodies: [Body], seconds: F64) {
+  for body in bodies {
+    for disc in body.discs() {
+      (center, radius) = (disc.center, disc.radius)
+      for y in (center.y - radius).to_int_clamped(1, rows - 2)..=(center.y + radius).to_int_clamped(
+        1,
+        rows - 2,
+      ) {
+        for x in (center.x - radius).to_int_clamped(1, columns - 2)..=(center.x
+            + radius).to_int_clamped(1, columns - 2) {
+          depth = radius + 0.3 - (firebox.center_of(x, y) - center).length()
+          @slow(index(x, y), depth.clamp(0.0, 1.0) * drag * seconds)
+        }
+      }
     }
   }
 }

@@ -9,7 +9,7 @@ pub const room_heat = 20.0
 pub const ignition_heat = 340.0
 
 // Oxygen is measured by the mass of fuel that it can burn. This is what a cell of room air holds.
-pub const fresh_oxygen = 60_000
+pub const fresh_oxygen = 26_000
 
 // All that wood gives off. `fuel` can still burn, and `smoke` is what burning leaves.
 pub data Gas { steam: Mass = 0, fuel: Mass = 0, smoke: Mass = 0 }

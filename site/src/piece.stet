@@ -36,6 +36,15 @@ pub fn Section.mass(self) -> Int { @upper.mass() + @lower.mass() }
 
 pub fn Section.sound(self) -> Int { @upper.sound() + @lower.sound() }
 
+pub fn Section.half(self, side: Side) -> read Fuel {
+  if side == :upper { @upper } else { @lower }
+}
+
+// How much of one of its halves is covered in ash, from 0.0 to 1.0.
+pub fn Section.ash_coat(self, half: Fuel) -> F64 {
+  F64(half.ash) / (F64(half.ash) + F64(@laid) * 0.002)
+}
+
 // Too little is left when it's under a quarter of what there was. Nothing else ever breaks.
 pub fn Section.is_weak(self) -> Bool { @sound() * 4 < @laid }
 
@@ -65,6 +74,11 @@ pub fn Piece.new(id: Int, cut: Cut, take sections: List<Section>, pose: Pose) ->
 }
 
 pub spec fn Piece.mass(self) -> Int { @sections.sum(Section.mass) }
+
+// Whether there's nothing left of it but ash.
+pub fn Piece.is_spent(self) -> Bool {
+  @sections.all(section => section.mass() == section.upper.ash + section.lower.ash)
+}
 
 pub fn Piece.length(self) -> F64 {
   if @cut == :round { return @sections[0].knot().radius * 2.0 }

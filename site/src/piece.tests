@@ -54,9 +54,9 @@ test "a break leaves every section where it was" {
   burn_down(edit left.sections[5], 0.9)
   whole = copy left
   right = left.break_at(5, 2)
-  expect left.sections.size == 6 and right.sections.size == 11
+  expect left.sections.size == 6 and right.sections.size == 12
   expect (place_of(left, 0) - place_of(whole, 0)).length() < 0.001
-  expect (place_of(right, 10) - place_of(whole, 16)).length() < 0.001
+  expect (place_of(right, 11) - place_of(whole, 17)).length() < 0.001
 }
 
 fn place_of(piece: Piece, section: Int) -> Point {

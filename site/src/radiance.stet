@@ -1,6 +1,7 @@
 // Radiant heat. A surface loses heat by glowing, and gets some back from the hot surfaces and
 // flames around it. That's why logs burn best close together.
 import ./firebox { CellIndex, cell_count, columns, rows }
+import ./gas { room_heat }
 
 // The share of a glow that reaches on from one cell to the next.
 const reach = 0.78
@@ -17,7 +18,7 @@ pub fn glow_of(heat: F64) -> F64 {
 pub type Radiance { glow: List<F64>, area: List<F64> }
 
 pub fn Radiance.of_flames(flames: [F64]) -> Radiance {
-  Radiance { glow: flames.map(flame => flame * 0.1), area: List.filled(cell_count, 0.0) }
+  Radiance { glow: flames.map(flame => flame * 0.11), area: List.filled(cell_count, 0.0) }
 }
 
 pub fn Radiance.add_surface(edit self, cell: CellIndex, area: F64, heat: F64) {
@@ -34,7 +35,7 @@ pub fn Radiance.spread(edit self) {
 // The mean glow of all that can be seen from a cell. It's a mean so that embers can't heat each
 // other beyond their own temperature, however many there are.
 pub fn Radiance.seen_from(self, cell: CellIndex) -> F64 {
-  @glow[cell] / (@area[cell] + room_in_view)
+  (@glow[cell] + glow_of(room_heat) * room_in_view) / (@area[cell] + room_in_view)
 }
 
 fn blur(edit field: [F64]) {

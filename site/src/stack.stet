@@ -16,7 +16,7 @@ const slack = 0.06
 // A hold on a body, which pulls the point `local` of it toward `goal`, and turns it to `angle`.
 pub data Grip { id: Int, local: Point, goal: Point, angle: F64 = 0.0 }
 
-data Impulse { push: F64 = 0.0, rub: F64 = 0.0 }
+data Impulse { push: F64, rub: F64, roll: F64 }
 
 pub type Stack { impulses: Map<Int, Impulse> = Map() }
 
@@ -88,7 +88,16 @@ fn link(bodies: [Body], first: Int, second: Int?, at: Point, direction: Point) -
   }
 }
 
-data Touch { key: Int, push: Link, rub: Link, parting_speed: F64 }
+// The same, for two movers that twist against each other.
+fn twist(bodies: [Body], first: Int, second: Int?) -> Link {
+  Link {
+    first: Line { mover: first, x: 0.0, y: 0.0, lever: 1.0 },
+    second: Line { mover: second else bodies.size, x: 0.0, y: 0.0, lever: 1.0 },
+  }
+}
+
+// Wood is never quite round, so a short piece resists rolling. `flat` is the width of its flats.
+data Touch { key: Int, push: Link, rub: Link, roll: Link, flat: F64, parting_speed: F64 }
 
 fn Touch.of(contact: Contact, bodies: [Body], seconds: F64) -> Touch {
   (first, second, at) = (contact.first, contact.second, contact.at)
@@ -96,6 +105,8 @@ fn Touch.of(contact: Contact, bodies: [Body], seconds: F64) -> Touch {
     key: contact.key,
     push: link(bodies, first, second, at, contact.normal),
     rub: link(bodies, first, second, at, contact.normal.perpendicular()),
+    roll: twist(bodies, first, second),
+    flat: max(flat_of(bodies[first]), second.map(other => flat_of(bodies[other])) else 0.0),
     // A gap may close within the step, and an overlap is undone gently.
     parting_speed: if contact.gap > 0.0 {
       -contact.gap / seconds
@@ -105,10 +116,17 @@ fn Touch.of(contact: Contact, bodies: [Body], seconds: F64) -> Touch {
   }
 }
 
+fn flat_of(body: Body) -> F64 {
+  if body.knots.size <= 2 { body.knots[0].radius * 0.25 } else { 0.0 }
+}
+
 fn Touch.solve(edit self, edit movers: [Mover]) {
   @push.solve(edit movers, @parting_speed, 0.0, F64.max_value())
   most = @push.total * friction
   @rub.solve(edit movers, 0.0, -most, most)
+  if @flat > 0.0 {
+    @roll.solve(edit movers, 0.0, -@push.total * @flat, @push.total * @flat)
+  }
 }
 
 // One of the ways in which a grip moves its body. It has only so much strength.
@@ -121,16 +139,15 @@ fn Grip.pulls(self, bodies: [Body], seconds: F64) -> List<Pull> {
   at = bodies[held].pose.to_world(@local)
   velocity = limited((@goal - at) * 16.0, 110.0)
   strength = 110.0 * gravity * seconds
-  twist = Link {
-    first: Line { mover: held, x: 0.0, y: 0.0, lever: 1.0 },
-    second: Line { mover: bodies.size, x: 0.0, y: 0.0, lever: 0.0 },
-  }
-
   wrist = bodies[held].length * 0.22 / Mover.of(bodies[held]).give * gravity * seconds
   [
     Pull { link: link(bodies, held, none, at, point(1.0, 0.0)), speed: velocity.x, most: strength },
     Pull { link: link(bodies, held, none, at, point(0.0, 1.0)), speed: velocity.y, most: strength },
-    Pull { link: twist, speed: (@angle - bodies[held].pose.angle) * 8.0, most: wrist },
+    Pull {
+      link: twist(bodies, held, none),
+      speed: (@angle - bodies[held].pose.angle) * 8.0,
+      most: wrist,
+    },
   ]
 }
 
@@ -149,6 +166,7 @@ pub fn Stack.step(edit self, edit bodies: [Body], ground: [F64], grip: Grip?, se
     last = @impulses.get(touch.key) else continue
     touch.push.apply(edit movers, last.push)
     touch.rub.apply(edit movers, last.rub)
+    touch.roll.apply(edit movers, last.roll)
   }
 
   for _ in 0..rounds {
@@ -159,8 +177,13 @@ pub fn Stack.step(edit self, edit bodies: [Body], ground: [F64], grip: Grip?, se
     for edit touch in touches { touch.solve(edit movers) }
   }
 
-  @impulses =
-    Map.of(touches, touch => (touch.key, Impulse { push: touch.push.total, rub: touch.rub.total }))
+  @impulses = Map.of(
+    touches,
+    touch => (
+      touch.key,
+      Impulse { push: touch.push.total, rub: touch.rub.total, roll: touch.roll.total },
+    ),
+  )
   for k, edit body in bodies { movers[k].move(edit body, seconds) }
 }
 
@@ -171,9 +194,7 @@ fn Mover.move(self, edit body: Body, seconds: F64) {
     max(pose.jolt - seconds * 4.0, firebox.ramp(14.0, 70.0, (velocity - pose.velocity).length()))
   pose.velocity = velocity
 
-  // Wood is never quite round, so a short piece soon stops rolling.
-  drag = if body.knots.size <= 2 { 14.0 } else { 1.0 }
-  pose.spin = (@spin / (1.0 + drag * seconds)).clamp(-20.0, 20.0)
+  pose.spin = (@spin * (1.0 - seconds)).clamp(-20.0, 20.0)
   pose.at += velocity * seconds
   pose.angle += pose.spin * seconds
 }

@@ -6,9 +6,9 @@ import ./piece { Cut, Piece, Section }
 
 // `dampness` is the mass of the water in it, as a share of the wood's.
 pub table Wood | cut: Cut | sections: Int | radius: F64 | dampness: F64 {
-  log          | :log     | 17            | 2.9         | 0.14
-  round        | :round   | 1             | 3.5         | 0.14
-  kindling     | :stick   | 9             | 0.55        | 0.03
+  log          | :log     | 18            | 2.9         | 0.18
+  round        | :round   | 1             | 3.5         | 0.18
+  kindling     | :stick   | 8             | 0.55        | 0.03
 }
 
 // A new piece, whose id decides its shape.

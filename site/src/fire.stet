@@ -1,0 +1,107 @@
+// All the matter in the fireplace: the wood, the air and the ash. Other modules can only change it
+// through these methods, so its account balances whatever they do.
+import ./air { Air }
+import ./ash { Bed }
+import ./body { Body, Pose }
+import ./draft { Draft }
+import ./firebox { CellIndex, cell_at }
+import ./gas { Mass }
+import ./heating { Weather }
+import ./piece { Piece, Section, Side }
+import ./radiance { Radiance }
+import ./woodpile { Wood }
+
+// `supplied` is the mass of all the wood that has been put in.
+pub type Fire {
+  pub readonly pieces: List<Piece> = [],
+  pub readonly air: Air = Air(),
+  pub readonly bed: Bed = Bed(),
+  pub readonly supplied: Mass = 0,
+  pub readonly next_id: Int = 1,
+}
+  // No mass is ever lost or made.
+  claim @supplied == @pieces.sum(Piece.mass) + @air.mass() + @bed.mass()
+
+pub fn Fire.new() -> Fire { Fire {} }
+
+pub fn Fire.lay(edit self, wood: Wood, pose: Pose) {
+  piece = woodpile.fetch(wood, @next_id, pose)
+  @supplied += piece.sections.sum(Section.mass)
+  @pieces.push(piece)
+  @next_id += 1
+}
+
+pub fn Fire.bodies(self) -> List<Body> { @pieces.map(Piece.body) }
+
+// Puts each piece where its body has moved to.
+pub fn Fire.follow(edit self, bodies: [Body]) {
+  for at in 0..@pieces.size {
+    invariant @pieces.sum(Piece.mass) == old @pieces.sum(Piece.mass)
+
+    @pieces[at].pose = bodies[at].pose
+  }
+}
+
+// Heats the air in a cell, as a match does.
+pub fn Fire.kindle(edit self, cell: CellIndex, heat: F64) {
+  @air.cells[cell].heat = max(@air.cells[cell].heat, heat)
+}
+
+// Lets the wood, the flames and the air act on each other for one tick.
+pub fn Fire.burn(edit self, draft: Draft, tick: Int, seconds: F64) {
+  radiance = @radiance(tick)
+  weather = Weather { draft, radiance, tick, seconds }
+  for at in 0..@pieces.size {
+    invariant @supplied == @pieces.sum(Piece.mass) + @air.mass() + @bed.mass()
+
+    heating.expose(edit @pieces[at], edit @air, edit @bed, weather)
+    heating.conduct(edit @pieces[at].sections, seconds)
+  }
+
+  @air.burn(seconds)
+  @air.drift(draft, seconds)
+  @bed.slump()
+}
+
+fn Fire.radiance(self, tick: Int) -> Radiance {
+  var radiance = Radiance.of_flames(@air.flames)
+  for piece in @pieces {
+    axis = piece.pose.axis()
+    for at, section in piece.sections {
+      for side in Side.all {
+        surface = heating.surface_of(piece, axis, at, side, tick)
+        radiance.add_surface(cell_at(surface.at), surface.area, section.half(side).heat)
+      }
+    }
+  }
+
+  radiance.spread()
+  radiance
+}
+
+// Breaks each piece that gives way, and returns where the breaks were.
+pub fn Fire.break_weak_pieces(edit self) -> List<firebox.Point> {
+  var breaks = List<firebox.Point>()
+  for k in 0..@pieces.size {
+    invariant @pieces.sum(Piece.mass) == old @pieces.sum(Piece.mass)
+
+    at = @pieces[k].breaking_point() else continue
+    breaks.push(@pieces[k].pose.to_world(firebox.point(@pieces[k].along(at), 0.0)))
+    right = @pieces[k].break_at(at, @next_id)
+    @pieces.push(right)
+    @next_id += 1
+  }
+
+  breaks
+}
+
+// A coal that has burned right out falls into the bed as ash.
+pub fn Fire.drop_spent_coals(edit self) {
+  for at in reverse 0..@pieces.size {
+    invariant @supplied == @pieces.sum(Piece.mass) + @air.mass() + @bed.mass()
+
+    if not @pieces[at].is_spent() { continue }
+    spent = @pieces.remove(at)
+    @bed.add(spent.pose.at.x, spent.sections.sum(Section.mass))
+  }
+}

@@ -1,0 +1,58 @@
+import ./tally { Tally }
+
+pub fn run_for(edit hearth: Hearth, seconds: Int) {
+  for _ in 0..seconds * steps_a_second { hearth.step() }
+}
+
+pub fn flames_in(hearth: Hearth) -> F64 { hearth.fire.air.flames.sum() }
+
+// A good stack, this long after it was lit.
+pub fn burning(seconds: Int) -> Hearth {
+  var hearth = Hearth.laid()
+  hearth.strike_match(corner)
+  run_for(edit hearth, seconds)
+  hearth
+}
+
+test "a stack that isn't lit stands as it was laid" {
+  var hearth = Hearth.laid()
+  before = hearth.fire.pieces.map(piece => piece.pose.at)
+  run_for(edit hearth, 10)
+  expect hearth.fire.pieces.size == good_stack.size
+  expect Tally.of(hearth.fire) == Tally { wood: hearth.fire.supplied }
+  for k, piece in hearth.fire.pieces { expect (piece.pose.at - before[k]).length() < 0.3 }
+}
+
+test "a good stack catches, chars, breaks up and burns down to ash" {
+  set_time_limit(10m)
+  var hearth = burning(60)
+  expect flames_in(hearth) > 300.0
+
+  run_for(edit hearth, 180)
+  embers = Tally.of(hearth.fire)
+  expect embers.charcoal > embers.wood
+  expect hearth.fire.pieces.count(piece => piece.cut == :log) > 2
+
+  run_for(edit hearth, 240)
+  end = Tally.of(hearth.fire)
+  expect end.total() == hearth.fire.supplied
+  expect end.wood == 0 and end.charcoal < end.ash / 20
+  expect hearth.fire.bed.depths().any(depth => depth > 1.5)
+}
+
+test "one match won't light a damp log" {
+  var hearth = Hearth()
+  expect hearth.lay(:log, Pose { at: point(33.0, 45.0) })
+  hearth.strike_match(point(33.0, 46.0))
+  run_for(edit hearth, 15)
+  after = Tally.of(hearth.fire)
+  expect after.gas > 0 and after.wood > after.total() * 98 / 100 and flames_in(hearth) == 0.0
+}
+
+test "wood is laid on top of what's there, until there's no room" {
+  var hearth = Hearth()
+  for _ in 0..20 { _ = hearth.lay(:log, Pose { at: point(-10.0, 60.0) }) }
+  heights = hearth.fire.pieces.map(piece => piece.pose.at.y)
+  expect 4 <= heights.size <= 7
+  for k in 1..heights.size { expect heights[k] < heights[k - 1] - 4.5 }
+}

@@ -1,0 +1,160 @@
+// How fast wood warms, dries, chars and burns. This module only proposes the amounts, and
+// fuel.stet decides what's allowed. Rates are for a second, and for a unit of surface.
+import shading
+import ./air { Air }
+import ./ash { Bed }
+import ./draft { Draft }
+import ./firebox { CellIndex, Point, cell_at, point, ramp }
+import ./fuel { Fuel }
+import ./gas { Cell, Mass }
+import ./piece { Piece, Section, Side }
+import ./radiance { Radiance, glow_of }
+
+// The fastest that each change goes, in micrograms.
+const drying_rate = 330_000.0
+const charring_rate = 160_000.0
+const burning_rate = 20_000.0
+
+// The degrees that each microgram takes from a thin stick, or gives to it.
+const drying_cost = 0.0005
+const charring_cost = 0.0003
+const burning_gain = 0.018
+
+// The gas that streams out of hot wood shields it from cold air, so it cools slower than it warms.
+const warming = 0.45
+const cooling = 0.16
+const radiation = 130.0
+
+// Where half of a section meets the air. `outward` points away from the wood.
+pub data Surface { at: Point, outward: Point, area: F64 }
+
+// A half covers more than one cell, so it uses a different part of itself at each tick.
+pub fn surface_of(piece: Piece, axis: Point, at: Int, side: Side, tick: Int) -> Surface {
+  section = piece.sections[at]
+  thickness = section.thickness(section.half(side))
+  shift = F64(shading.random(tick % 9973 * 64 + at + piece.id % 97 * 7)) * 2.0 - 1.0
+  (sign, is_lump) = (if side == :upper { -1.0 } else { 1.0 }, piece.sections.size == 1)
+  outward = if is_lump {
+    point(shift, sign * (1.0 - shift * shift).sqrt())
+  } else {
+    point(0.0, sign)
+  }
+
+  center = point(piece.along(at) + (if is_lump { 0.0 } else { shift }), section.bend)
+  Surface {
+    at: piece.pose.at + (center + outward * (thickness + 0.3)).rotate(axis),
+    outward: outward.rotate(axis),
+    area: if piece.cut == :round { section.radius * 1.7 } else { piece_area },
+  }
+}
+
+const piece_area = piece.section_length
+
+// All that acts on the wood in one tick, besides the air in its own cells.
+pub data Weather { draft: read Draft, radiance: read Radiance, tick: Int, seconds: F64 }
+
+// What one half of a section is exposed to. `bulk` is how slow it is to warm, and `coat` is how
+// much of it is covered in ash.
+data Exposure { area: F64, bulk: F64, coat: F64, wind: F64, glow: F64, seconds: F64 }
+
+fn Exposure.amount(self, rate: F64) -> Mass {
+  (rate * @area * @seconds).to_int_clamped(0, 1_000_000_000)
+}
+
+// Gives a piece one tick in the fire.
+pub fn expose(edit piece: Piece, edit air: Air, edit bed: Bed, weather: Weather) {
+  claim piece.mass() + air.mass() + bed.mass() == old piece.mass() + old air.mass() + old bed.mass()
+  claim piece.sections.size == old piece.sections.size
+
+  axis = piece.pose.axis()
+  for at in 0..piece.sections.size {
+    invariant piece.mass() + air.mass() + bed.mass()
+      == old piece.mass() + old air.mass() + old bed.mass()
+    invariant piece.sections.size == old piece.sections.size
+
+    upper = surface_of(piece, axis, at, :upper, weather.tick)
+    lower = surface_of(piece, axis, at, :lower, weather.tick)
+    edit section = piece.sections[at]
+    above = exposure_of(section, section.upper, upper, weather)
+    below = exposure_of(section, section.lower, lower, weather)
+    expose_half(edit section.upper, edit air.cells[cell_at(upper.at)], above)
+    expose_half(edit section.lower, edit air.cells[cell_at(lower.at)], below)
+    bed.add(upper.at.x, section.upper.shed(above.shedding(piece.pose.jolt)))
+    bed.add(lower.at.x, section.lower.shed(below.shedding(piece.pose.jolt)))
+  }
+}
+
+fn exposure_of(section: Section, half: Fuel, surface: Surface, weather: Weather) -> Exposure {
+  Exposure {
+    area: surface.area,
+    bulk: 0.3 + section.thickness(half) * 1.3,
+    coat: section.ash_coat(half),
+    wind: weather.draft.velocity(cell_at(surface.at + surface.outward)).length(),
+    glow: weather.radiance.seen_from(cell_at(surface.at + surface.outward * 2.0)),
+    seconds: weather.seconds,
+  }
+}
+
+// Ash crumbles off slowly by itself, and quickly in a gust or at a knock.
+fn Exposure.shedding(self, jolt: F64) -> F64 {
+  (0.045 + ramp(35.0, 70.0, @wind) * 0.8 + jolt * 6.0) * @seconds
+}
+
+fn expose_half(edit half: Fuel, edit cell: Cell, exposure: Exposure) {
+  claim half.mass() + cell.mass() == old half.mass() + old cell.mass()
+
+  dried = half.dry(edit cell, exposure.amount(drying_rate * ramp(100.0, 240.0, half.heat)))
+  charred = half.char(edit cell, exposure.amount(charring_rate * gassing(half)))
+  burned = half.burn(edit cell, exposure.amount(burning_rate * eagerness(half, cell, exposure)))
+
+  // The hotter that charcoal is, the less completely it burns, and the less heat it gets back.
+  gain = burning_gain * ramp(1100.0, 500.0, half.heat)
+  released = F64(burned) * gain - F64(dried) * drying_cost - F64(charred) * charring_cost
+
+  difference = cell.heat - half.heat
+  convection = if difference > 0.0 { warming } else { cooling }
+  touch = (0.7 + exposure.wind / 60.0) * exposure.seconds
+  radiated = (glow_of(half.heat) - exposure.glow) * radiation * exposure.seconds
+  half.heat += (released / exposure.area + difference * convection * touch - radiated)
+    / exposure.bulk
+  cell.heat -= difference
+    * min(touch * exposure.area * (if difference > 0.0 { 2.5 } else { 8.0 }), 0.8)
+}
+
+// Wood gives off gas faster when it's hot, and slower as a crust of charcoal closes over it.
+fn gassing(half: Fuel) -> F64 {
+  crust = F64(half.charcoal) / (F64(half.charcoal) + F64(half.wood) * 0.3 + 1.0)
+  ramp(240.0, 540.0, half.heat) * (1.0 - crust * 0.45)
+}
+
+// Charcoal burns faster when it's hot, bare of ash, and fanned with fresh air.
+fn eagerness(half: Fuel, cell: Cell, exposure: Exposure) -> F64 {
+  charred = F64(half.charcoal) / (F64(half.charcoal) + F64(half.wood) * 0.06 + 1.0)
+  fanning = 0.8 + exposure.wind / 45.0
+  charred * ramp(300.0, 480.0, half.heat) * cell.freshness() * fanning * (1.0 - exposure.coat * 0.5)
+}
+
+// Heat creeps along the grain, and more slowly through from one side to the other.
+pub fn conduct(edit sections: [Section], seconds: F64) {
+  claim sections.sum(Section.mass) == old sections.sum(Section.mass)
+
+  for at in 0..sections.size {
+    invariant sections.sum(Section.mass) == old sections.sum(Section.mass)
+
+    edit section = sections[at]
+    depth = section.thickness(section.upper) + section.thickness(section.lower)
+    through = (section.lower.heat - section.upper.heat) * seconds * 1.6 / (1.0 + depth * depth)
+    section.upper.heat += through
+    section.lower.heat -= through
+    if at == 0 { continue }
+    above = (sections[at - 1].upper.heat - sections[at].upper.heat) * seconds * 0.25
+    below = (sections[at - 1].lower.heat - sections[at].lower.heat) * seconds * 0.25
+    warm(edit sections[at], above, below)
+    warm(edit sections[at - 1], -above, -below)
+  }
+}
+
+fn warm(edit section: Section, upper: F64, lower: F64) {
+  section.upper.heat += upper
+  section.lower.heat += lower
+}
