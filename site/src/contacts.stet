@@ -4,10 +4,11 @@ import ./firebox { Point, point }
 
 // The grate's bars are seen end on. It turns up at each side, to keep the logs in.
 pub const grate_y = 45.0
+pub const bar_spacing = 4.2
 pub const bars: List<Disc> = make_bars()
 
 fn make_bars() -> List<Disc> {
-  var places = List.filled_by(11, k => point(firebox.middle + F64(k - 5) * 4.2, grate_y))
+  var places = List.filled_by(11, k => point(firebox.middle + F64(k - 5) * bar_spacing, grate_y))
   for side in [-1.0, 1.0] {
     places.push(point(firebox.middle + side * 23.6, grate_y - 2.2))
     places.push(point(firebox.middle + side * 24.8, grate_y - 5.4))
