@@ -3,8 +3,7 @@ import browser
 import gpu
 import graphics
 import ./hearth { Hearth, step_seconds }
-import ./picture/scene
-import ./picture/stage
+import ./picture/painter { Painter }
 
 var screen: HTMLCanvasElement? = none
 var has_gpu: Bool? = none
@@ -25,6 +24,7 @@ task find_gpu {
 task play {
   run while @has_gpu == true and @screen is some(canvas)
 
+  var painter = Painter()
   var world = Hearth.laid()
   world.strike_match(hearth.corner)
   var last_frame = await Window.next_frame(), unspent = step_seconds / 4.0
@@ -41,8 +41,7 @@ task play {
     }
 
     graphics.resize_to_display(canvas, most_pixels: 2_200_000)
-    camera = stage.view_for(F32(canvas.width) / F32(max(canvas.height, 1)))
-    scene.draw(canvas, world, camera, F32(seconds))
+    painter.draw(canvas, world, F32(seconds))
   }
 }
 

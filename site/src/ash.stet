@@ -4,7 +4,7 @@ import ./gas { Mass }
 
 // However much ash there is, it packs down enough to stay under the grate.
 const deepest = 6.5
-const half_deep_mass = 7_000_000.0
+const half_deep_mass = 3_500_000.0
 
 // A heap slides when it's this much deeper than the one beside it.
 const steepest = 0.22

@@ -17,7 +17,7 @@ pub const quad = Quad { center: vec2(middle, 46.5), across: vec2(32, 0), down: v
 // Wrought iron, for a shape whose edge is `distance` away and slopes by `slope`.
 pub fn iron(stage: Stage, at: Vec2, distance: F32, slope: Vec2) -> Rgba {
   normal = Vec3.of(slope * smoothstep(-0.6, 0, distance), 0.55).normalize_or_zero()
-  color = rgb(0.045, 0.042, 0.045) * (0.5 + noise(at * 2.5))
+  color = rgb(0.022, 0.021, 0.023) * (0.5 + noise(at * 2.5))
   light = stage.firelight_on(at, normal, 0.05) * 1.6
     + stage.light_on(at, normal) * 0.3
     + room_light(normal)
@@ -52,22 +52,21 @@ fn distance_to_grate(place: Vec2) -> F32 {
 // `depths` is how deep the ash is in each column.
 pub fn ash_at(stage: Stage, depths: [F32], at: Vec2) -> Rgba? {
   depth = depth_at(depths, at.x)
-  lumps = roughness(at * vec2(0.9, 1.8))
+  lumps = roughness(at * vec2(0.5, 1))
 
   // A heap spreads toward the viewer and the back wall as well as upward.
   spread = sqrt(saturate(depth)) * 1.7
   (top, bottom) = (floor_y - depth - spread * 0.5, floor_y + spread)
   inside = min(at.y - top, bottom - at.y) + (lumps - 0.62) * 1.2
-  if inside < -0.3 or depth < 0.01 { return none }
+  if inside < -0.5 or depth < 0.01 { return none }
 
-  slope = depth_at(depths, at.x - 1) - depth_at(depths, at.x + 1)
-  bump = lumps - roughness(at * vec2(0.9, 1.8) + vec2(0, 0.15))
-  normal = vec3(slope, bump * 4 - 0.7, 0.6).normalize_or_zero()
-  color = rgb(0.62, 0.6, 0.58) * (0.55 + lumps * 0.5)
-    * mix(0.4, 1, smoothstep(0.12, 0.3, noise(at * 4.3)))
-  (color * (stage.firelight_on(at, normal, 0.2) * 0.4 + room_light(normal))).with_alpha(
-    smoothstep(-0.3, 0.3, inside) * saturate(depth * 4)
-  )
+  slope = depth_at(depths, at.x - 1.5) - depth_at(depths, at.x + 1.5)
+  bump = lumps - roughness(at * vec2(0.5, 1) + vec2(0, 0.2))
+  height = saturate((bottom - at.y) / (bottom - top))
+  normal = vec3(slope * 0.6, bump * 2.5 - height * 1.1, 0.7).normalize_or_zero()
+  color = rgb(0.5, 0.5, 0.48) * ((0.45 + lumps * 0.4 + noise(at * 5) * 0.2) * (0.45 + height * 0.65))
+  (color * (stage.firelight_on(at, normal, 0.1) * 0.45 + room_light(normal)))
+    .with_alpha(smoothstep(-0.5, 0.6, inside) * saturate(depth * 2.5))
 }
 
 fn depth_at(depths: [F32], x: F32) -> F32 {

@@ -5,7 +5,6 @@ import shading {
 }
 import ../firebox
 import ./patterns { roughness, scatter, tile_at }
-import ./stage { Stage, room_light }
 
 const middle = F32(firebox.middle)
 const half_width: F32 = 32.5
@@ -19,6 +18,16 @@ const horizon = floor_front - (floor_front - floor_back) / (1 - back_scale)
 const arch_center = vec2(middle, 100)
 const arch_radius: F32 = 96
 const arch_depth: F32 = 6
+
+// A place on a wall or floor. `firelit` and `daylit` are how much of each light reaches it.
+pub data Finish { color: Rgb, normal: Vec3, firelit: F32, daylit: F32 }
+
+pub fn finish_at(at: Vec2) -> Finish {
+  if outside_opening(at) < 0 { return inside(at) }
+  if at.y > floor_front { return hearthstone(at) }
+  if -9.5 < at.y < -3.2 and abs(at.x - middle) < 45 { return beam(at) }
+  stones(at)
+}
 
 // A block in a wall whose courses are 1.0 high. `edge` is the distance from its mortar.
 fn block_at(at: Vec2, length: F32) -> patterns.Tile {
@@ -42,7 +51,7 @@ fn relief(tile: patterns.Tile, at: Vec2, bevel: F32) -> Vec2 {
 
 // ## Inside the firebox
 
-pub fn inside(stage: Stage, at: Vec2) -> Rgb {
+fn inside(at: Vec2) -> Finish {
   // How near to the opening the wall or floor that's seen here is, from back_scale to 1.0.
   by_side = abs(at.x - middle) / half_width
   by_floor = (at.y - horizon) / (floor_front - horizon)
@@ -51,18 +60,17 @@ pub fn inside(stage: Stage, at: Vec2) -> Rgb {
   depth = (1 / scale - 1) * 62
   corner = 0.45 + 0.55 * smoothstep(0, 0.07, abs(max(by_side, by_floor) - back_scale))
   if scale == by_floor {
-    return bricks(stage, at, vec2(flat.x, depth * 0.8), vec3(0, -0.9, 0.44)) * (corner * 0.6)
+    return bricks(at, vec2(flat.x, depth * 0.8), vec3(0, -0.9, 0.44), corner * 0.8)
   }
 
   if scale == by_side {
-    return bricks(stage, at, vec2(depth, flat.y), vec3(sign(middle - at.x) * 0.8, 0, 0.6))
-      * (corner * 0.8)
+    return bricks(at, vec2(depth, flat.y), vec3(sign(middle - at.x) * 0.8, 0, 0.6), corner * 0.5)
   }
 
-  bricks(stage, at, flat, vec3(0, 0, 1)) * corner
+  bricks(at, flat, vec3(0, 0, 1), corner)
 }
 
-fn bricks(stage: Stage, at: Vec2, on_wall: Vec2, normal: Vec3) -> Rgb {
+fn bricks(at: Vec2, on_wall: Vec2, normal: Vec3, shade: F32) -> Finish {
   grit = roughness(on_wall * 1.3)
   brick = block_at(on_wall / 4.3 + (grit - 0.5) * 0.07, 2.9)
   clay = rgb(0.24, 0.085, 0.045).mix(rgb(0.3, 0.17, 0.1), brick.shade)
@@ -70,13 +78,13 @@ fn bricks(stage: Stage, at: Vec2, on_wall: Vec2, normal: Vec3) -> Rgb {
   color = (rgb(0.11, 0.095, 0.08) * grit).mix(clay, smoothstep(0.04, 0.08, brick.edge))
 
   // Years of smoke have blackened the middle of the wall, and more widely toward the flue.
-  plume = exp(-((at.x - middle) / (27 - at.y * 0.17)).powi(4)) * smoothstep(58, 36, at.y)
+  plume = exp(-((at.x - middle) / (31 - at.y * 0.1)).powi(4))
   soot = saturate(
-    plume * (0.72 + roughness(on_wall * vec2(0.22, 0.07)) * 0.4) + smoothstep(22, 2, at.y) * 0.35
+    plume * (0.89 + roughness(on_wall * vec2(0.22, 0.07)) * 0.17) + smoothstep(22, 2, at.y) * 0.35
   )
   bumpy = (normal + Vec3.of(relief(brick, on_wall * 0.9, 0.16) * 0.6, 0)).normalize_or_zero()
-  color.mix(rgb(0.014, 0.012, 0.012) * (0.5 + grit), soot)
-    * (stage.firelight_on(at, bumpy, 0.6) + room_light(bumpy) * 0.55)
+  sooty = color.mix(color * 0.015 + rgb(0.004, 0.004, 0.005) * (0.3 + grit), soot)
+  Finish { color: sooty * shade, normal: bumpy, firelit: 1, daylit: 0.55 }
 }
 
 // ## The room
@@ -87,15 +95,6 @@ pub fn outside_opening(at: Vec2) -> F32 {
     max(abs(at.x - middle) - half_width, (at - arch_center).length() - arch_radius),
     at.y - floor_front,
   )
-}
-
-pub fn room(stage: Stage, at: Vec2) -> Rgb {
-  if at.y > floor_front { return hearthstone(stage, at) }
-  if -9.5 < at.y < -3.2 and abs(at.x - middle) < 45 { return beam(stage, at) }
-  shadow = 1
-    - 0.7 * smoothstep(0, -3.2, at.y) * smoothstep(-9.5, -9, at.y)
-      * smoothstep(46, 44, abs(at.x - middle))
-  stones(stage, at) * shadow
 }
 
 fn stone_at(at: Vec2) -> patterns.Tile {
@@ -123,7 +122,7 @@ fn stone_at(at: Vec2) -> patterns.Tile {
   patterns.Tile { ..stone, edge: min(stone.edge * 7, min(to_arch, outside_opening(at) + 0.3)) }
 }
 
-fn stones(stage: Stage, at: Vec2) -> Rgb {
+fn stones(at: Vec2) -> Finish {
   grit = roughness(at * 0.7)
   stone = stone_at(at)
   tint = rgb(0.2, 0.19, 0.19).mix(rgb(0.3, 0.23, 0.16), stone.shade)
@@ -133,19 +132,21 @@ fn stones(stage: Stage, at: Vec2) -> Rgb {
 
   // The fire is behind this wall, so its light only comes off the floor and round the edge.
   rim = exp(-outside_opening(at) * 1.6) * 1.4
-  color * (stage.firelight_on(at, normal, 0.35) * (0.5 + rim) + room_light(normal) * 0.42)
+  under_beam =
+    smoothstep(0, -3.2, at.y) * smoothstep(-9.5, -9, at.y) * smoothstep(46, 44, abs(at.x - middle))
+  Finish { color: color * (1 - under_beam * 0.7), normal, firelit: 0.4 + rim, daylit: 0.36 }
 }
 
-fn beam(stage: Stage, at: Vec2) -> Rgb {
+fn beam(at: Vec2) -> Finish {
   grain = roughness(vec2(at.x * 0.05, at.y * 1.6 + noise(at * 0.12) * 2.5))
   normal =
     vec3(0, smoothstep(-4.4, -3.2, at.y) - smoothstep(-8.6, -9.5, at.y), 0.7).normalize_or_zero()
-  rgb(0.05, 0.022, 0.01).mix(rgb(0.2, 0.1, 0.045), grain)
-    * (stage.firelight_on(at, normal, 0.3) * 0.8 + room_light(normal) * 0.5)
+  color = rgb(0.05, 0.022, 0.01).mix(rgb(0.2, 0.1, 0.045), grain)
+  Finish { color, normal, firelit: 0.7, daylit: 0.5 }
 }
 
 // Flagstones, with the firelight fanning out over them.
-fn hearthstone(stage: Stage, at: Vec2) -> Rgb {
+fn hearthstone(at: Vec2) -> Finish {
   scale = (at.y - horizon) / (floor_front - horizon)
   on_floor = vec2((at.x - middle) / scale, (1 - 1 / scale) * 62)
   flag = block_at(on_floor / 11 + vec2(20.75, 0), 1.5)
@@ -155,5 +156,5 @@ fn hearthstone(stage: Stage, at: Vec2) -> Rgb {
   normal =
     (vec3(0, -0.85, 0.5) + Vec3.of(relief(flag, on_floor * 0.5, 0.05) * 0.4, 0)).normalize_or_zero()
   spill = smoothstep(0, 2 + on_floor.y * 0.7, half_width + on_floor.y * 0.9 - abs(on_floor.x))
-  color * (stage.firelight_on(at, normal, 0.3) * (0.15 + spill * 0.85) + room_light(normal) * 0.35)
+  Finish { color, normal, firelit: 0.15 + spill * 0.75, daylit: 0.3 }
 }

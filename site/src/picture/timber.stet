@@ -106,8 +106,12 @@ fn Timber.color_at(self, stage: Stage, slices: [Slice], at: Vec2) -> Rgba? {
   // Charcoal shrinks into small plates, with cracks between them that notch its outline.
   plate = tile_at(spot.on_wood * vec2(0.62, 0.85) + roughness(spot.on_wood) * 0.35, 0.75)
   mottle = roughness(spot.on_wood * vec2(0.35, 0.8))
-  char = smoothstep(0.01, 0.1, spot.skin.charred * (0.2 + mottle * mottle * 3.2))
-  crack = smoothstep(0.03 + spot.skin.charred * 0.11, 0.01, plate.edge * (0.6 + mottle)) * char
+  char = smoothstep(0.004, 0.06, spot.skin.charred * (0.2 + mottle * mottle * 3.2))
+  crack = smoothstep(
+    0.03 + spot.skin.charred * 0.11,
+    0.01,
+    plate.edge * (0.3 + mottle * 1.4) + max(0.5 - noise(spot.on_wood * 0.9 + 7), 0) * 0.3,
+  ) * char
   ash = smoothstep(
     0.35,
     0.8,
@@ -115,7 +119,7 @@ fn Timber.color_at(self, stage: Stage, slices: [Slice], at: Vec2) -> Rgba? {
   ) * char
 
   scorched =
-    spot.color * rgb(1, 1, 1).mix(rgb(0.4, 0.22, 0.12), smoothstep(130, 300, spot.skin.heat))
+    spot.color * rgb(1, 1, 1).mix(rgb(0.2, 0.11, 0.06), smoothstep(110, 300, spot.skin.heat))
   color = scorched.mix(rgb(0.016, 0.015, 0.016), char).mix(rgb(0.3, 0.29, 0.28), ash * 0.8)
     * (1 - crack * 0.9)
   slope = spot.normal.xy() - plate.inward * (smoothstep(0.25, 0, plate.edge) * char * 0.5)
@@ -132,7 +136,10 @@ fn Spot.glowing_heat(self, time: F32, plate: patterns.Tile, crack: F32) -> F32 {
     + noise(@on_wood * 1.4 - time * 0.8) * 0.4
   crust = (430 - @skin.charred.powi(3) * 190)
     * (0.45 + smoothstep(0, 0.3, plate.edge) * 0.4 + plate.shade * 0.25)
-  @skin.heat - crust * (1 - crack) * (0.35 + @normal.z * 0.75) - (1.15 - breath) * 260
+  @skin.heat
+    - crust * (1 - crack) * (0.35 + @normal.z * 0.75)
+    - (1.05 - breath) * 330
+    - @normal.z * 70
 }
 
 // A log or a stick, seen from the side.
@@ -169,7 +176,7 @@ fn Timber.bark(self, slice: Slice, local: Vec2) -> Spot {
 // Kindling is split pine. A log is oak or birch, with a sliver of its sawn end showing.
 fn Timber.wood_color(self, on_wood: Vec2, ridges: F32, from_end: F32) -> Rgb {
   if @cut == :stick or from_end < 0.15 { return rgb(0.62, 0.41, 0.2) * (0.6 + ridges * 0.7) }
-  if fract(shading.floor(@grain / 61) * 0.37) < 0.4 {
+  if shading.modulo(shading.floor(@grain / 61), 4) == 2 {
     marks = smoothstep(
       0.62,
       0.72,
