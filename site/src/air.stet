@@ -88,6 +88,15 @@ fn Air.let_out(edit self) {
   }
 }
 
+// A puff of room air makes up a share of a cell's oxygen, and drives out some of its gas.
+pub fn Air.freshen(edit self, at: CellIndex, share: F64) {
+  claim @mass() == old @mass()
+
+  edit cell = @cells[at]
+  cell.oxygen += gas.share_of(max(fresh_oxygen - cell.oxygen, 0), share)
+  @escaped += cell.gas.take_share(share * 0.5).mass()
+}
+
 // Burns whatever gas has found both heat and oxygen, and lets each cell cool.
 pub fn Air.burn(edit self, seconds: F64) {
   claim @mass() == old @mass()

@@ -47,6 +47,8 @@ pub fn Fire.kindle(edit self, cell: CellIndex, heat: F64) {
   @air.cells[cell].heat = max(@air.cells[cell].heat, heat)
 }
 
+pub fn Fire.freshen(edit self, cell: CellIndex, share: F64) { @air.freshen(cell, share) }
+
 // Lets the wood, the flames and the air act on each other for one tick.
 pub fn Fire.burn(edit self, draft: Draft, tick: Int, seconds: F64) {
   radiance = @radiance(tick)

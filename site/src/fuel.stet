@@ -5,7 +5,7 @@ import ./gas { Cell, Mass, room_heat }
 
 pub const boiling_heat = 100.0
 pub const charring_heat = 250.0
-pub const glowing_heat = 400.0
+pub const glowing_heat = 300.0
 
 // Wood leaves this much of its mass as charcoal, and charcoal this much as ash.
 pub const charcoal_percent = 24

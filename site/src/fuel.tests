@@ -16,7 +16,7 @@ test "charcoal burns to ash, which can then fall" {
 }
 
 test "charcoal needs both heat and oxygen" {
-  var cold = Fuel { water: 0, wood: 0, charcoal: 1000, heat: 399.0 }, fresh = Cell {}
+  var cold = Fuel { water: 0, wood: 0, charcoal: 1000, heat: 299.0 }, fresh = Cell {}
   var hot = Fuel { ..cold, heat: 900.0 }, stale = Cell { oxygen: 0 }
   expect cold.burn(edit fresh, 1000) == 0
   expect hot.burn(edit stale, 1000) == 0

@@ -1,4 +1,5 @@
 // The whole simulation: the fire, the draft through it, and the stack that it stands in.
+import ./bellows { Bellows }
 import ./body { Pose }
 import ./draft { Draft }
 import ./fire { Fire }
@@ -26,6 +27,7 @@ pub type Hearth {
   pub readonly draft: Draft = Draft(),
   pub readonly lit_match: Match? = none,
   pub readonly breaks: List<Point> = [],
+  pub bellows: Bellows = Bellows {},
   pub readonly steps: Int = 0,
   stack: Stack = Stack(),
 }
@@ -85,6 +87,9 @@ pub fn Hearth.room_for(self, wood: Wood, pose: Pose) -> Piece? {
 
 pub fn Hearth.strike_match(edit self, at: Point) { @lit_match = Match { at } }
 
+// From shut at 0.0 to open at 1.0.
+pub fn Hearth.set_damper(edit self, opening: F64) { @draft.set_damper(opening) }
+
 pub fn Hearth.step(edit self) {
   @steps += 1
   @settle()
@@ -106,6 +111,7 @@ fn Hearth.tick(edit self) {
   @draft.coast(tick_seconds)
   @fire.air.stir(edit @draft, @seconds(), tick_seconds)
   @draft.obstruct(@fire.bodies(), tick_seconds)
+  @bellows.blow(edit @fire, edit @draft, tick_seconds)
   @draft.balance()
   @fire.burn(@draft, @steps / 2, tick_seconds)
   @breaks = @fire.break_weak_pieces()

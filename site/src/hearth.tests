@@ -6,6 +6,17 @@ pub fn run_for(edit hearth: Hearth, seconds: Int) {
 
 pub fn flames_in(hearth: Hearth) -> F64 { hearth.fire.air.flames.sum() }
 
+// Flames come and go with each puff of the bellows, so this watches for a whole second.
+fn mean_flames(edit hearth: Hearth) -> F64 {
+  var sum = 0.0
+  for _ in 0..steps_a_second {
+    hearth.step()
+    sum += flames_in(hearth)
+  }
+
+  sum / F64(steps_a_second)
+}
+
 // A good stack, this long after it was lit.
 pub fn burning(seconds: Int) -> Hearth {
   var hearth = Hearth.laid()
@@ -33,7 +44,7 @@ test "a good stack catches, chars, breaks up and burns down to ash" {
   expect embers.charcoal > embers.wood
   expect hearth.fire.pieces.count(piece => piece.cut == :log) > 2
 
-  run_for(edit hearth, 240)
+  run_for(edit hearth, 260)
   end = Tally.of(hearth.fire)
   expect end.total() == hearth.fire.supplied
   expect end.wood == 0 and end.charcoal < end.ash / 20
@@ -55,4 +66,28 @@ test "wood is laid on top of what's there, until there's no room" {
   heights = hearth.fire.pieces.map(piece => piece.pose.at.y)
   expect 4 <= heights.size <= 7
   for k in 1..heights.size { expect heights[k] < heights[k - 1] - 4.5 }
+}
+
+test "shutting the damper smothers the fire, and the bellows bring it back" {
+  set_time_limit(10m)
+  var left_alone = burning(70)
+  left_alone.set_damper(0.0)
+  run_for(edit left_alone, 30)
+  expect flames_in(left_alone) < 5.0
+
+  var blown = copy left_alone
+  blown.bellows.at = point(30.0, 44.0)
+  blown.bellows.pump(true)
+  run_for(edit blown, 8)
+  run_for(edit left_alone, 8)
+  expect mean_flames(edit blown) > 150.0 and mean_flames(edit left_alone) < 5.0
+  expect Tally.of(blown.fire).ash > Tally.of(left_alone.fire).ash
+}
+
+test "the bellows can't light cold wood" {
+  var hearth = Hearth.laid()
+  hearth.bellows.at = corner
+  hearth.bellows.pump(true)
+  run_for(edit hearth, 5)
+  expect Tally.of(hearth.fire).wood == hearth.fire.supplied
 }

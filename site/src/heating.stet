@@ -108,30 +108,44 @@ fn expose_half(edit half: Fuel, edit cell: Cell, exposure: Exposure) {
   burned = half.burn(edit cell, exposure.amount(burning_rate * eagerness(half, cell, exposure)))
 
   // The hotter that charcoal is, the less completely it burns, and the less heat it gets back.
-  gain = burning_gain * ramp(1100.0, 500.0, half.heat)
-  released = F64(burned) * gain - F64(dried) * drying_cost - F64(charred) * charring_cost
-
-  difference = cell.heat - half.heat
-  convection = if difference > 0.0 { warming } else { cooling }
-  touch = (0.7 + exposure.wind / 60.0) * exposure.seconds
-  radiated = (glow_of(half.heat) - exposure.glow) * radiation * exposure.seconds
-  half.heat += (released / exposure.area + difference * convection * touch - radiated)
-    / exposure.bulk
-  cell.heat -= difference
-    * min(touch * exposure.area * (if difference > 0.0 { 2.5 } else { 8.0 }), 0.8)
+  gain = F64(burned) * burning_gain * ramp(1100.0, 500.0, half.heat)
+  released = (gain - F64(dried) * drying_cost - F64(charred) * charring_cost) / exposure.area
+  change = (released + exchange_heat(half.heat, edit cell, exposure)) / exposure.bulk
+  half.heat += if change < 0.0 { change * (1.0 - banking(half)) } else { change }
 }
 
-// Wood gives off gas faster when it's hot, and slower as a crust of charcoal closes over it.
+// Warms or cools the air that touches a surface, and returns the heat that the surface takes in.
+fn exchange_heat(heat: F64, edit cell: Cell, exposure: Exposure) -> F64 {
+  claim cell.gas == old cell.gas
+
+  difference = cell.heat - heat
+  touch = (0.7 + exposure.wind / 60.0) * exposure.seconds
+  (to_wood, to_air) = if difference > 0.0 { (warming, 2.5) } else { (cooling, 8.0) }
+  cell.heat -= difference * min(touch * exposure.area * to_air, 0.8)
+  difference * to_wood * touch + (exposure.glow - glow_of(heat)) * radiation * exposure.seconds
+}
+
+// How far charcoal has closed over the wood, from 0.0 to 1.0.
+fn crust(half: Fuel) -> F64 {
+  F64(half.charcoal) / (F64(half.charcoal) + F64(half.wood) * 0.06 + 1.0)
+}
+
+// As an ember dulls, its crust holds in most of the heat. So a smothered fire lingers for minutes.
+fn banking(half: Fuel) -> F64 {
+  ramp(0.2, 0.6, crust(half)) * ramp(500.0, 400.0, half.heat) * ramp(260.0, 300.0, half.heat) * 0.94
+}
+
+// Wood gives off gas faster when it's hot, and slower as it's used up.
 fn gassing(half: Fuel) -> F64 {
-  crust = F64(half.charcoal) / (F64(half.charcoal) + F64(half.wood) * 0.3 + 1.0)
-  ramp(240.0, 540.0, half.heat) * (1.0 - crust * 0.45)
+  spent = F64(half.charcoal) / (F64(half.charcoal) + F64(half.wood) * 0.3 + 1.0)
+  ramp(240.0 + spent * 130.0, 540.0, half.heat) * (1.0 - spent * 0.45)
 }
 
 // Charcoal burns faster when it's hot, bare of ash, and fanned with fresh air.
 fn eagerness(half: Fuel, cell: Cell, exposure: Exposure) -> F64 {
-  charred = F64(half.charcoal) / (F64(half.charcoal) + F64(half.wood) * 0.06 + 1.0)
-  fanning = 0.8 + exposure.wind / 45.0
-  charred * ramp(300.0, 480.0, half.heat) * cell.freshness() * fanning * (1.0 - exposure.coat * 0.5)
+  fanning = 0.6 + exposure.wind / 32.0
+  crust(half) * ramp(250.0, 500.0, half.heat) * cell.freshness() * fanning
+    * (1.0 - exposure.coat * 0.5)
 }
 
 // Heat creeps along the grain, and more slowly through from one side to the other.

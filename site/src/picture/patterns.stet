@@ -48,6 +48,6 @@ pub fn distance_to_line(at: Vec2, from: Vec2, to: Vec2) -> F32 {
 
 // The light that something gives off at this temperature: none, then dull red, orange and yellow.
 pub fn incandescence(heat: F32) -> Rgb {
-  level = max(heat - 380, 0) / 520
-  rgb(2.6 * level.powi(2), 0.42 * level.powi(4) + 0.04 * level.powi(2), 0.03 * level.powi(6))
+  level = max(heat - 200, 0) / 700
+  rgb(2.6 * level.powi(3), 0.42 * level.powi(5) + 0.04 * level.powi(3), 0.03 * level.powi(8))
 }

@@ -136,10 +136,11 @@ fn Spot.glowing_heat(self, time: F32, plate: patterns.Tile, crack: F32) -> F32 {
     + noise(@on_wood * 1.4 - time * 0.8) * 0.4
   crust = (430 - @skin.charred.powi(3) * 190)
     * (0.45 + smoothstep(0, 0.3, plate.edge) * 0.4 + plate.shade * 0.25)
-  @skin.heat
-    - crust * (1 - crack) * (0.35 + @normal.z * 0.75)
-    - (1.05 - breath) * 330
-    - @normal.z * 70
+  dimming = crust * (1 - crack) * (0.35 + @normal.z * 0.75) + (1.05 - breath) * 330 + @normal.z * 70
+
+  // An ember that's dying down stays hot at the bottom of its cracks.
+  inner = @skin.heat + smoothstep(280, 340, @skin.heat) * smoothstep(800, 400, @skin.heat) * 220
+  inner - dimming
 }
 
 // A log or a stick, seen from the side.
