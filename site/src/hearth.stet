@@ -1,11 +1,12 @@
 // The whole simulation: the fire, the draft through it, and the stack that it stands in.
 import ./bellows { Bellows }
-import ./body { Pose }
+import ./body { Body, Disc, Pose }
+import ./contacts
 import ./draft { Draft }
 import ./fire { Fire }
-import ./firebox { Point, cell_at, point }
+import ./firebox { Point, point }
+import ./matches { Match }
 import ./piece { Piece }
-import ./contacts
 import ./stack { Grip, Stack }
 import ./woodpile { Wood }
 
@@ -16,10 +17,13 @@ pub const step_seconds = 1.0 / 60.0
 pub const tick_seconds = 2.0 * step_seconds
 
 const highest_laying = 6.0
-const match_heat = 950.0
-const match_seconds = 7.0
+const poker_radius = 1.1
 
-pub data Match { at: Point, seconds_left: F64 = match_seconds }
+// No piece of wood has this id.
+const poker_id = 0
+
+// `tip` is where the poker has got to, on its way to `goal`.
+pub type Hold = nothing | tongs(Grip) | poker(tip: Pose, goal: Point)
 
 // `breaks` is where wood broke in the last step.
 pub type Hearth {
@@ -27,6 +31,7 @@ pub type Hearth {
   pub readonly draft: Draft = Draft(),
   pub readonly lit_match: Match? = none,
   pub readonly breaks: List<Point> = [],
+  pub readonly hold: Hold = :nothing,
   pub bellows: Bellows = Bellows {},
   pub readonly steps: Int = 0,
   stack: Stack = Stack(),
@@ -85,10 +90,63 @@ pub fn Hearth.room_for(self, wood: Wood, pose: Pose) -> Piece? {
   none
 }
 
-pub fn Hearth.strike_match(edit self, at: Point) { @lit_match = Match { at } }
+// ## Tools
+
+pub fn Hearth.strike_match(edit self, at: Point, is_held: Bool = false) {
+  @lit_match = Match { at, is_held }
+}
 
 // From shut at 0.0 to open at 1.0.
 pub fn Hearth.set_damper(edit self, opening: F64) { @draft.set_damper(opening) }
+
+// Closes the tongs on the nearest piece, if there's one near enough.
+pub fn Hearth.grab(edit self, at: Point) {
+  jaws = Disc { center: at, radius: 1.5 }
+  bodies = @fire.bodies()
+  nearest = bodies.min_by(body => body.gap_to(jaws)) else return
+  if nearest.gap_to(jaws) > 0.0 { return }
+  local = nearest.disc_near(nearest.pose.to_local(at).x).center
+  @hold = :tongs(Grip { id: nearest.id, local, goal: at, angle: nearest.pose.angle })
+}
+
+// The jab itself knocks whatever it lands on.
+pub fn Hearth.thrust_poker(edit self, at: Point) {
+  var bodies = @fire.bodies()
+  for edit body in bodies {
+    if body.gap_to(Disc { center: at, radius: poker_radius }) < 0.5 { body.pose.jolt = 1.0 }
+  }
+
+  @fire.follow(bodies)
+  @hold = :poker(tip: Pose { at }, goal: at)
+}
+
+// Moves whichever tool is in hand.
+pub fn Hearth.reach_for(edit self, at: Point) {
+  @bellows.at = at
+  if edit @lit_match is some(lit) and lit.is_held { lit.at = at }
+  match edit @hold {
+    :nothing => {}
+    :tongs(grip) => grip.goal = at
+    :poker(_, goal) => goal = at
+  }
+}
+
+pub fn Hearth.let_go(edit self) {
+  @hold = :nothing
+  @bellows.pump(false)
+  if edit @lit_match is some(lit) { lit.is_held = false }
+}
+
+// Where the tongs or the poker really are, which may be short of where they're wanted.
+pub fn Hearth.held_point(self) -> Point? {
+  match @hold {
+    :nothing => none
+    :tongs(grip) => (try @fire.pieces.first_where(piece => piece.id == grip.id)).pose.to_world(grip.local)
+    :poker(tip, _) => tip.at
+  }
+}
+
+// ## Time passing
 
 pub fn Hearth.step(edit self) {
   @steps += 1
@@ -97,35 +155,45 @@ pub fn Hearth.step(edit self) {
   if @steps % 2 == 0 { @tick() }
 }
 
+// While the poker is in the fire, its tip is one more body.
 fn Hearth.settle(edit self) {
   var bodies = @fire.bodies()
-
-  // Ash is soft, so coals sink halfway into it.
-  ground = @fire.bed.depths().map(depth => firebox.floor - depth * 0.5)
-  @stack.step(edit bodies, ground, none, step_seconds)
-  @fire.follow(bodies)
-}
-
-fn Hearth.tick(edit self) {
-  @burn_match()
-  @draft.coast(tick_seconds)
-  @fire.air.stir(edit @draft, @seconds(), tick_seconds)
-  @draft.obstruct(@fire.bodies(), tick_seconds)
-  @bellows.blow(edit @fire, edit @draft, tick_seconds)
-  @draft.balance()
-  @fire.burn(@draft, @steps / 2, tick_seconds)
-  @breaks = @fire.break_weak_pieces()
-  @fire.drop_spent_coals()
-}
-
-fn Hearth.burn_match(edit self) {
-  lit = @lit_match else return
-  for x in -1..=1 {
-    for y in -2..=0 {
-      @fire.kindle(cell_at(lit.at + point(F64(x), F64(y))), match_heat)
+  grip: Grip? = match @hold {
+    :nothing => none
+    :tongs(held) => held
+    :poker(tip, goal) => {
+      bodies.push(Body { ..Body.ball(poker_id, tip, poker_radius), roughness: 0.1 })
+      Grip { id: poker_id, local: point(0.0, 0.0), goal }
     }
   }
 
-  seconds_left = lit.seconds_left - tick_seconds
-  @lit_match = if seconds_left > 0.0 { Match { at: lit.at, seconds_left } } else { none }
+  // Ash is soft, so coals sink halfway into it.
+  ground = @fire.bed.depths().map(depth => firebox.floor - depth * 0.5)
+  @stack.step(edit bodies, ground, grip, step_seconds)
+  @fire.follow(bodies)
+  if edit @hold is :poker(tip, _) { tip = bodies[bodies.size - 1].pose }
+}
+
+fn Hearth.tick(edit self) {
+  bodies = @fire.bodies()
+  if edit @lit_match is some(lit) { lit.burn(edit @fire, bodies, tick_seconds) }
+  if @lit_match is some(lit) and lit.seconds_left <= 0.0 { @lit_match = none }
+
+  @draft.coast(tick_seconds)
+  @fire.air.stir(edit @draft, @seconds(), tick_seconds)
+  @draft.obstruct(bodies, tick_seconds)
+  @bellows.blow(edit @fire, edit @draft, tick_seconds)
+  @draft.balance()
+
+  @fire.burn(@draft, @steps / 2, tick_seconds)
+  @breaks = @fire.break_weak_pieces()
+  @fire.drop_spent_coals()
+  @drop_if_broken(bodies)
+}
+
+// The tongs lose a piece that has broken or burned away since it was one of these bodies.
+fn Hearth.drop_if_broken(edit self, before: [Body]) {
+  :tongs(grip) = @hold else return
+  was = before.first_where(body => body.id == grip.id)?.knots.size
+  if not @fire.pieces.any(piece => piece.id == grip.id and was == piece.sections.size) { @hold = :nothing }
 }

@@ -97,16 +97,27 @@ fn twist(bodies: [Body], first: Int, second: Int?) -> Link {
 }
 
 // Wood is never quite round, so a short piece resists rolling. `flat` is the width of its flats.
-data Touch { key: Int, push: Link, rub: Link, roll: Link, flat: F64, parting_speed: F64 }
+data Touch {
+  key: Int,
+  push: Link,
+  rub: Link,
+  roll: Link,
+  friction: F64,
+  flat: F64,
+  parting_speed: F64,
+}
 
 fn Touch.of(contact: Contact, bodies: [Body], seconds: F64) -> Touch {
   (first, second, at) = (contact.first, contact.second, contact.at)
+  roughness = bodies[first].roughness * (second.map(other => bodies[other].roughness) else 1.0)
   Touch {
     key: contact.key,
     push: link(bodies, first, second, at, contact.normal),
     rub: link(bodies, first, second, at, contact.normal.perpendicular()),
     roll: twist(bodies, first, second),
-    flat: max(flat_of(bodies[first]), second.map(other => flat_of(bodies[other])) else 0.0),
+    friction: friction * roughness,
+    flat: roughness
+      * max(flat_of(bodies[first]), second.map(other => flat_of(bodies[other])) else 0.0),
     // A gap may close within the step, and an overlap is undone gently.
     parting_speed: if contact.gap > 0.0 {
       -contact.gap / seconds
@@ -122,7 +133,7 @@ fn flat_of(body: Body) -> F64 {
 
 fn Touch.solve(edit self, edit movers: [Mover]) {
   @push.solve(edit movers, @parting_speed, 0.0, F64.max_value())
-  most = @push.total * friction
+  most = @push.total * @friction
   @rub.solve(edit movers, 0.0, -most, most)
   if @flat > 0.0 {
     @roll.solve(edit movers, 0.0, -@push.total * @flat, @push.total * @flat)

@@ -1,0 +1,88 @@
+// The hand that tends the fire. It turns presses and drags into what each tool does.
+import ./body { Pose }
+import ./firebox { Point, point }
+import ./hearth { Hearth }
+import ./piece { Piece }
+import ./woodpile { Wood }
+
+pub type Tool = poker | tongs | log | round | kindling | matches | bellows
+
+table wood_for(tool: Tool) -> Wood? {
+  :log      => Wood.log
+  :round    => Wood.round
+  :kindling => Wood.kindling
+  else      => none
+}
+
+pub type Gesture = choose(Tool) | move(Point) | press | release | leave
+
+// `at` is none when the pointer is away from the picture.
+pub type Hand {
+  pub readonly tool: Tool = :poker,
+  pub readonly at: Point? = none,
+  pressed_at: Point? = none,
+}
+
+pub fn Hand.new() -> Hand { Hand {} }
+
+pub fn Hand.make(edit self, gesture: Gesture, edit hearth: Hearth) {
+  match gesture {
+    :choose(tool) => {
+      @let_go(edit hearth)
+      @tool = tool
+    }
+    :move(at) => {
+      @at = at
+      hearth.reach_for(within_reach(at))
+    }
+    :press => @press(edit hearth)
+    :release => {
+      if @pressed_at is not none and @laying() is some((wood, pose)) { _ = hearth.lay(wood, pose) }
+      @let_go(edit hearth)
+    }
+    :leave => {
+      @let_go(edit hearth)
+      @at = none
+    }
+  }
+}
+
+fn within_reach(at: Point) -> Point {
+  at.max(point(firebox.left + 1.2, 6.0)).min(point(firebox.right - 1.2, firebox.floor - 1.2))
+}
+
+fn Hand.press(edit self, edit hearth: Hearth) {
+  at = @at else return
+  @pressed_at = at
+  match @tool {
+    :poker => hearth.thrust_poker(within_reach(at))
+    :tongs => hearth.grab(at)
+    :matches => hearth.strike_match(within_reach(at), is_held: true)
+    :bellows => hearth.bellows.pump(true)
+    :log | :round | :kindling => {}
+  }
+}
+
+fn Hand.let_go(edit self, edit hearth: Hearth) {
+  @pressed_at = none
+  hearth.let_go()
+}
+
+// New wood goes where the press began, and lies along the line that it's dragged in.
+fn Hand.laying(self) -> (Wood, Pose)? {
+  (wood, at) = (try wood_for(@tool), try @at)
+  start = @pressed_at else at
+  drag = at - start
+  angle = if drag.length() > 3.0 { drag.y.atan2(drag.x) } else { 0.0 }
+  (wood, Pose { at: within_reach(start), angle })
+}
+
+// The wood that would be laid if the hand let go now.
+pub fn Hand.offered_wood(self, hearth: Hearth) -> Piece? {
+  (wood, pose) = try @laying()
+  hearth.room_for(wood, pose)
+}
+
+pub fn Hand.finds_no_room(self, hearth: Hearth) -> Bool {
+  @laying() is not none and @offered_wood(hearth) is none
+}
