@@ -1,57 +1,31 @@
-// The page: it steps the fire 60 times a second, and draws it on each frame.
+// The page: the picture, and the controls that lie over it.
 import browser
-import gpu
-import graphics
-import ./hearth { Hearth, step_seconds }
-import ./picture/painter { Painter }
+import shading
+import ./picture/stage
+import ./session
 
-var screen: HTMLCanvasElement? = none
-var has_gpu: Bool? = none
-
-// A browser may take its GPU away, as after a long sleep, and then have none for a while.
-task find_gpu {
-  loop {
-    @has_gpu = await gpu.start()
-    if @has_gpu == true {
-      await gpu.lost()
-      @has_gpu = none
-    }
-
-    await sleep(2s)
-  }
-}
-
-task play {
-  run while @has_gpu == true and @screen is some(canvas)
-
-  var painter = Painter()
-  var world = Hearth.laid()
-  world.strike_match(hearth.corner)
-  var last_frame = await Window.next_frame(), unspent = step_seconds / 4.0
-  loop {
-    now = await Window.next_frame()
-
-    // Steps are all the same length. A hidden tab gets no frames, so the gap is limited.
-    seconds = min((now - last_frame) / 1000.0, 4.25 * step_seconds)
-    last_frame = now
-    unspent += seconds
-    while unspent >= step_seconds {
-      world.step()
-      unspent -= step_seconds
-    }
-
-    graphics.resize_to_display(canvas, most_pixels: 2_200_000)
-    painter.draw(canvas, world, F32(seconds))
-  }
+fn follow(event: PointerEvent) {
+  (width, height) = (max(event.width, 1.0), max(event.height, 1.0))
+  camera = stage.view_for(F32(width / height))
+  at = camera.top_left + shading.vec2(F32(event.x / width), F32(event.y / height)) * camera.size
+  session.make(:move(at.to_f64()))
 }
 
 view Page() {
-  <main>
+  <main class="dark">
     <canvas
       role="img"
       aria-label="A wood fire in a stone fireplace"
-      on.mount={@screen = element}
+      on.mount={session.show_on(element)}
+      on.pointerdown={
+        follow(event)
+        if event.button == 0 { session.make(:press) }
+      }
+      on.pointermove={follow(event)}
+      on.pointerup={session.make(:release)}
+      on.pointercancel={session.make(:leave)}
+      on.pointerleave={session.make(:leave)}
     ></canvas>
-    if @has_gpu == false { <p>"This page needs WebGPU."</p> }
+    if session.has_gpu == false { <p class="notice">"This page needs WebGPU."</p> }
   </main>
 }

@@ -28,20 +28,24 @@ test "a browser with no GPU is told that it needs one" {
   expect open_tab("/").is_visible("This page needs WebGPU.")
 }
 
-// How many cells of a row have a certain kind of color.
-fn count_along(
-  tab: BrowserTab,
-  from: Int,
-  to: Int,
-  y: F64,
-  is_wanted: fn(TestColor) -> Bool,
-) -> Int {
+// Flames flicker and smoke drifts, so this counts the cells with a kind of color in a small block.
+fn count_around(tab: BrowserTab, x: F64, y: F64, is_wanted: fn(TestColor) -> Bool) -> Int {
   var count = 0
-  for x in from..to {
-    if is_wanted(color_of(tab, F64(x), y)) { count += 1 }
+  for across in -4..=4 {
+    for down in -1..=1 {
+      if is_wanted(color_of(tab, x + F64(across), y + F64(down) * 2.0)) { count += 1 }
+    }
   }
 
   count
+}
+
+fn point_to(tab: BrowserTab, x: F64, y: F64) {
+  tab.point_at(css("canvas"), (x + 17.0) * 5.0, (y + 5.16) * 5.0)
+}
+
+fn difference(a: TestColor, b: TestColor) -> Int {
+  (a.r - b.r).abs() + (a.g - b.g).abs() + (a.b - b.b).abs()
 }
 
 fn is_flame(color: TestColor) -> Bool { color.r > 230 and color.g > 140 and color.b < color.g }
@@ -53,8 +57,19 @@ test "the logs are drawn where they lie, and flames only where they've caught" {
   (end_grain, wall) = (color_of(tab, 48.5, 41.5), color_of(tab, 33.0, 12.0))
   expect end_grain.r > end_grain.b + 15 and end_grain.g > wall.g + 30
 
-  wait(5s)
+  wait(2s)
   look(tab)
-  expect count_along(tab, 22, 32, 41.0, is_flame) > 1
-  expect count_along(tab, 40, 50, 41.0, is_flame) == 0
+  expect count_around(tab, 27.0, 41.0, is_flame) > 1
+  expect count_around(tab, 45.0, 41.0, is_flame) == 0
+}
+
+test "the fire carries on after the GPU has been lost" {
+  set_time_limit(3m)
+  tab = open_fireplace()
+  wait(3s)
+  tab.lose_gpu()
+  wait(8s)
+  look(tab)
+  expect count_around(tab, 27.0, 41.0, is_flame) > 1
+  expect color_of(tab, -5.0, 40.0).r > 15
 }

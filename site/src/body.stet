@@ -33,7 +33,13 @@ pub fn Disc.gap_to(self, other: Disc) -> F64 {
 pub data Knot { offset: F64, radius: F64 }
 
 // `roughness` is 1.0 for wood. Smooth iron has less, so it slides where wood would jam.
-pub data Body { id: Int, pose: Pose, length: F64, knots: List<Knot> where it.size > 0, roughness: F64 = 1.0 }
+pub data Body {
+  id: Int,
+  pose: Pose,
+  length: F64,
+  knots: List<Knot> where it.size > 0,
+  roughness: F64 = 1.0,
+}
 
 pub fn Body.ball(id: Int, pose: Pose, radius: F64) -> Body {
   Body { id, pose, length: radius * 2.0, knots: [Knot { offset: 0.0, radius }] }

@@ -141,7 +141,8 @@ pub fn Hearth.let_go(edit self) {
 pub fn Hearth.held_point(self) -> Point? {
   match @hold {
     :nothing => none
-    :tongs(grip) => (try @fire.pieces.first_where(piece => piece.id == grip.id)).pose.to_world(grip.local)
+    :tongs(grip) =>
+      (try @fire.pieces.first_where(piece => piece.id == grip.id)).pose.to_world(grip.local)
     :poker(tip, _) => tip.at
   }
 }
@@ -195,5 +196,7 @@ fn Hearth.tick(edit self) {
 fn Hearth.drop_if_broken(edit self, before: [Body]) {
   :tongs(grip) = @hold else return
   was = before.first_where(body => body.id == grip.id)?.knots.size
-  if not @fire.pieces.any(piece => piece.id == grip.id and was == piece.sections.size) { @hold = :nothing }
+  if not @fire.pieces.any(piece => piece.id == grip.id and was == piece.sections.size) {
+    @hold = :nothing
+  }
 }

@@ -14,7 +14,9 @@ pub fn Match.burn(edit self, edit fire: Fire, bodies: [Body], seconds: F64) {
   if not @is_held and not @is_resting(bodies) { @at.y += falling_speed * seconds }
   @seconds_left -= seconds
   for x in -1..=1 {
-    for y in -2..=0 { fire.kindle(cell_at(@at + point(F64(x), F64(y))), match_heat) }
+    for y in -2..=0 {
+      fire.kindle(cell_at(@at + point(F64(x), F64(y))), match_heat)
+    }
   }
 }
 

@@ -4,13 +4,16 @@ import gpu
 import graphics as g
 import shading { Camera2d, Quad, Rgba, Vec2, black, transparent }
 import ../hearth { Hearth }
+import ../world { World }
 import ./flames
 import ./grate
 import ./lens
 import ./masonry { outside_opening }
 import ./patterns { grid_size }
+import ./specks
 import ./stage { Stage, map_light, view_for }
 import ./timber
+import ./tools
 import ./wall { Wall }
 
 // It holds all that's kept on the GPU, so a new one can carry on if the GPU is lost.
@@ -19,7 +22,8 @@ pub type Painter { wall: Wall? = none }
 pub fn Painter.new() -> Painter { Painter {} }
 
 // `seconds` is the time since the last picture.
-pub fn Painter.draw(edit self, canvas: HTMLCanvasElement, hearth: Hearth, seconds: F32) {
+pub fn Painter.draw(edit self, canvas: HTMLCanvasElement, world: World, seconds: F32) {
+  hearth = world.hearth
   var frame = g.Frame.new(canvas)
   view = view_for(F32(frame.width) / F32(frame.height))
   wall = @wall_for(frame, view)
@@ -36,12 +40,15 @@ pub fn Painter.draw(edit self, canvas: HTMLCanvasElement, hearth: Hearth, second
     pass.camera = view
     pass.fill(pixel => wall.color_at(stage, pixel))
     draw_firebox(edit pass, stage, hearth, detail)
+    specks.draw(edit pass, stage, world.sparks.all)
 
     // The room is drawn again, to hide whatever has gone up behind the arch.
     pass.fill_with_alpha(:alpha, pixel => {
       is_room = outside_opening(pixel.position_2d()) > 0
       if is_room { wall.color_at(stage, pixel).opaque() } else { transparent }
     })
+
+    draw_hand(edit pass, stage, world)
   })
 
   lens.show(frame, stage, scene, maps)
@@ -72,6 +79,21 @@ fn draw_firebox(edit pass: g.RenderPass, stage: Stage, hearth: Hearth, detail: g
     at => flames.veil_at(stage, detail.sample(at / grid_size), at),
   )
   paint(edit pass, grate.quad, :alpha, at => grate.color_at(stage, at))
+}
+
+fn draw_hand(edit pass: g.RenderPass, stage: Stage, world: World) {
+  if world.hand.offered_wood(world.hearth) is some(piece) {
+    timber.draw(edit pass, stage, [piece], 0.55)
+  }
+
+  props = tools.props_of(world)
+  if props.is_empty() { return }
+  pass.draw_quads(
+    gpu.Buffer.of(props),
+    :alpha,
+    prop => prop.quad(),
+    (pixel, prop) => prop.color_at(stage, pixel.position_2d()),
+  )
 }
 
 // Colors each place in one quad.

@@ -1,0 +1,151 @@
+// The tool that's in hand. Each is drawn along its own x axis, from its working end at the origin
+// back toward the handle.
+import shading {
+  Quad, Rgb, Rgba, Vec2, Vec3, abs, exp, mix, noise, rgb, saturate, sin, smoothstep, vec2,
+}
+import ../firebox { Point, point }
+import ../matches { Match, match_seconds }
+import ../world { World }
+import ./patterns { distance_to_line }
+import ./stage { Stage, room_light }
+
+type Kind = poker | tongs | matchstick | bellows
+
+// `state` runs from 0.0 to 1.0. It's how open the tongs are, how full the bellows, or how far a
+// match has burned.
+pub data Prop { kind: Kind, tip: Vec2, axis: Vec2, state: F32 }
+
+// Long tools are held from here, in front of the hearth.
+const shoulder = point(78.0, 82.0)
+
+pub fn props_of(world: World) -> List<Prop> {
+  var props = List<Prop>()
+  if world.hearth.lit_match is some(lit) { props.push(matchstick(lit)) }
+  pointer = world.hand.at else return props
+
+  tip = world.hearth.held_point() else pointer
+  axis = (shoulder + tip * 0.3 - tip).normalize_or_zero()
+  bellows = world.hearth.bellows
+  match world.hand.tool {
+    :poker => props.push(prop(:poker, tip, axis, 0.0))
+    :tongs =>
+      props.push(prop(:tongs, tip, axis, if world.hearth.hold is :nothing { 1.0 } else { 0.0 }))
+    :bellows => props.push(prop(:bellows, bellows.at, -bellows.aim(), bellows.fullness()))
+    :matches if world.hearth.lit_match?.is_held != true =>
+      props.push(matchstick(Match { at: pointer, is_held: true }))
+    else => {}
+  }
+
+  props
+}
+
+fn prop(kind: Kind, tip: Point, axis: Point, state: F64) -> Prop {
+  Prop { kind, tip: tip.to_f32(), axis: axis.to_f32(), state: F32(state) }
+}
+
+fn matchstick(lit: Match) -> Prop {
+  axis = if lit.is_held { point(-0.8, 0.6) } else { point(-1.0, 0.0) }
+  prop(:matchstick, lit.at, axis, 1.0 - lit.seconds_left / match_seconds)
+}
+
+pub fn Prop.quad(self) -> Quad {
+  (length, width): (F32, F32) = match @kind {
+    :poker | :tongs => (76, 4)
+    :matchstick => (10, 1)
+    :bellows => (36, 9)
+  }
+
+  Quad.stroke(@tip, @tip + @axis * length, width)
+}
+
+// The part of a tool that's nearest to a place, and how far away it is. `radius` is how rounded it
+// is.
+data Part { distance: F32, radius: F32, color: Rgb }
+
+fn Part.nearer(self, other: Part) -> Part {
+  if other.distance < @distance { other } else { self }
+}
+
+fn rod(at: Vec2, from: Vec2, to: Vec2, radius: F32, color: Rgb) -> Part {
+  Part { distance: distance_to_line(at, from, to) - radius, radius, color }
+}
+
+const steel = rgb(0.13, 0.13, 0.14)
+const brass = rgb(0.75, 0.5, 0.14)
+
+pub fn Prop.color_at(self, stage: Stage, at: Vec2) -> Rgba? {
+  local = (at - @tip).rotate(vec2(@axis.x, -@axis.y))
+  part = @part_at(local)
+  if part.distance > stage.pixel { return none }
+
+  nearby = vec2(@part_at(local + vec2(0.03, 0)).distance, @part_at(local + vec2(0, 0.03)).distance)
+  slope =
+    ((nearby - part.distance) / 0.03).rotate(@axis) * saturate(1 + part.distance / part.radius)
+  normal = Vec3.of(slope, 0.6).normalize_or_zero()
+  light = stage.firelight_on(at, normal, 0.15) * 1.3 + room_light(normal) * 1.2
+  glint = exp(-(slope - vec2(-0.25, -0.45)).length_squared() * 14)
+  ((part.color + glint * 0.12) * light).with_alpha(stage.coverage(part.distance))
+}
+
+fn Prop.part_at(self, at: Vec2) -> Part {
+  match @kind {
+    :poker => poker(at)
+    :tongs => tongs(at, @state)
+    :matchstick => burnt_match(at, @state)
+    :bellows => bellows_part(at, @state)
+  }
+}
+
+fn poker(at: Vec2) -> Part {
+  shaft = rod(at, vec2(-0.8, 0), vec2(62, 0), mix(0.12, 0.48, saturate((at.x + 0.8) / 4)), steel)
+  hook = Part {
+    distance: max(
+      abs((at - vec2(2.6, -2.2)).length() - 2.4) - 0.1 - saturate(at.y / 3 + 1.2) * 0.28,
+      max(3.2 - at.x, at.y - 0.2),
+    ),
+    radius: 0.35,
+    color: steel,
+  }
+
+  handle = rod(at, vec2(62, 0), vec2(74, 0), 1.1 + sin(at.x * 1.6) * 0.2, brass)
+  shaft.nearer(hook).nearer(handle)
+}
+
+// The two arms mirror each other, and cross at the hinge.
+fn tongs(place: Vec2, openness: F32) -> Part {
+  at = vec2(place.x, abs(place.y))
+  (jaw, elbow, hinge) = (vec2(0, 0.9 + openness * 1.5), vec2(4, 2 + openness * 1.2), vec2(14, 0))
+  rod(at, jaw, elbow, 0.38, steel)
+    .nearer(rod(at, jaw, jaw - vec2(0.2, 0.5), 0.5, steel))
+    .nearer(rod(at, elbow, hinge, 0.38, steel))
+    .nearer(rod(at, hinge, vec2(74, 1.8 + openness * 1.4), 0.42, steel))
+    .nearer(rod(at, hinge, hinge, 0.85, brass))
+}
+
+fn burnt_match(at: Vec2, burned: F32) -> Part {
+  soot = rgb(0.02, 0.02, 0.02)
+  stem = rgb(0.75, 0.58, 0.33).mix(soot, smoothstep(0.5, 0, at.x - burned * 8))
+  head = if burned > 0 { soot } else { rgb(0.8, 0.06, 0.03) }
+  rod(at, vec2(0, 0), vec2(9, 0), 0.2, stem).nearer(rod(at, vec2(0, 0), vec2(0.5, 0), 0.38, head))
+}
+
+// From the side, they're a nozzle and two boards, with pleated leather between the boards.
+fn bellows_part(place: Vec2, fullness: F32) -> Part {
+  at = vec2(place.x, abs(place.y))
+  spread = 0.07 + fullness * 0.17
+  board_y = 0.9 + (at.x - 8) * spread
+  pleat = abs(shading.fract(at.y / max(board_y, 0.5) * 2.5) - 0.5) * 2
+  leather = Part {
+    distance: max(max(at.y - board_y, 8 - at.x), at.x - 25.5 - pleat * 1.3),
+    radius: 0.3,
+    color: rgb(0.3, 0.06, 0.03) * (0.3 + pleat * 0.7 + noise(place * 3) * 0.25),
+  }
+
+  wood = rgb(0.42, 0.22, 0.09) * (0.6 + noise(vec2(at.x * 0.3, (at.y - board_y) * 5)) * 0.6)
+  stud = vec2(shading.clamp(shading.round(at.x / 2) * 2, 10, 24), 0)
+  stud_at = stud + vec2(0, (stud.x - 8) * spread + 0.1)
+  leather
+    .nearer(rod(at, vec2(8, 0.9), vec2(34, 0.9 + 26 * spread), 0.6, wood))
+    .nearer(rod(at, vec2(0, 0), vec2(8, 0), 0.3 + saturate(at.x / 8) * 0.75, brass))
+    .nearer(rod(at, stud_at, stud_at, 0.4, brass))
+}

@@ -1,0 +1,95 @@
+// Runs the world, and holds what the page needs to know of it. The controls leave their requests
+// here, and each frame carries them out in order.
+import browser
+import gpu
+import graphics
+import ./hand { Gesture, Tool }
+import ./hearth { Hearth, step_seconds }
+import ./picture/painter { Painter }
+import ./world { World }
+
+type Request = gesture(Gesture) | damper(F64) | lay_stack | sweep
+
+pub var has_gpu: Bool? = none
+pub var tool = Tool.poker
+pub var damper_percent = 100
+
+var screen: HTMLCanvasElement? = none
+var gpus_found = 0
+var requests: List<Request> = []
+
+pub fn show_on(canvas: HTMLCanvasElement) { @screen = canvas }
+
+pub fn make(gesture: Gesture) {
+  if gesture is :choose(chosen) { @tool = chosen }
+  if @has_gpu == true or gesture is not :move(_) { @requests.push(:gesture(gesture)) }
+}
+
+pub fn set_damper(percent: Int) {
+  @damper_percent = percent
+  @requests.push(:damper(F64(percent) / 100.0))
+}
+
+// A new hearth has its damper open, and the match is the next thing that's wanted.
+pub fn lay_stack() { start_over(:lay_stack, :matches) }
+
+pub fn sweep() { start_over(:sweep, :kindling) }
+
+fn start_over(request: Request, next_tool: Tool) {
+  make(:choose(next_tool))
+  @damper_percent = 100
+  @requests.push(request)
+}
+
+// A browser may take its GPU away, as after a long sleep, and then have none for a while.
+task find_gpu {
+  loop {
+    @has_gpu = await gpu.start()
+    if @has_gpu == true {
+      @gpus_found += 1
+      await gpu.lost()
+      @has_gpu = none
+    }
+
+    await sleep(2s)
+  }
+}
+
+// The fire isn't kept on the GPU, so it waits for a new one and then carries on.
+task play {
+  run while @gpus_found > 0 and @screen is some(canvas)
+
+  var world = World(), painter = Painter(), painters_gpu = @gpus_found
+  var last_frame = await Window.next_frame(), unspent = step_seconds / 4.0
+  loop {
+    now = await Window.next_frame()
+
+    // Steps are all the same length. A hidden tab gets no frames, so the gap is limited.
+    seconds = min((now - last_frame) / 1000.0, 4.25 * step_seconds)
+    last_frame = now
+    if @has_gpu != true { continue }
+    if painters_gpu != @gpus_found {
+      painter = Painter()
+      painters_gpu = @gpus_found
+    }
+
+    for request in replace(edit @requests, []) { carry_out(request, edit world) }
+    unspent += seconds
+    while unspent >= step_seconds {
+      world.step()
+      unspent -= step_seconds
+    }
+
+    graphics.resize_to_display(canvas, most_pixels: 2_200_000)
+    painter.draw(canvas, world, F32(seconds))
+  }
+}
+
+fn carry_out(request: Request, edit world: World) {
+  match request {
+    :gesture(gesture) => world.make(gesture)
+    :damper(opening) => world.hearth.set_damper(opening)
+    :lay_stack => world.hearth = Hearth.laid()
+    :sweep => world.hearth = Hearth()
+  }
+}
