@@ -1,6 +1,10 @@
 // The page: the picture, and the controls that lie over it.
 import browser
 import shading
+import widgets/shortcuts
+import widgets/tooltips
+import ./controls { Controls }
+import ./ledger { Ledger }
 import ./picture/stage
 import ./session
 
@@ -12,7 +16,14 @@ fn follow(event: PointerEvent) {
 }
 
 view Page() {
-  <main class="dark">
+  var listener = shortcuts.Listener()
+
+  <main
+    class="dark"
+    on.keydown={
+      if @listener.press(event, controls.commands) is some(tool) { session.make(:choose(tool)) }
+    }
+  >
     <canvas
       role="img"
       aria-label="A wood fire in a stone fireplace"
@@ -26,6 +37,15 @@ view Page() {
       on.pointercancel={session.make(:leave)}
       on.pointerleave={session.make(:leave)}
     ></canvas>
+    <header>
+      <h1>"Logs Settling in the Grate"</h1>
+      <p role="status">{session.reading?.mood.words else ""}</p>
+    </header>
+    if session.reading is some(reading) {
+      <Ledger grams={reading.grams}/>
+      <Controls/>
+    }
+    <tooltips.Tooltips/>
     if session.has_gpu == false { <p class="notice">"This page needs WebGPU."</p> }
   </main>
 }

@@ -1,13 +1,13 @@
-import test_tabs { BrowserTab, TestColor, css, open_blank_tab, open_tab, wait }
+import test_tabs { BrowserTab, TestColor, becomes_true, css, open_blank_tab, open_tab, wait }
 
 with test_tabs
 
-// A window in which a cell is five pixels. A GPU that's drawn in software is slow, so it only draws
-// when a test looks.
+// A window in which a cell is seven pixels. A GPU that's drawn in software is slow, so it only
+// draws when a test looks.
 fn open_fireplace() -> BrowserTab {
   tab = open_blank_tab()
   tab.add_gpu()
-  tab.resize(500, 360)
+  tab.resize(700, 504)
   tab.set_gpu_drawing(false)
   tab.set_frame_rate(15)
   tab.visit("/")
@@ -21,7 +21,7 @@ fn look(tab: BrowserTab) {
 }
 
 fn color_of(tab: BrowserTab, x: F64, y: F64) -> TestColor {
-  tab.color_at(css("canvas"), (x + 17.0) * 5.0, (y + 5.16) * 5.0)
+  tab.color_at(css("canvas"), (x + 17.0) * 7.0, (y + 5.16) * 7.0)
 }
 
 test "a browser with no GPU is told that it needs one" {
@@ -41,7 +41,7 @@ fn count_around(tab: BrowserTab, x: F64, y: F64, is_wanted: fn(TestColor) -> Boo
 }
 
 fn point_to(tab: BrowserTab, x: F64, y: F64) {
-  tab.point_at(css("canvas"), (x + 17.0) * 5.0, (y + 5.16) * 5.0)
+  tab.point_at(css("canvas"), (x + 17.0) * 7.0, (y + 5.16) * 7.0)
 }
 
 fn difference(a: TestColor, b: TestColor) -> Int {
@@ -57,8 +57,6 @@ test "the logs are drawn where they lie, and flames only where they've caught" {
   (end_grain, wall) = (color_of(tab, 48.5, 41.5), color_of(tab, 33.0, 12.0))
   expect end_grain.r > end_grain.b + 15 and end_grain.g > wall.g + 30
 
-  wait(2s)
-  look(tab)
   expect count_around(tab, 27.0, 41.0, is_flame) > 1
   expect count_around(tab, 45.0, 41.0, is_flame) == 0
 }
@@ -66,10 +64,82 @@ test "the logs are drawn where they lie, and flames only where they've caught" {
 test "the fire carries on after the GPU has been lost" {
   set_time_limit(3m)
   tab = open_fireplace()
-  wait(3s)
+  wait(1s)
   tab.lose_gpu()
   wait(8s)
   look(tab)
   expect count_around(tab, 27.0, 41.0, is_flame) > 1
   expect color_of(tab, -5.0, 40.0).r > 15
+}
+
+fn ledger_of(tab: BrowserTab) -> List<Int> {
+  tab.texts(css("dd"))
+    .map(text => text.replace(",", "").replace(" g", "").to_int() else panic("a mass"))
+}
+
+fn click_at(tab: BrowserTab, x: F64, y: F64) {
+  point_to(tab, x, y)
+  tab.pointer_down()
+  tab.pointer_up()
+}
+
+test "the ledger names each form of the wood, and adds up" {
+  set_time_limit(3m)
+  tab = open_fireplace()
+  wait(20s)
+  expect tab.texts(css("dt")) == ["Wood", "Charcoal", "Ash", "Gas", "Laid"]
+  [wood, charcoal, ash, gas, laid] = ledger_of(tab) else panic("five figures")
+  expect wood > gas > charcoal > ash > 0
+  expect wood + charcoal + ash + gas == laid
+}
+
+test "a fire can be swept out, and a new one built and lit" {
+  set_time_limit(3m)
+  tab = open_fireplace()
+  wait(1s)
+  tab.click("Sweep")
+  wait(1s)
+  expect tab.is_visible("The grate is empty. Lay some kindling, with logs over it.")
+  expect ledger_of(tab) == [0, 0, 0, 0, 0]
+
+  for _ in 0..3 {
+    click_at(tab, 33.0, 42.0)
+    wait(500ms)
+  }
+
+  expect tab.is_visible("The wood is cold. Put a match to the kindling.")
+  expect 300 < ledger_of(tab)[0] < 450
+
+  tab.press("6")
+  expect tab.is_visible("Hold it under thin wood, or let it drop.")
+  click_at(tab, 31.0, 44.5)
+  wait(6s)
+  expect tab.is_visible("It's burning gently.")
+}
+
+test "the damper smothers the fire, and a new fire opens it again" {
+  set_time_limit(3m)
+  tab = open_fireplace()
+  wait(10s)
+  tab.type("Damper", "0")
+  expect becomes_true(
+    20s,
+    () => tab.is_visible("It's smothered. Work the bellows, or open the damper."),
+  )
+  tab.click("New fire")
+  wait(1s)
+  expect tab.value("Damper") == "100" and tab.attribute("Match", "aria-pressed") == "true"
+  [wood, _, _, _, laid] = ledger_of(tab) else panic("five figures")
+  expect wood == laid and laid > 4000
+}
+
+test "the controls fit a phone" {
+  tab = open_fireplace()
+  tab.resize(360, 700)
+  wait(500ms)
+  for box in tab.bounding_boxes(css("button")) {
+    expect box.x >= 0.0 and box.x + box.width <= 360.0
+  }
+
+  expect not tab.bounding_box(css("header")).overlaps(tab.bounding_box(css("aside")))
 }

@@ -1,3 +1,4 @@
+import ./mood { Mood }
 import ./tally { Tally }
 
 pub fn run_for(edit hearth: Hearth, seconds: Int) {
@@ -37,17 +38,21 @@ test "a stack that isn't lit stands as it was laid" {
 test "a good stack catches, chars, breaks up and burns down to ash" {
   set_time_limit(10m)
   var hearth = burning(60)
-  expect flames_in(hearth) > 300.0
+  expect Mood.of(hearth.fire) == :blazing
 
   run_for(edit hearth, 180)
   embers = Tally.of(hearth.fire)
   expect embers.charcoal > embers.wood
   expect hearth.fire.pieces.count(piece => piece.cut == :log) > 2
 
-  run_for(edit hearth, 260)
+  run_for(edit hearth, 90)
+  expect Mood.of(hearth.fire) == :glowing
+
+  run_for(edit hearth, 210)
+  expect Mood.of(hearth.fire) == :spent
   end = Tally.of(hearth.fire)
   expect end.total() == hearth.fire.supplied
-  expect end.wood == 0 and end.charcoal < end.ash / 20
+  expect end.wood == 0 and end.charcoal == 0
   expect hearth.fire.bed.depths().any(depth => depth > 1.5)
 }
 

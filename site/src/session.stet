@@ -5,12 +5,21 @@ import gpu
 import graphics
 import ./hand { Gesture, Tool }
 import ./hearth { Hearth, step_seconds }
+import ./mood { Mood }
 import ./picture/painter { Painter }
+import ./tally { Grams }
 import ./world { World }
 
 type Request = gesture(Gesture) | damper(F64) | lay_stack | sweep
 
+// What the page says about the world.
+pub data Reading { mood: Mood, grams: Grams, finds_no_room: Bool }
+
+// Figures that changed at every frame couldn't be read.
+const ms_between_readings = 250.0
+
 pub var has_gpu: Bool? = none
+pub var reading: Reading? = none
 pub var tool = Tool.poker
 pub var damper_percent = 100
 
@@ -60,7 +69,7 @@ task play {
   run while @gpus_found > 0 and @screen is some(canvas)
 
   var world = World(), painter = Painter(), painters_gpu = @gpus_found
-  var last_frame = await Window.next_frame(), unspent = step_seconds / 4.0
+  var last_frame = await Window.next_frame(), unspent = step_seconds / 4.0, next_reading = 0.0
   loop {
     now = await Window.next_frame()
 
@@ -80,6 +89,11 @@ task play {
       unspent -= step_seconds
     }
 
+    if now >= next_reading {
+      @reading = reading_of(world)
+      next_reading = now + ms_between_readings
+    }
+
     graphics.resize_to_display(canvas, most_pixels: 2_200_000)
     painter.draw(canvas, world, F32(seconds))
   }
@@ -91,5 +105,14 @@ fn carry_out(request: Request, edit world: World) {
     :damper(opening) => world.hearth.set_damper(opening)
     :lay_stack => world.hearth = Hearth.laid()
     :sweep => world.hearth = Hearth()
+  }
+}
+
+fn reading_of(world: World) -> Reading {
+  fire = world.hearth.fire
+  Reading {
+    mood: Mood.of(fire),
+    grams: Grams.of(fire),
+    finds_no_room: world.hand.finds_no_room(world.hearth),
   }
 }

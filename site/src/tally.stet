@@ -26,3 +26,26 @@ fn wood_in(section: Section) -> Int {
 fn charcoal_in(section: Section) -> Int { section.upper.charcoal + section.lower.charcoal }
 
 fn ash_in(section: Section) -> Int { section.upper.ash + section.lower.ash }
+
+// A tally as it's shown, with the mass of all the wood that was laid.
+pub data Grams { wood: Int, charcoal: Int, ash: Int, gas: Int, laid: Int }
+
+const gram = 1_000_000
+
+// It's the running totals that are rounded, so that the figures still add up.
+pub fn Grams.of(fire: Fire) -> Grams {
+  claim result.wood + result.charcoal + result.ash + result.gas == result.laid
+  claim result.laid == fire.supplied / gram
+
+  tally = Tally.of(fire)
+  wood = tally.wood / gram
+  unburned = (tally.wood + tally.charcoal) / gram
+  solid = (tally.wood + tally.charcoal + tally.ash) / gram
+  Grams {
+    wood,
+    charcoal: unburned - wood,
+    ash: solid - unburned,
+    gas: tally.total() / gram - solid,
+    laid: fire.supplied / gram,
+  }
+}

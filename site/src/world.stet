@@ -13,7 +13,7 @@ pub type World {
 pub fn World.new() -> World {
   var world = World { hearth: Hearth.laid() }
   world.hearth.strike_match(corner)
-  for _ in 0..steps_a_second * 3 { world.step() }
+  for _ in 0..steps_a_second * 6 { world.step() }
   world
 }
 
