@@ -12,6 +12,7 @@ header, aside, footer, .notice { position: fixed; pointer-events: none; text-sha
 header { top: 1.6rem; left: 1.4rem; width: clamp(9rem, 50vw - 50vh, 17rem); }
 h1 { margin: 0 0 0.5rem; font-size: 1.55rem; font-weight: normal; line-height: 1.15; }
 header p { margin: 0; color: #e9b983; }
+header .key { margin-top: 0.5rem; color: #a9c8e8; }
 .notice { inset: 40% 0 auto; text-align: center; }
 
 .wood { --swatch: #c79a5f; }

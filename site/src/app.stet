@@ -40,6 +40,11 @@ view Page() {
     <header>
       <h1>"Logs Settling in the Grate"</h1>
       <p role="status">{session.reading?.mood.words else ""}</p>
+      if session.shows_air {
+        <p class="key">
+          "Blue is fresh air, and green is unburned gas. Flames are where they meet, if it's hot."
+        </p>
+      }
     </header>
     if session.reading is some(reading) {
       <Ledger grams={reading.grams}/>

@@ -143,3 +143,14 @@ test "the controls fit a phone" {
 
   expect not tab.bounding_box(css("header")).overlaps(tab.bounding_box(css("aside")))
 }
+
+test "the air can be seen, fresh at the vents and full of gas over the wood" {
+  set_time_limit(3m)
+  tab = open_fireplace()
+  wait(8s)
+  tab.click("See air")
+  look(tab)
+  expect count_around(tab, 7.0, 45.0, color => color.b > color.r + 30 and color.b > color.g) > 20
+  expect count_around(tab, 31.0, 15.0, color => color.g > color.r and color.g > color.b + 20) > 5
+  expect tab.has_text(css("header"), "Blue is fresh air")
+}

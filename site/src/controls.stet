@@ -73,6 +73,9 @@ pub view Controls() {
           />
           "Damper"
         </label>
+        <button class="ghost" aria-pressed={session.shows_air} data-tip="Show the oxygen, the gas and the draft" on.click={session.toggle_air()}>
+          <Icon name={icons.eye}/>"See air"
+        </button>
         <button
           class="ghost"
           data-tip="Clear the grate, and lay a good stack"

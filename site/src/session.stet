@@ -22,6 +22,7 @@ pub var has_gpu: Bool? = none
 pub var reading: Reading? = none
 pub var tool = Tool.poker
 pub var damper_percent = 100
+pub var shows_air = false
 
 var screen: HTMLCanvasElement? = none
 var gpus_found = 0
@@ -33,6 +34,8 @@ pub fn make(gesture: Gesture) {
   if gesture is :choose(chosen) { @tool = chosen }
   if @has_gpu == true or gesture is not :move(_) { @requests.push(:gesture(gesture)) }
 }
+
+pub fn toggle_air() { @shows_air = not @shows_air }
 
 pub fn set_damper(percent: Int) {
   @damper_percent = percent
@@ -83,6 +86,7 @@ task play {
     }
 
     for request in replace(edit @requests, []) { carry_out(request, edit world) }
+    world.shows_air = @shows_air
     unspent += seconds
     while unspent >= step_seconds {
       world.step()

@@ -7,6 +7,7 @@ pub type World {
   pub hearth: Hearth,
   pub readonly hand: Hand = Hand(),
   pub readonly sparks: Sparks = Sparks(),
+  pub shows_air: Bool = false,
 }
 
 // The page opens on a good stack that has just been lit.

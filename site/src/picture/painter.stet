@@ -5,6 +5,7 @@ import graphics as g
 import shading { Camera2d, Quad, Rgba, Vec2, black, transparent }
 import ../hearth { Hearth }
 import ../world { World }
+import ./currents
 import ./flames
 import ./grate
 import ./lens
@@ -39,6 +40,7 @@ pub fn Painter.draw(edit self, canvas: HTMLCanvasElement, world: World, seconds:
   scene = frame.render_to_texture(frame.width, frame.height, transparent, (edit pass) => {
     pass.camera = view
     pass.fill(pixel => wall.color_at(stage, pixel))
+    if world.shows_air { paint(edit pass, flames.quad, :premultiplied, at => currents.color_at(stage, maps, at)) }
     draw_firebox(edit pass, stage, hearth, detail)
     specks.draw(edit pass, stage, world.sparks.all)
 

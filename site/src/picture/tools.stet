@@ -50,9 +50,9 @@ fn matchstick(lit: Match) -> Prop {
 
 pub fn Prop.quad(self) -> Quad {
   (length, width): (F32, F32) = match @kind {
-    :poker | :tongs => (76, 4)
+    :poker | :tongs => (76, 4.5)
     :matchstick => (10, 1)
-    :bellows => (36, 9)
+    :bellows => (36, 10)
   }
 
   Quad.stroke(@tip, @tip + @axis * length, width)
@@ -98,15 +98,9 @@ fn Prop.part_at(self, at: Vec2) -> Part {
 
 fn poker(at: Vec2) -> Part {
   shaft = rod(at, vec2(-0.8, 0), vec2(62, 0), mix(0.12, 0.48, saturate((at.x + 0.8) / 4)), steel)
-  hook = Part {
-    distance: max(
-      abs((at - vec2(2.6, -2.2)).length() - 2.4) - 0.1 - saturate(at.y / 3 + 1.2) * 0.28,
-      max(3.2 - at.x, at.y - 0.2),
-    ),
-    radius: 0.35,
-    color: steel,
-  }
-
+  hook = rod(at, vec2(5, 0), vec2(3.9, -1.6), 0.38, steel)
+    .nearer(rod(at, vec2(3.9, -1.6), vec2(3.7, -2.8), 0.3, steel))
+    .nearer(rod(at, vec2(3.7, -2.8), vec2(4.5, -3.7), 0.19, steel))
   handle = rod(at, vec2(62, 0), vec2(74, 0), 1.1 + sin(at.x * 1.6) * 0.2, brass)
   shaft.nearer(hook).nearer(handle)
 }
@@ -132,7 +126,7 @@ fn burnt_match(at: Vec2, burned: F32) -> Part {
 // From the side, they're a nozzle and two boards, with pleated leather between the boards.
 fn bellows_part(place: Vec2, fullness: F32) -> Part {
   at = vec2(place.x, abs(place.y))
-  spread = 0.07 + fullness * 0.17
+  spread = 0.1 + fullness * 0.2
   board_y = 0.9 + (at.x - 8) * spread
   pleat = abs(shading.fract(at.y / max(board_y, 0.5) * 2.5) - 0.5) * 2
   leather = Part {
