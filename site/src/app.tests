@@ -154,3 +154,18 @@ test "the air can be seen, fresh at the vents and full of gas over the wood" {
   expect count_around(tab, 31.0, 15.0, color => color.g > color.r and color.g > color.b + 20) > 5
   expect tab.has_text(css("header"), "Blue is fresh air")
 }
+
+test "a held match has a flame, and lights the wall behind it" {
+  set_time_limit(3m)
+  tab = open_fireplace()
+  wait(100ms)
+  tab.click("Sweep")
+  tab.click("Match")
+  point_to(tab, 8.0, 30.0)
+  look(tab)
+  (unlit, dark_wall) = (color_of(tab, 8.0, 29.3), color_of(tab, 4.0, 30.0))
+  tab.pointer_down()
+  look(tab)
+  expect is_flame(color_of(tab, 8.0, 29.3)) and not is_flame(unlit)
+  expect color_of(tab, 4.0, 30.0).r > dark_wall.r + 15
+}

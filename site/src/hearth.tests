@@ -96,3 +96,14 @@ test "the bellows can't light cold wood" {
   run_for(edit hearth, 5)
   expect Tally.of(hearth.fire).wood == hearth.fire.supplied
 }
+
+test "a match goes out at once in a smothered firebox" {
+  set_time_limit(2m)
+  var hearth = burning(20)
+  hearth.set_damper(0.0)
+  run_for(edit hearth, 15)
+  hearth.strike_match(point(33.0, 12.0), is_held: true)
+  hearth.step()
+  hearth.step()
+  expect hearth.lit_match is none
+}

@@ -10,7 +10,13 @@ const falling_speed = 30.0
 
 pub data Match { at: Point, is_held: Bool, seconds_left: F64 = match_seconds }
 
+// Like anything else, it goes out if its cell has no oxygen.
 pub fn Match.burn(edit self, edit fire: Fire, bodies: [Body], seconds: F64) {
+  if fire.air.cells[cell_at(@at)].freshness() < 0.02 {
+    @seconds_left = 0.0
+    return
+  }
+
   if not @is_held and not @is_resting(bodies) { @at.y += falling_speed * seconds }
   @seconds_left -= seconds
   for x in -1..=1 {

@@ -32,7 +32,7 @@ pub fn Painter.draw(edit self, canvas: HTMLCanvasElement, world: World, seconds:
     view,
     pixel: view.size.y / F32(frame.height),
     time: F32(hearth.seconds() % 1000.0),
-    light: map_light(edit frame, hearth.fire, view, seconds),
+    light: map_light(edit frame, hearth, view, seconds),
   }
 
   maps = flames.map_air(edit frame, hearth)
@@ -86,6 +86,11 @@ fn draw_firebox(edit pass: g.RenderPass, stage: Stage, hearth: Hearth, detail: g
 fn draw_hand(edit pass: g.RenderPass, stage: Stage, world: World) {
   if world.hand.offered_wood(world.hearth) is some(piece) {
     timber.draw(edit pass, stage, [piece], 0.55)
+  }
+
+  if world.hearth.lit_match is some(lit) {
+    head = lit.at.to_f32()
+    paint(edit pass, Quad.square(head, 3.5), :add, at => tools.match_flame_at(stage, head, at))
   }
 
   props = tools.props_of(world)

@@ -2,8 +2,8 @@
 import gpu
 import graphics as g
 import shading { Camera2d, Rgb, Rgba, Vec2, Vec3, rgb, rgba, saturate, smoothstep, vec2, vec3 }
-import ../fire { Fire }
 import ../firebox
+import ../hearth { Hearth }
 import ../radiance { glow_of }
 
 // The view always has the whole fireplace in it, with room below for the tools.
@@ -24,7 +24,8 @@ fn lamp_for(cell: firebox.CellIndex) -> Int {
   cell / firebox.columns / lamp_spacing * lamps_across + cell % firebox.columns / lamp_spacing
 }
 
-fn lamps_of(fire: Fire) -> List<Lamp> {
+fn lamps_of(hearth: Hearth) -> List<Lamp> {
+  fire = hearth.fire
   var lamps = List.filled_by(lamp_count, k => Lamp {
     at: (vec2(F32(k % lamps_across), F32(k / lamps_across)) + 0.5) * lamp_spacing,
     flames: 0,
@@ -32,6 +33,7 @@ fn lamps_of(fire: Fire) -> List<Lamp> {
   })
 
   for cell, flame in fire.air.flames { lamps[lamp_for(cell)].flames += F32(flame) }
+  if hearth.lit_match is some(lit) { lamps[lamp_for(firebox.cell_at(lit.at))].flames += 14 }
   for piece in fire.pieces {
     for at, section in piece.sections {
       cell = firebox.cell_at(piece.pose.to_world(firebox.point(piece.along(at), 0.0)))
@@ -47,8 +49,8 @@ fn lamps_of(fire: Fire) -> List<Lamp> {
 
 // A map of the firelight over the view. Its channels are the light from flames, the light from
 // embers, and the direction that they come from. It follows the fire with a little lag.
-pub fn map_light(edit frame: g.Frame, fire: Fire, view: Camera2d, seconds: F32) -> g.Texture {
-  lamps = gpu.Buffer.of(lamps_of(fire))
+pub fn map_light(edit frame: g.Frame, hearth: Hearth, view: Camera2d, seconds: F32) -> g.Texture {
+  lamps = gpu.Buffer.of(lamps_of(hearth))
   frame.render_to_persistent_texture(0, 96, 72, (edit pass, before) => {
     pass.camera = view
     pass.fill_with_alpha(:replace, pixel => {

@@ -6,6 +6,7 @@ import shading {
 import ../firebox { Point, point }
 import ../matches { Match, match_seconds }
 import ../world { World }
+import ./flames
 import ./patterns { distance_to_line }
 import ./stage { Stage, room_light }
 
@@ -70,7 +71,7 @@ fn rod(at: Vec2, from: Vec2, to: Vec2, radius: F32, color: Rgb) -> Part {
   Part { distance: distance_to_line(at, from, to) - radius, radius, color }
 }
 
-const steel = rgb(0.13, 0.13, 0.14)
+const steel = rgb(0.06, 0.062, 0.07)
 const brass = rgb(0.75, 0.5, 0.14)
 
 pub fn Prop.color_at(self, stage: Stage, at: Vec2) -> Rgba? {
@@ -136,10 +137,16 @@ fn bellows_part(place: Vec2, fullness: F32) -> Part {
   }
 
   wood = rgb(0.42, 0.22, 0.09) * (0.6 + noise(vec2(at.x * 0.3, (at.y - board_y) * 5)) * 0.6)
-  stud = vec2(shading.clamp(shading.round(at.x / 2) * 2, 10, 24), 0)
-  stud_at = stud + vec2(0, (stud.x - 8) * spread + 0.1)
   leather
     .nearer(rod(at, vec2(8, 0.9), vec2(34, 0.9 + 26 * spread), 0.6, wood))
     .nearer(rod(at, vec2(0, 0), vec2(8, 0), 0.3 + saturate(at.x / 8) * 0.75, brass))
-    .nearer(rod(at, stud_at, stud_at, 0.4, brass))
+    .nearer(rod(at, vec2(8.4, 0), vec2(8.4, 0.7), 1, brass))
+}
+
+// A match's own flame is too small for the grid, so it's drawn as part of the match.
+pub fn match_flame_at(stage: Stage, head: Vec2, at: Vec2) -> Rgba {
+  height = (head.y + 0.6 - at.y) / 3.6
+  lean = (noise(vec2(stage.time * 5 - height, 0)) - 0.5) * height * 1.2
+  width = shading.sqrt(saturate(height)) * saturate(1 - height) * 1.9 + 0.001
+  flames.light_of(saturate(1 - abs(at.x - head.x - lean) / width) * saturate(height * 2.5) * 1.5).opaque()
 }
