@@ -14,9 +14,14 @@ fn open_fireplace() -> BrowserTab {
   tab
 }
 
-fn look(tab: BrowserTab) {
+// Flames and smoke are built up over several frames.
+fn look(tab: BrowserTab) { draw_for(tab, 400ms) }
+
+fn glance(tab: BrowserTab) { draw_for(tab, 150ms) }
+
+fn draw_for(tab: BrowserTab, time: Duration) {
   tab.set_gpu_drawing(true)
-  wait(400ms)
+  wait(time)
   tab.set_gpu_drawing(false)
 }
 
@@ -134,6 +139,7 @@ test "the damper smothers the fire, and a new fire opens it again" {
 }
 
 test "the controls fit a phone" {
+  set_time_limit(3m)
   tab = open_fireplace()
   tab.resize(360, 700)
   wait(500ms)
@@ -168,4 +174,63 @@ test "a held match has a flame, and lights the wall behind it" {
   look(tab)
   expect is_flame(color_of(tab, 8.0, 29.3)) and not is_flame(unlit)
   expect color_of(tab, 4.0, 30.0).r > dark_wall.r + 15
+}
+
+fn is_ember(color: TestColor) -> Bool { color.r > 110 and color.r > color.g * 2 }
+
+fn is_gray(color: TestColor) -> Bool { color.b > 40 and color.r < color.b * 2 }
+
+test "a smothered fire shows smoke, glowing cracks and ash, but no flames" {
+  set_time_limit(8m)
+  tab = open_fireplace()
+  look(tab)
+  expect count_around(tab, 10.0, 20.0, is_gray) == 0 and not is_gray(color_of(tab, 31.0, 52.5))
+
+  wait(70s)
+  tab.type("Damper", "0")
+  wait(12s)
+  look(tab)
+  look(tab)
+  expect count_around(tab, 10.0, 20.0, is_gray) > 10
+  expect count_around(tab, 33.0, 22.0, is_flame) == 0
+  expect count_around(tab, 30.0, 35.0, is_ember) > 1
+  expect color_of(tab, 31.0, 53.5).g > color_of(tab, 58.0, 53.5).g + 30
+}
+
+test "the tool in hand is drawn at the pointer" {
+  set_time_limit(5m)
+  tab = open_fireplace()
+  wait(100ms)
+  tab.click("Sweep")
+  look(tab)
+
+  // These are the middle of a log, the poker's shaft, the hinge of the tongs and the bellows'
+  // nozzle.
+  places = [
+    ("Log", 44.0, 20.0), ("Poker", 36.4, 24.3), ("Tongs", 42.7, 30.9), ("Bellows", 33.0, 26.0),
+  ]
+  bare = places.map(((_, x, y)) => color_of(tab, x, y))
+  for k, (tool, x, y) in places {
+    tab.click(tool)
+    point_to(tab, 33.0, 20.0)
+    glance(tab)
+    expect difference(color_of(tab, x, y), bare[k]) > 25
+  }
+}
+
+test "wood is drawn where the tongs have carried it" {
+  set_time_limit(3m)
+  tab = open_fireplace()
+  wait(100ms)
+  tab.click("Sweep")
+  tab.click("Round")
+  click_at(tab, 22.5, 42.0)
+  wait(1s)
+  tab.click("Tongs")
+  point_to(tab, 22.5, 41.5)
+  tab.pointer_down()
+  point_to(tab, 40.0, 20.0)
+  wait(2s)
+  look(tab)
+  expect color_of(tab, 38.5, 19.0).g > 60 and color_of(tab, 21.0, 41.0).g < 30
 }

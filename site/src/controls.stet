@@ -73,7 +73,12 @@ pub view Controls() {
           />
           "Damper"
         </label>
-        <button class="ghost" aria-pressed={session.shows_air} data-tip="Show the oxygen, the gas and the draft" on.click={session.toggle_air()}>
+        <button
+          class="ghost"
+          aria-pressed={session.shows_air}
+          data-tip="Show the oxygen, the gas and the draft"
+          on.click={session.toggle_air()}
+        >
           <Icon name={icons.eye}/>"See air"
         </button>
         <button

@@ -81,7 +81,11 @@ pub fn Piece.is_spent(self) -> Bool {
 }
 
 pub fn Piece.length(self) -> F64 {
-  if @cut == :round { return @sections[0].knot().radius * 2.0 }
+  width = @sections[0].knot().radius * 2.0
+  if @cut == :round { return width }
+
+  // The last of a coal shrinks from every side.
+  if @sections.size == 1 { return min(width * 1.3, section_length) }
   F64(@sections.size) * section_length
 }
 

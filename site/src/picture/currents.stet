@@ -23,6 +23,5 @@ fn dash_at(stage: Stage, maps: AirMaps, at: Vec2) -> F32 {
   along = (at - center).dot(wind.normalize_or_zero()) / dash_spacing
   spot = fract(along - stage.time * 1.6 + scatter(square).x)
   stage.coverage(distance_to_line(at, center - reach, center + reach) - 0.04)
-    * (0.1 + spot * spot * 0.9)
-    * smoothstep(0, 4, wind.length())
+    * (0.1 + spot * spot * 0.9) * smoothstep(0, 4, wind.length())
 }

@@ -8,7 +8,7 @@ import shading {
 import ../firebox
 import ../gas { fresh_oxygen }
 import ../hearth { Hearth }
-import ./patterns { grid_size }
+import ./patterns { grid_size, roughness }
 import ./stage { Stage, room_light }
 
 const texels_a_cell = 6
@@ -83,7 +83,7 @@ fn detail_at(at: Vec2, maps: AirMaps, before: g.Texture, time: F32, seconds: F32
 
   gases = maps.gases.sample(at / grid_size)
   haze = (gases.r * 0.9 + gases.g * 0.12 + gases.b * 0.7) * smoothstep(520, 220, motion.a)
-  streaks = smoothstep(0.35, 0.65, noise(vec2(at.x * 0.9, at.y * 0.2 + time * 1.5)))
+  streaks = smoothstep(0.3, 0.7, roughness(vec2(at.x * 0.22, at.y * 0.16 + time * 0.9)))
   rgba(
     soot,
     shading.mix(was.g, haze, saturate(seconds * 5)),
@@ -110,9 +110,10 @@ pub fn light_of(soot: F32) -> Rgb {
 
 // What's in front of the wood: the thickest flames, and smoke that's lit by the fire below it.
 pub fn veil_at(stage: Stage, detail: Rgba, at: Vec2) -> Rgba {
-  thickness = detail.g * (0.15 + smoothstep(0.15, 0.9, detail.b) * 1.2)
+  thickness = min(detail.g, 1.3) * (0.1 + detail.b * detail.b * 2.2)
+    * smoothstep(grid_size.y, grid_size.y - 6, at.y)
   facing = vec3(0, 0, 1)
-  color = rgb(0.3, 0.31, 0.35) * (stage.firelight_on(at, facing, 1) * 0.3 + room_light(facing))
+  color = rgb(0.34, 0.33, 0.32) * (stage.firelight_on(at, facing, 1) * 0.4 + room_light(facing))
   cover = 0.5 * (1 - exp(-thickness))
   (color * cover + light_of(max(detail.r - 0.3, 0)) * 0.6).with_alpha(cover)
 }

@@ -66,9 +66,9 @@ pub fn ash_at(stage: Stage, depths: [F32], at: Vec2) -> Rgba? {
   normal = vec3(slope * 0.6, bump * 2.5 - height * 1.1, 0.7).normalize_or_zero()
   color =
     rgb(0.5, 0.5, 0.48) * ((0.45 + lumps * 0.4 + noise(at * 5) * 0.2) * (0.45 + height * 0.65))
-  (color * (stage.firelight_on(at, normal, 0.1) * 0.45 + room_light(normal))).with_alpha(
-    smoothstep(-0.5, 0.6, inside) * saturate(depth * 2.5)
-  )
+  (
+    color * (stage.firelight_on(at, normal, 0.3) * 0.7 + room_light(normal) * rgb(1.3, 1.2, 0.98))
+  ).with_alpha(smoothstep(-0.5, 0.6, inside) * saturate(depth * 2.5))
 }
 
 fn depth_at(depths: [F32], x: F32) -> F32 {

@@ -40,7 +40,10 @@ pub fn Painter.draw(edit self, canvas: HTMLCanvasElement, world: World, seconds:
   scene = frame.render_to_texture(frame.width, frame.height, transparent, (edit pass) => {
     pass.camera = view
     pass.fill(pixel => wall.color_at(stage, pixel))
-    if world.shows_air { paint(edit pass, flames.quad, :premultiplied, at => currents.color_at(stage, maps, at)) }
+    if world.shows_air {
+      paint(edit pass, flames.quad, :premultiplied, at => currents.color_at(stage, maps, at))
+    }
+
     draw_firebox(edit pass, stage, hearth, detail)
     specks.draw(edit pass, stage, world.sparks.all)
 

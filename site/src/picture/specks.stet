@@ -16,7 +16,7 @@ pub fn draw(edit pass: g.RenderPass, stage: Stage, sparks: [Spark]) {
     life: F32(spark.seconds_left),
   })
 
-  radius = 0.07 + stage.pixel
+  radius = 0.03 + stage.pixel
   pass.draw_quads(
     gpu.Buffer.of(streaks),
     :add,

@@ -20,7 +20,7 @@ Slice is vector
 
 fn Skin.of(section: Section, half: Fuel, side: F64) -> Skin {
   Skin {
-    edge: F32(section.bend + side * max(section.thickness(half), 0.12)),
+    edge: F32(section.bend + side * max(section.thickness(half), 0.2)),
     charred: F32(1.0 - F64(half.wood) * 2.0 / F64(section.laid)),
     ash: F32(section.ash_coat(half)),
     heat: F32(half.heat),
@@ -115,7 +115,7 @@ fn Timber.color_at(self, stage: Stage, slices: [Slice], at: Vec2) -> Rgba? {
   ash = smoothstep(
     0.35,
     0.8,
-    spot.skin.ash * (0.35 + spot.skin.charred * 0.5) + (mottle + plate.shade * 0.4 - 0.75) * 0.7,
+    spot.skin.ash * (0.35 + spot.skin.charred * 0.5) + (mottle + plate.shade * 0.25 - 0.66) * 1.1,
   ) * char
 
   scorched =
@@ -134,9 +134,9 @@ fn Timber.color_at(self, stage: Stage, slices: [Slice], at: Vec2) -> Rgba? {
 fn Spot.glowing_heat(self, time: F32, plate: patterns.Tile, crack: F32) -> F32 {
   breath = noise(@on_wood * 0.3 + vec2(time * 0.35, sin(time * 0.6)))
     + noise(@on_wood * 1.4 - time * 0.8) * 0.4
-  crust = (430 - @skin.charred.powi(3) * 190)
+  crust = (470 - @skin.charred.powi(3) * 175)
     * (0.45 + smoothstep(0, 0.3, plate.edge) * 0.4 + plate.shade * 0.25)
-  dimming = crust * (1 - crack) * (0.35 + @normal.z * 0.75) + (1.05 - breath) * 330 + @normal.z * 70
+  dimming = crust * (1 - crack) * (0.35 + @normal.z * 0.75) + (1.0 - breath) * 430 + @normal.z * 70
 
   // An ember that's dying down stays hot at the bottom of its cracks.
   inner = @skin.heat + smoothstep(280, 340, @skin.heat) * smoothstep(800, 400, @skin.heat) * 220

@@ -148,5 +148,6 @@ pub fn match_flame_at(stage: Stage, head: Vec2, at: Vec2) -> Rgba {
   height = (head.y + 0.6 - at.y) / 3.6
   lean = (noise(vec2(stage.time * 5 - height, 0)) - 0.5) * height * 1.2
   width = shading.sqrt(saturate(height)) * saturate(1 - height) * 1.9 + 0.001
-  flames.light_of(saturate(1 - abs(at.x - head.x - lean) / width) * saturate(height * 2.5) * 1.5).opaque()
+  flames.light_of(saturate(1 - abs(at.x - head.x - lean) / width) * saturate(height * 2.5) * 1.5)
+    .opaque()
 }
