@@ -234,3 +234,14 @@ test "wood is drawn where the tongs have carried it" {
   look(tab)
   expect color_of(tab, 38.5, 19.0).g > 60 and color_of(tab, 21.0, 41.0).g < 30
 }
+
+test "the sound is off until it's asked for, and can be turned off again" {
+  set_time_limit(3m)
+  tab = open_fireplace()
+  wait(100ms)
+  for expected in ["false", "true", "false"] {
+    expect tab.attribute("Sound", "aria-pressed") == expected
+    tab.click("Sound")
+    wait(3s)
+  }
+}

@@ -81,6 +81,9 @@ pub view Controls() {
         >
           <Icon name={icons.eye}/>"See air"
         </button>
+        <button class="ghost" aria-pressed={session.has_sound} on.click={session.toggle_sound()}>
+          <Icon name={if session.has_sound { icons.volume_2 } else { icons.volume_x }}/>"Sound"
+        </button>
         <button
           class="ghost"
           data-tip="Clear the grate, and lay a good stack"

@@ -7,6 +7,7 @@ import ./hand { Gesture, Tool }
 import ./hearth { Hearth, step_seconds }
 import ./mood { Mood }
 import ./picture/painter { Painter }
+import ./sound { Sound }
 import ./tally { Grams }
 import ./world { World }
 
@@ -23,8 +24,10 @@ pub var reading: Reading? = none
 pub var tool = Tool.poker
 pub var damper_percent = 100
 pub var shows_air = false
+pub var has_sound = false
 
 var screen: HTMLCanvasElement? = none
+var speaker: Sound? = none
 var gpus_found = 0
 var requests: List<Request> = []
 
@@ -36,6 +39,11 @@ pub fn make(gesture: Gesture) {
 }
 
 pub fn toggle_air() { @shows_air = not @shows_air }
+
+pub fn toggle_sound() {
+  if @speaker is none { @speaker = Sound.start() }
+  @has_sound = not @has_sound and @speaker is not none
+}
 
 pub fn set_damper(percent: Int) {
   @damper_percent = percent
@@ -85,13 +93,10 @@ task play {
       painters_gpu = @gpus_found
     }
 
-    for request in replace(edit @requests, []) { carry_out(request, edit world) }
-    world.shows_air = @shows_air
     unspent += seconds
-    while unspent >= step_seconds {
-      world.step()
-      unspent -= step_seconds
-    }
+    steps = (unspent / step_seconds).to_int_clamped()
+    unspent -= F64(steps) * step_seconds
+    advance(edit world, steps)
 
     if now >= next_reading {
       @reading = reading_of(world)
@@ -100,6 +105,18 @@ task play {
 
     graphics.resize_to_display(canvas, most_pixels: 2_200_000)
     painter.draw(canvas, world, F32(seconds))
+  }
+}
+
+fn advance(edit world: World, steps: Int) {
+  for request in replace(edit @requests, []) { carry_out(request, edit world) }
+  world.shows_air = @shows_air
+
+  thrown_before = world.sparks.thrown
+  for _ in 0..steps { world.step() }
+  if @has_sound and @speaker is some(playing) {
+    flames = world.hearth.fire.air.flames.sum()
+    playing.play(flames, world.hearth.bellows.blast(), world.sparks.thrown - thrown_before)
   }
 }
 
