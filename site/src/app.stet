@@ -4,15 +4,40 @@ import shading
 import widgets/shortcuts
 import widgets/tooltips
 import ./controls { Controls }
+import ./firebox { Point, point }
+import ./hand
 import ./ledger { Ledger }
 import ./picture/stage
 import ./session
+
+var hand_at = point(firebox.middle, 20.0)
 
 fn follow(event: PointerEvent) {
   (width, height) = (max(event.width, 1.0), max(event.height, 1.0))
   camera = stage.view_for(F32(width / height))
   at = camera.top_left + shading.vec2(F32(event.x / width), F32(event.y / height)) * camera.size
-  session.make(:move(at.to_f64()))
+  move_to(at.to_f64())
+}
+
+fn move_to(at: Point) {
+  @hand_at = at
+  session.make(:move(at))
+}
+
+// The arrow keys move the hand, and the space bar is its button.
+fn steer(event: KeyEvent) {
+  step = match event.key {
+    "ArrowLeft" => point(-2.0, 0.0)
+    "ArrowRight" => point(2.0, 0.0)
+    "ArrowUp" => point(0.0, -2.0)
+    "ArrowDown" => point(0.0, 2.0)
+    " " => point(0.0, 0.0)
+    else => return
+  }
+
+  event.prevent_default()
+  move_to(hand.within_reach(@hand_at + step))
+  if event.key == " " and not event.repeat { session.make(:press) }
 }
 
 view Page() {
@@ -25,8 +50,9 @@ view Page() {
     }
   >
     <canvas
-      role="img"
-      aria-label="A wood fire in a stone fireplace"
+      role="application"
+      aria-label="A wood fire in a stone fireplace. The arrow keys move the tool, and the space bar uses it."
+      tabindex="0"
       on.mount={session.show_on(element)}
       on.pointerdown={
         follow(event)
@@ -36,6 +62,9 @@ view Page() {
       on.pointerup={session.make(:release)}
       on.pointercancel={session.make(:leave)}
       on.pointerleave={session.make(:leave)}
+      on.keydown={steer(event)}
+      on.keyup={if event.key == " " { session.make(:release) }}
+      on.blur={session.make(:leave)}
     ></canvas>
     <header>
       <h1>"Logs Settling in the Grate"</h1>

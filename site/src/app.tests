@@ -245,3 +245,17 @@ test "the sound is off until it's asked for, and can be turned off again" {
     wait(3s)
   }
 }
+
+test "wood can be laid with the keyboard alone" {
+  set_time_limit(3m)
+  tab = open_fireplace()
+  wait(100ms)
+  tab.click("Sweep")
+  tab.press("4")
+  for _ in 0..5 { tab.press_in(css("canvas"), "left") }
+  tab.press("space")
+  wait(2s)
+  look(tab)
+  expect ledger_of(tab)[4] > 200
+  expect color_of(tab, 21.3, 40.5).g > 50 and color_of(tab, 34.0, 40.5).g < 30
+}

@@ -47,7 +47,8 @@ pub fn Hand.make(edit self, gesture: Gesture, edit hearth: Hearth) {
   }
 }
 
-fn within_reach(at: Point) -> Point {
+// The nearest place in the firebox that a tool can get to.
+pub fn within_reach(at: Point) -> Point {
   at.max(point(firebox.left + 1.2, 6.0)).min(point(firebox.right - 1.2, firebox.floor - 1.2))
 }
 
