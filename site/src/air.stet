@@ -97,19 +97,31 @@ pub fn Air.freshen(edit self, at: CellIndex, share: F64) {
   @escaped += cell.gas.take_share(share * 0.5).mass()
 }
 
+spec fn could_flame(cell: Cell) -> Bool {
+  cell.gas.fuel > 0 and cell.oxygen > 0 and cell.heat >= gas.ignition_heat
+}
+
 // Burns whatever gas has found both heat and oxygen, and lets each cell cool.
 pub fn Air.burn(edit self, seconds: F64) {
   claim @mass() == old @mass()
+  claim every at in 0..cell_count {
+    could_flame((old @cells)[at]) or (@flames[at] == 0.0 and @cells[at].gas == (old @cells)[at].gas)
+  }
 
   for at in 0..cell_count {
     invariant @mass() == old @mass()
+    invariant every later in at..cell_count { identical(@cells[later], (old @cells)[later]) }
+    invariant every done in 0..at {
+      could_flame((old @cells)[done])
+        or (@flames[done] == 0.0 and @cells[done].gas == (old @cells)[done].gas)
+    }
 
     edit cell = @cells[at]
     burned = cell.burn(gas.share_of(min(cell.gas.fuel, cell.oxygen), mixing_rate * seconds))
     used = F64(burned) / F64(fresh_oxygen)
     warmth = cell.heat - room_heat
     cell.heat += used * flame_heat - warmth * (0.3 + warmth * 0.0018) * seconds
-    @flames[at] = used / seconds
+    @flames[at] = if burned > 0 { used / seconds } else { 0.0 }
   }
 }
 

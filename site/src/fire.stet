@@ -4,7 +4,7 @@ import ./air { Air }
 import ./ash { Bed }
 import ./body { Body, Pose }
 import ./draft { Draft }
-import ./firebox { CellIndex, cell_at }
+import ./firebox { CellIndex, Point, cell_at, point }
 import ./gas { Mass }
 import ./heating { Weather }
 import ./piece { Piece, Section, Side }
@@ -51,10 +51,16 @@ pub fn Fire.freshen(edit self, cell: CellIndex, share: F64) { @air.freshen(cell,
 
 // Lets the wood, the flames and the air act on each other for one tick.
 pub fn Fire.burn(edit self, draft: Draft, tick: Int, seconds: F64) {
+  // Burning thins the pieces, but never parts them.
+  claim @pieces.size == old @pieces.size
+  claim every k, piece in old @pieces { @pieces[k].sections.size == piece.sections.size }
+
   radiance = @radiance(tick)
   weather = Weather { draft, radiance, tick, seconds }
   for at in 0..@pieces.size {
     invariant @supplied == @pieces.sum(Piece.mass) + @air.mass() + @bed.mass()
+    invariant @pieces.size == old @pieces.size
+    invariant every k, piece in old @pieces { @pieces[k].sections.size == piece.sections.size }
 
     heating.expose(edit @pieces[at], edit @air, edit @bed, weather)
     heating.conduct(edit @pieces[at].sections, seconds)
@@ -82,13 +88,22 @@ fn Fire.radiance(self, tick: Int) -> Radiance {
 }
 
 // Breaks each piece that gives way, and returns where the breaks were.
-pub fn Fire.break_weak_pieces(edit self) -> List<firebox.Point> {
-  var breaks = List<firebox.Point>()
+pub fn Fire.break_weak_pieces(edit self) -> List<Point> {
+  claim every k, piece in old @pieces {
+    piece.sections.any(Section.is_weak) or identical(@pieces[k], piece)
+  }
+
+  var breaks = List<Point>()
   for k in 0..@pieces.size {
+    invariant @pieces.size >= old @pieces.size
+    invariant every other, piece in old @pieces {
+      (other < k and piece.sections.any(Section.is_weak)) or identical(@pieces[other], piece)
+    }
+
     invariant @pieces.sum(Piece.mass) == old @pieces.sum(Piece.mass)
 
     at = @pieces[k].breaking_point() else continue
-    breaks.push(@pieces[k].pose.to_world(firebox.point(@pieces[k].along(at), 0.0)))
+    breaks.push(@pieces[k].pose.to_world(point(@pieces[k].along(at), 0.0)))
     right = @pieces[k].break_at(at, @next_id)
     @pieces.push(right)
     @next_id += 1
@@ -99,7 +114,11 @@ pub fn Fire.break_weak_pieces(edit self) -> List<firebox.Point> {
 
 // A coal that has burned right out falls into the bed as ash.
 pub fn Fire.drop_spent_coals(edit self) {
+  // No wood or charcoal is turned to ash without being burned.
+  claim @pieces.sum(Piece.sound) == old @pieces.sum(Piece.sound)
+
   for at in reverse 0..@pieces.size {
+    invariant @pieces.sum(Piece.sound) == old @pieces.sum(Piece.sound)
     invariant @supplied == @pieces.sum(Piece.mass) + @air.mass() + @bed.mass()
 
     if not @pieces[at].is_spent() { continue }

@@ -29,7 +29,9 @@ pub fn Fuel.sound(self) -> Int { @wood + @charcoal }
 // Boils off up to `most` of the water into the cell, and returns how much.
 pub fn Fuel.dry(edit self, edit cell: Cell, most: Mass) -> Mass {
   claim result == (if old @heat >= boiling_heat { min(most, old @water) } else { 0 })
-  claim @water == old @water - result and @sound() == old @sound()
+  claim @water == old @water - result
+  claim @wood == old @wood and @charcoal == old @charcoal and @ash == old @ash
+  claim cell.gas.smoke == old cell.gas.smoke and cell.oxygen == old cell.oxygen
   claim @mass() + cell.mass() == old @mass() + old cell.mass()
 
   if not (@heat >= boiling_heat) { return 0 }
@@ -45,7 +47,7 @@ pub fn Fuel.char(edit self, edit cell: Cell, most: Mass) -> Mass {
   spec is_ready = old @water == 0 and old @heat >= charring_heat
 
   claim result == (if is_ready { min(most, old @wood) } else { 0 })
-  claim @wood == old @wood - result and @charcoal >= old @charcoal
+  claim @wood == old @wood - result and @charcoal >= old @charcoal and @ash == old @ash
   claim cell.gas.smoke == old cell.gas.smoke and cell.oxygen == old cell.oxygen
   claim @mass() + cell.mass() == old @mass() + old cell.mass()
 

@@ -101,7 +101,11 @@ fn Exposure.shedding(self, jolt: F64) -> F64 {
 }
 
 fn expose_half(edit half: Fuel, edit cell: Cell, exposure: Exposure) {
+  spec can_burn = old half.heat >= fuel.glowing_heat and old cell.oxygen > 0
+
   claim half.mass() + cell.mass() == old half.mass() + old cell.mass()
+  claim can_burn or (half.ash == old half.ash and cell.gas.smoke == old cell.gas.smoke)
+  claim can_burn or half.charcoal >= old half.charcoal
 
   dried = half.dry(edit cell, exposure.amount(drying_rate * ramp(100.0, 240.0, half.heat)))
   charred = half.char(edit cell, exposure.amount(charring_rate * gassing(half)))

@@ -75,6 +75,8 @@ pub fn Piece.new(id: Int, cut: Cut, take sections: List<Section>, pose: Pose) ->
 
 pub spec fn Piece.mass(self) -> Int { @sections.sum(Section.mass) }
 
+pub spec fn Piece.sound(self) -> Int { @sections.sum(Section.sound) }
+
 // Whether there's nothing left of it but ash.
 pub fn Piece.is_spent(self) -> Bool {
   @sections.all(section => section.mass() == section.upper.ash + section.lower.ash)
@@ -131,7 +133,7 @@ fn Piece.gives_way(self, at: Int) -> Bool {
 // returned, with the given id.
 pub fn Piece.break_at(edit self, at: Int, id: Int) -> Piece {
   proved require 0 <= at < @sections.size and @sections.size > 1
-  proved require @sections[at].is_weak()
+  proved require @sections[at].sound() * 4 < @sections[at].laid
   claim identical(@sections + result.sections, old @sections)
   claim @sections.size == at or @sections.size == at + 1
   claim @mass() + result.mass() == old @mass()
