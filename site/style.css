@@ -48,9 +48,9 @@ footer { inset: auto 0.4rem 0.6rem; display: grid; justify-items: center; gap: 0
   .group button { min-width: 0; width: 13vw; padding-inline: 0; }
 }
 
-/* In a short one, the tools have to fit on the hearthstone. */
-@media (max-height: 30rem) {
-  .hint, h1 { display: none; }
+/* In a small one, the tools have to fit on the hearthstone in one row. */
+@media (max-height: 30rem) { .hint, h1 { display: none; } }
+@media (max-height: 30rem), (max-width: 52rem) and (orientation: landscape) {
   footer { bottom: 0.2rem; }
   .group button, .group label { min-width: 2.4rem; font-size: 0; gap: 0; }
 }

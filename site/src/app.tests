@@ -259,3 +259,29 @@ test "wood can be laid with the keyboard alone" {
   expect ledger_of(tab)[4] > 200
   expect color_of(tab, 21.3, 40.5).g > 50 and color_of(tab, 34.0, 40.5).g < 30
 }
+
+// How many pixels of a row are far redder than the ones a little to each side.
+fn specks_across(tab: BrowserTab, y: F64) -> Int {
+  reds = List.filled_by(210, k => color_of(tab, 18.0 + F64(k) / 7.0, y).r)
+  var count = 0
+  for k in 3..reds.size - 3 {
+    if reds[k] > max(reds[k - 3], reds[k + 3]) + 50 { count += 1 }
+  }
+
+  count
+}
+
+test "a jab at the embers throws sparks into the dark" {
+  set_time_limit(8m)
+  tab = open_fireplace()
+  wait(70s)
+  tab.type("Damper", "0")
+  wait(5s)
+  glance(tab)
+  before = specks_across(tab, 21.5)
+  click_at(tab, 31.0, 35.5)
+  point_to(tab, 75.0, 30.0)
+  wait(300ms)
+  glance(tab)
+  expect specks_across(tab, 21.5) > before
+}

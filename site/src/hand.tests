@@ -1,4 +1,4 @@
-import ./hearth { run_for }
+import ./hearth { burning, run_for }
 
 fn perform(edit hearth: Hearth, gestures: [Gesture]) {
   var hand = Hand()
@@ -69,4 +69,36 @@ test "changing tools stops the bellows" {
   perform(edit hearth, [:choose(:bellows), :move(point(20.0, 45.0)), :press, :choose(:poker)])
   run_for(edit hearth, 1)
   expect hearth.bellows.stroke == 1.0
+}
+
+type Deed = use(tool: Tool, from: (u8, u8), to: (u8, u8)) | slide_damper(u8)
+
+// These reach well past the firebox on every side.
+fn place_of(pair: (u8, u8)) -> Point { point(F64(pair.0 % 100) - 17.0, F64(pair.1 % 80) - 10.0) }
+
+test "whatever the hand does, the wood stays in the fireplace at a sane heat" (deeds: [Deed; 6]) {
+  set_time_limit(3m)
+  var hearth = burning(2), hand = Hand()
+  for deed in deeds {
+    match deed {
+      :slide_damper(opening) => hearth.set_damper(F64(opening) / 255.0)
+      :use(tool, from, to) => {
+        for gesture in [
+          Gesture.choose(tool),
+          :move(place_of(from)),
+          :press,
+          :move(place_of(to)),
+          :release,
+        ] {
+          hand.make(gesture, edit hearth)
+          for _ in 0..6 { hearth.step() }
+        }
+      }
+    }
+  }
+
+  for piece in hearth.fire.pieces {
+    expect 0.0 < piece.pose.at.x < firebox.right and piece.pose.at.y < firebox.floor
+    expect piece.sections.all(section => 15.0 < section.lower.heat < 1500.0)
+  }
 }

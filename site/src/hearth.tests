@@ -107,3 +107,29 @@ test "a match goes out at once in a smothered firebox" {
   hearth.step()
   expect hearth.lit_match is none
 }
+
+test "a jab breaks a charred log, and embers light the kindling that's laid on them" {
+  set_time_limit(10m)
+  var embers = burning(210)
+  longest = embers.fire.pieces.max_by(piece => piece.sections.size) else panic("there are logs")
+  var jabbed = copy embers
+  jabbed.thrust_poker(longest.pose.at)
+  jabbed.let_go()
+  for _ in 0..2 {
+    jabbed.step()
+    embers.step()
+  }
+
+  expect sections_of(embers, longest.id) == longest.sections.size
+  expect sections_of(jabbed, longest.id) < longest.sections.size
+
+  run_for(edit embers, 90)
+  expect Mood.of(embers.fire) == :glowing
+  for x in [25.0, 41.0] { expect embers.lay(:kindling, Pose { at: point(x, 45.0) }) }
+  run_for(edit embers, 10)
+  expect flames_in(embers) > 30.0
+}
+
+fn sections_of(hearth: Hearth, id: Int) -> Int {
+  hearth.fire.pieces.first_where(piece => piece.id == id)?.sections.size else 0
+}
