@@ -1,7 +1,7 @@
 // How the air moves. Hot air rises and leaves by the flue, and since air can't be squeezed, that
 // pulls room air in at the foot of each wall and through whatever gaps it can find.
-import ./body { Body }
-import ./firebox { CellIndex, Column, Point, Row, cell_count, columns, index, point, rows }
+import ./body { Body, Disc }
+import ./firebox { CellIndex, Column, Point, Row, cell_at, cell_count, columns, index, point, rows }
 
 const vent_rows = 20
 const flue_from = 12
@@ -133,18 +133,16 @@ fn Draft.relax_pressure(edit self) {
 // Air can pass in front of a body and behind it, but much more slowly than through a gap.
 pub fn Draft.obstruct(edit self, bodies: [Body], seconds: F64) {
   for body in bodies {
-    for disc in body.discs() {
-      (center, radius) = (disc.center, disc.radius)
-      for y in (center.y - radius).to_int_clamped(1, rows - 2)..=(center.y + radius).to_int_clamped(
-        1,
-        rows - 2,
-      ) {
-        for x in (center.x - radius).to_int_clamped(1, columns - 2)..=(center.x
-            + radius).to_int_clamped(1, columns - 2) {
-          depth = radius + 0.3 - (firebox.center_of(x, y) - center).length()
-          @slow(index(x, y), depth.clamp(0.0, 1.0) * drag * seconds)
-        }
-      }
+    for disc in body.discs() { @slow_within(disc, drag * seconds) }
+  }
+}
+
+fn Draft.slow_within(edit self, disc: Disc, share: F64) {
+  (low, high) = (cell_at(disc.center - disc.radius), cell_at(disc.center + disc.radius))
+  for y in low / columns..=high / columns {
+    for x in low % columns..=high % columns {
+      depth = disc.radius + 0.3 - (firebox.center_of(x, y) - disc.center).length()
+      @slow(index(x, y), depth.clamp(0.0, 1.0) * share)
     }
   }
 }

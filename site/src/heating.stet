@@ -7,7 +7,7 @@ import ./draft { Draft }
 import ./firebox { CellIndex, Point, cell_at, point, ramp }
 import ./fuel { Fuel }
 import ./gas { Cell, Mass }
-import ./piece { Piece, Section, Side }
+import ./piece { Piece, Section, Side, section_length }
 import ./radiance { Radiance, glow_of }
 
 // The fastest that each change goes, in micrograms.
@@ -44,11 +44,9 @@ pub fn surface_of(piece: Piece, axis: Point, at: Int, side: Side, tick: Int) -> 
   Surface {
     at: piece.pose.at + (center + outward * (thickness + 0.3)).rotate(axis),
     outward: outward.rotate(axis),
-    area: if piece.cut == :round { section.radius * 1.7 } else { piece_area },
+    area: if piece.cut == :round { section.radius * 1.7 } else { section_length },
   }
 }
-
-const piece_area = piece.section_length
 
 // All that acts on the wood in one tick, besides the air in its own cells.
 pub data Weather { draft: read Draft, radiance: read Radiance, tick: Int, seconds: F64 }

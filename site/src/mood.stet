@@ -2,6 +2,7 @@
 import ./fire { Fire }
 import ./fuel { glowing_heat }
 import ./gas { Cell }
+import ./piece { Section }
 
 pub table Mood | words: Str {
   empty        | "The grate is empty. Lay some kindling, with logs over it."
@@ -13,18 +14,22 @@ pub table Mood | words: Str {
   spent        | "It has burned down to ash."
 }
 
-pub fn Mood.of(fire: Fire) -> Mood {
-  if fire.pieces.is_empty() {
-    return if fire.supplied == 0 { :empty } else { :spent }
-  }
+// Less than this, in micrograms, is only crumbs.
+const crumbs = 20_000_000
+
+// Flames flicker, so a mood is easier to keep than to enter. `was` is the last one.
+pub fn Mood.of(fire: Fire, was: Mood = :cold) -> Mood {
+  if fire.supplied == 0 { return :empty }
 
   flames = fire.air.flames.sum()
-  if flames > 400.0 { return :blazing }
+  if flames > (if was == :blazing { 280.0 } else { 400.0 }) { return :blazing }
   is_stale = fire.air.cells.sum(Cell.freshness) < F64(fire.air.cells.size) * 0.3
   is_alight = fire.pieces.any(piece => {
     piece.sections.any(section => max(section.upper.heat, section.lower.heat) >= glowing_heat)
   })
 
   if is_alight and is_stale { return :smothered }
-  if flames > 15.0 { :burning } else if is_alight { :glowing } else { :cold }
+  if flames > (if was == :burning { 5.0 } else { 15.0 }) { return :burning }
+  if is_alight { return :glowing }
+  if fire.pieces.sum(piece => piece.sections.sum(Section.sound)) < crumbs { :spent } else { :cold }
 }

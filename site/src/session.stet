@@ -35,6 +35,8 @@ pub fn show_on(canvas: HTMLCanvasElement) { @screen = canvas }
 
 pub fn make(gesture: Gesture) {
   if gesture is :choose(chosen) { @tool = chosen }
+  
+  // With no GPU there are no frames, and the pointer's moves would pile up.
   if @has_gpu == true or gesture is not :move(_) { @requests.push(:gesture(gesture)) }
 }
 
@@ -132,7 +134,7 @@ fn carry_out(request: Request, edit world: World) {
 fn reading_of(world: World) -> Reading {
   fire = world.hearth.fire
   Reading {
-    mood: Mood.of(fire),
+    mood: Mood.of(fire, was: @reading?.mood else :cold),
     grams: Grams.of(fire),
     finds_no_room: world.hand.finds_no_room(world.hearth),
   }
