@@ -31,14 +31,19 @@ pub fn Air.new() -> Air {
 // All the gas that the wood has given off, wherever it is now.
 pub spec fn Air.mass(self) -> Int { @cells.sum(Cell.mass) + @escaped }
 
+// Only burning makes smoke, so whatever else changes the air claims to add none.
+spec fn smoke_in(cell: Cell) -> Int { cell.gas.smoke }
+
 // Moves everything along with the draft. Heat and oxygen are fetched from upwind, which is smooth.
 // Gas is handed on downwind, so that none can be lost or made.
 pub fn Air.drift(edit self, draft: Draft, seconds: F64) {
   claim @mass() == old @mass()
+  claim @cells.sum(smoke_in) <= old @cells.sum(smoke_in)
 
   var next: Cells = List.filled_by(cell_count, at => @fetch_from_upwind(at, draft, seconds))
   for at, cell in @cells {
     invariant next.sum(Cell.mass) == @cells[..at].sum(Cell.mass)
+    invariant next.sum(smoke_in) == @cells[..at].sum(smoke_in)
 
     if cell.mass() == 0 { continue }
     spread(edit next, cell.gas, draft.trace(at % columns, at / columns, seconds))
@@ -66,6 +71,7 @@ fn Air.fetch_from_upwind(self, at: CellIndex, draft: Draft, seconds: F64) -> Cel
 // Shares some gas among the four cells of a patch.
 fn spread(edit cells: Cells, gas: Gas, patch: Patch) {
   claim cells.sum(Cell.mass) == old cells.sum(Cell.mass) + gas.mass()
+  claim cells.sum(smoke_in) == old cells.sum(smoke_in) + gas.smoke
 
   var above = copy gas
   var below = above.take_share(patch.down)
@@ -78,9 +84,11 @@ fn spread(edit cells: Cells, gas: Gas, patch: Patch) {
 // Gas that has reached the room or the chimney doesn't come back.
 fn Air.let_out(edit self) {
   claim @mass() == old @mass()
+  claim @cells.sum(smoke_in) <= old @cells.sum(smoke_in)
 
   for at in 0..cell_count {
     invariant @mass() == old @mass()
+    invariant @cells.sum(smoke_in) <= old @cells.sum(smoke_in)
 
     if firebox.is_inside(at) { continue }
     @escaped += @cells[at].mass()
@@ -91,6 +99,7 @@ fn Air.let_out(edit self) {
 // A puff of room air makes up a share of a cell's oxygen, and drives out some of its gas.
 pub fn Air.freshen(edit self, at: CellIndex, share: F64) {
   claim @mass() == old @mass()
+  claim @cells.sum(smoke_in) <= old @cells.sum(smoke_in)
 
   edit cell = @cells[at]
   cell.oxygen += gas.share_of(max(fresh_oxygen - cell.oxygen, 0), share)

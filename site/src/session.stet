@@ -35,7 +35,7 @@ pub fn show_on(canvas: HTMLCanvasElement) { @screen = canvas }
 
 pub fn make(gesture: Gesture) {
   if gesture is :choose(chosen) { @tool = chosen }
-  
+
   // With no GPU there are no frames, and the pointer's moves would pile up.
   if @has_gpu == true or gesture is not :move(_) { @requests.push(:gesture(gesture)) }
 }
