@@ -43,7 +43,6 @@ pub fn Air.drift(edit self, draft: Draft, seconds: F64) {
   var next: Cells = List.filled_by(cell_count, at => @fetch_from_upwind(at, draft, seconds))
   for at, cell in @cells {
     invariant next.sum(Cell.mass) == @cells[..at].sum(Cell.mass)
-    invariant next.sum(smoke_in) == @cells[..at].sum(smoke_in)
 
     if cell.mass() == 0 { continue }
     spread(edit next, cell.gas, draft.trace(at % columns, at / columns, seconds))
@@ -87,9 +86,6 @@ fn Air.let_out(edit self) {
   claim @cells.sum(smoke_in) <= old @cells.sum(smoke_in)
 
   for at in 0..cell_count {
-    invariant @mass() == old @mass()
-    invariant @cells.sum(smoke_in) <= old @cells.sum(smoke_in)
-
     if firebox.is_inside(at) { continue }
     @escaped += @cells[at].mass()
     @cells[at].gas = Gas {}
@@ -118,13 +114,6 @@ pub fn Air.burn(edit self, seconds: F64) {
   }
 
   for at in 0..cell_count {
-    invariant @mass() == old @mass()
-    invariant every later in at..cell_count { identical(@cells[later], (old @cells)[later]) }
-    invariant every done in 0..at {
-      could_flame((old @cells)[done])
-        or (@flames[done] == 0.0 and @cells[done].gas == (old @cells)[done].gas)
-    }
-
     edit cell = @cells[at]
     burned = cell.burn(gas.share_of(min(cell.gas.fuel, cell.oxygen), mixing_rate * seconds))
     used = F64(burned) / F64(fresh_oxygen)

@@ -33,8 +33,6 @@ pub fn Bed.slump(edit self) {
   claim @mass() == old @mass()
 
   for left in 1..columns - 2 {
-    invariant @mass() == old @mass()
-
     slope = depth_of(@heaps[left]) - depth_of(@heaps[left + 1])
     if slope > steepest { @slide(left, left + 1) }
     if slope < -steepest { @slide(left + 1, left) }

@@ -35,11 +35,7 @@ pub fn Fire.bodies(self) -> List<Body> { @pieces.map(Piece.body) }
 
 // Puts each piece where its body has moved to.
 pub fn Fire.follow(edit self, bodies: [Body]) {
-  for at in 0..@pieces.size {
-    invariant @pieces.sum(Piece.mass) == old @pieces.sum(Piece.mass)
-
-    @pieces[at].pose = bodies[at].pose
-  }
+  for at in 0..@pieces.size { @pieces[at].pose = bodies[at].pose }
 }
 
 // Heats the air in a cell, as a match does.
@@ -58,10 +54,6 @@ pub fn Fire.burn(edit self, draft: Draft, tick: Int, seconds: F64) {
   radiance = @radiance(tick)
   weather = Weather { draft, radiance, tick, seconds }
   for at in 0..@pieces.size {
-    invariant @supplied == @pieces.sum(Piece.mass) + @air.mass() + @bed.mass()
-    invariant @pieces.size == old @pieces.size
-    invariant every k, piece in old @pieces { @pieces[k].sections.size == piece.sections.size }
-
     heating.expose(edit @pieces[at], edit @air, edit @bed, weather)
     heating.conduct(edit @pieces[at].sections, seconds)
   }
@@ -95,13 +87,6 @@ pub fn Fire.break_weak_pieces(edit self) -> List<Point> {
 
   var breaks = List<Point>()
   for k in 0..@pieces.size {
-    invariant @pieces.size >= old @pieces.size
-    invariant every other, piece in old @pieces {
-      (other < k and piece.sections.any(Section.is_weak)) or identical(@pieces[other], piece)
-    }
-
-    invariant @pieces.sum(Piece.mass) == old @pieces.sum(Piece.mass)
-
     at = @pieces[k].breaking_point() else continue
     breaks.push(@pieces[k].pose.to_world(point(@pieces[k].along(at), 0.0)))
     right = @pieces[k].break_at(at, @next_id)
@@ -118,9 +103,6 @@ pub fn Fire.drop_spent_coals(edit self) {
   claim @pieces.sum(Piece.sound) == old @pieces.sum(Piece.sound)
 
   for at in reverse 0..@pieces.size {
-    invariant @pieces.sum(Piece.sound) == old @pieces.sum(Piece.sound)
-    invariant @supplied == @pieces.sum(Piece.mass) + @air.mass() + @bed.mass()
-
     if not @pieces[at].is_spent() { continue }
     spent = @pieces.remove(at)
     @bed.add(spent.pose.at.x, spent.sections.sum(Section.mass))

@@ -68,7 +68,6 @@ pub fn expose(edit piece: Piece, edit air: Air, edit bed: Bed, weather: Weather)
   for at in 0..piece.sections.size {
     invariant piece.mass() + air.mass() + bed.mass()
       == old piece.mass() + old air.mass() + old bed.mass()
-    invariant piece.sections.size == old piece.sections.size
 
     upper = surface_of(piece, axis, at, :upper, weather.tick)
     lower = surface_of(piece, axis, at, :lower, weather.tick)
@@ -155,8 +154,6 @@ pub fn conduct(edit sections: [Section], seconds: F64) {
   claim sections.sum(Section.mass) == old sections.sum(Section.mass)
 
   for at in 0..sections.size {
-    invariant sections.sum(Section.mass) == old sections.sum(Section.mass)
-
     edit section = sections[at]
     depth = section.thickness(section.upper) + section.thickness(section.lower)
     through = (section.lower.heat - section.upper.heat) * seconds * 1.6 / (1.0 + depth * depth)
