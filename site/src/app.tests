@@ -285,3 +285,13 @@ test "a jab at the embers throws sparks into the dark" {
   glance(tab)
   expect specks_across(tab, 21.5) > before
 }
+
+test "the grate's horns stand dark against the bricks" {
+  set_time_limit(3m)
+  tab = open_fireplace()
+  look(tab)
+  for x in [8.1, 57.9] {
+    (iron, brick) = (color_of(tab, x, 39.4), color_of(tab, x, 37.0))
+    expect brick.r - brick.b > (iron.r - iron.b) * 2
+  }
+}
