@@ -260,12 +260,13 @@ test "wood can be laid with the keyboard alone" {
   expect color_of(tab, 21.3, 40.5).g > 50 and color_of(tab, 34.0, 40.5).g < 30
 }
 
-// How many pixels of a row are far redder than the ones a little to each side.
-fn specks_across(tab: BrowserTab, y: F64) -> Int {
-  reds = List.filled_by(210, k => color_of(tab, 18.0 + F64(k) / 7.0, y).r)
+// How many pixels are yellow, in the dark just above the low end of the top log.
+fn specks_above_the_log(tab: BrowserTab) -> Int {
   var count = 0
-  for k in 3..reds.size - 3 {
-    if reds[k] > max(reds[k - 3], reds[k + 3]) + 50 { count += 1 }
+  for y in [20.0, 21.0, 22.0] {
+    for k in 0..140 {
+      if color_of(tab, 14.0 + F64(k) / 7.0, y).g > 110 { count += 1 }
+    }
   }
 
   count
@@ -278,12 +279,12 @@ test "a jab at the embers throws sparks into the dark" {
   tab.type("Damper", "0")
   wait(5s)
   glance(tab)
-  before = specks_across(tab, 21.5)
+  expect specks_above_the_log(tab) == 0
   click_at(tab, 31.0, 35.5)
   point_to(tab, 75.0, 30.0)
   wait(300ms)
   glance(tab)
-  expect specks_across(tab, 21.5) > before
+  expect specks_above_the_log(tab) > 0
 }
 
 test "the grate's horns stand dark against the bricks" {
