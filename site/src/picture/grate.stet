@@ -20,7 +20,7 @@ pub fn iron(stage: Stage, at: Vec2, distance: F32, slope: Vec2) -> Rgba {
   color = rgb(0.022, 0.021, 0.023) * (0.5 + noise(at * 2.5))
   light = stage.firelight_on(at, normal, 0.05) * 1.6
     + stage.light_on(at, normal) * 0.3
-    + room_light(normal)
+    + room_light(normal) * 2.6
   (color * light).with_alpha(stage.coverage(distance))
 }
 

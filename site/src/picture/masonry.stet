@@ -84,7 +84,7 @@ fn bricks(at: Vec2, on_wall: Vec2, normal: Vec3, shade: F32) -> Finish {
   )
   bumpy = (normal + Vec3.of(relief(brick, on_wall * 0.9, 0.16) * 0.6, 0)).normalize_or_zero()
   sooty = color.mix(color * 0.015 + rgb(0.004, 0.004, 0.005) * (0.3 + grit), soot)
-  Finish { color: sooty * shade, normal: bumpy, firelit: 1, daylit: 0.55 }
+  Finish { color: sooty * shade, normal: bumpy, firelit: 1, daylit: 1.25 }
 }
 
 // ## The room
@@ -134,7 +134,7 @@ fn stones(at: Vec2) -> Finish {
   rim = exp(-outside_opening(at) * 1.6) * 1.4
   under_beam =
     smoothstep(0, -3.2, at.y) * smoothstep(-9.5, -9, at.y) * smoothstep(46, 44, abs(at.x - middle))
-  Finish { color: color * (1 - under_beam * 0.7), normal, firelit: 0.4 + rim, daylit: 0.36 }
+  Finish { color: color * (1 - under_beam * 0.7), normal, firelit: 0.4 + rim, daylit: 0.46 }
 }
 
 fn beam(at: Vec2) -> Finish {
