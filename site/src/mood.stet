@@ -17,8 +17,20 @@ pub table Mood | words: Str {
 // Less than this, in micrograms, is only crumbs.
 const crumbs = 20_000_000
 
+// Whether at least 50 g of charcoal is hot enough to burn.
+pub spec fn has_enough_embers(fire: Fire) -> Bool {
+  fire.pieces.sum(piece => piece.sections.sum(embers_in)) >= 50_000_000
+}
+
+spec fn embers_in(section: Section) -> Int {
+  (if section.upper.heat >= glowing_heat { section.upper.charcoal } else { 0 })
+    + (if section.lower.heat >= glowing_heat { section.lower.charcoal } else { 0 })
+}
+
 // Flames flicker, so a mood is easier to keep than to enter. `was` is the last one.
 pub fn Mood.of(fire: Fire, was: Mood = :cold) -> Mood {
+  claim if result == :glowing { has_enough_embers(fire) }
+
   if fire.supplied == 0 { return :empty }
 
   flames = fire.air.flames.sum()
