@@ -26,6 +26,9 @@ pub fn Fuel.mass(self) -> Int { @water + @wood + @charcoal + @ash }
 // The material that can bear a load.
 pub fn Fuel.sound(self) -> Int { @wood + @charcoal }
 
+// Its charcoal, if it's at least this hot.
+pub fn Fuel.charcoal_at(self, heat: F64) -> Mass { if @heat >= heat { @charcoal } else { 0 } }
+
 // Boils off up to `most` of the water into the cell, and returns how much.
 pub fn Fuel.dry(edit self, edit cell: Cell, most: Mass) -> Mass {
   claim result == (if old @heat >= boiling_heat { min(most, old @water) } else { 0 })

@@ -9,6 +9,7 @@ pub table Mood | words: Str {
   cold         | "The wood is cold. Put a match to the kindling."
   smothered    | "It's smothered. Work the bellows, or open the damper."
   glowing      | "The embers are glowing. They'd light new wood."
+  dying        | "The last embers are dying. New wood may need a match."
   burning      | "It's burning gently."
   blazing      | "It's blazing."
   spent        | "It has burned down to ash."
@@ -16,6 +17,9 @@ pub table Mood | words: Str {
 
 // Less than this, in micrograms, is only crumbs.
 const crumbs = 20_000_000
+
+// As a rule of thumb, it takes this much hot charcoal to light new wood.
+const enough_embers = 50_000_000
 
 // Whether at least 50 g of charcoal is hot enough to burn.
 pub spec fn has_enough_embers(fire: Fire) -> Bool {
@@ -25,6 +29,13 @@ pub spec fn has_enough_embers(fire: Fire) -> Bool {
 spec fn embers_in(section: Section) -> Int {
   (if section.upper.heat >= glowing_heat { section.upper.charcoal } else { 0 })
     + (if section.lower.heat >= glowing_heat { section.lower.charcoal } else { 0 })
+}
+
+// The mass of the charcoal that's at least this hot.
+fn charcoal_at(fire: Fire, heat: F64) -> Int {
+  fire.pieces.sum(piece => {
+    piece.sections.sum(section => section.upper.charcoal_at(heat) + section.lower.charcoal_at(heat))
+  })
 }
 
 // Flames flicker, so a mood is easier to keep than to enter. `was` is the last one.
@@ -42,6 +53,7 @@ pub fn Mood.of(fire: Fire, was: Mood = :cold) -> Mood {
 
   if is_alight and is_stale { return :smothered }
   if flames > (if was == :burning { 5.0 } else { 15.0 }) { return :burning }
-  if is_alight { return :glowing }
+  if charcoal_at(fire, glowing_heat) >= enough_embers { return :glowing }
+  if is_alight { return :dying }
   if fire.pieces.sum(piece => piece.sections.sum(Section.sound)) < crumbs { :spent } else { :cold }
 }
