@@ -138,6 +138,89 @@ test "the damper smothers the fire, and a new fire opens it again" {
   expect wood == laid and laid > 4000
 }
 
+const smothered = "It's smothered. Work the bellows, or open the damper."
+
+fn line_of(tab: BrowserTab) -> Text { tab.texts(css("header [role=status]")).join("") }
+
+// Adds what the line says at each tenth of a second.
+fn read_for(tab: BrowserTab, time: Duration, edit lines: List<Text>) {
+  for _ in 0..time.ms() / 100 {
+    wait(100ms)
+    lines.push(line_of(tab))
+  }
+}
+
+fn changes_in(lines: [Text]) -> List<Int> {
+  var changes = List<Int>()
+  for at in 1..lines.size {
+    if lines[at] != lines[at - 1] { changes.push(at) }
+  }
+
+  changes
+}
+
+// It's 1:25, the damper was shut at 1:00, and the bellows are at the left end of the kindling.
+fn open_smothered() -> BrowserTab {
+  tab = open_fireplace()
+  wait(60s)
+  tab.type("Damper", "0")
+  wait(25s)
+  tab.click("Bellows")
+  point_to(tab, 22.0, 44.0)
+  expect line_of(tab) == smothered
+  tab
+}
+
+test "the line settles while the bellows are held down, and is smothered again after" {
+  set_time_limit(10m)
+  tab = open_smothered()
+  var held: List<Text> = [line_of(tab)], after = List<Text>()
+  tab.pointer_down()
+  read_for(tab, 20s, edit held)
+  expect changes_in(held).size <= 2
+  expect held[60..].all(line => line == "It's blazing." or line == "It's burning gently.")
+
+  tab.pointer_up()
+  wait(7900ms)
+  read_for(tab, 7100ms, edit after)
+  expect after.all(line => line == smothered)
+}
+
+test "each line stays up for three seconds while the bellows are tapped" {
+  set_time_limit(10m)
+  tab = open_smothered()
+  var lines: List<Text> = [line_of(tab)]
+  for _ in 0..15 {
+    click_at(tab, 22.0, 44.0)
+    read_for(tab, 2s, edit lines)
+  }
+
+  changes = changes_in(lines)
+  expect not changes.is_empty()
+  for k in 1..changes.size { expect changes[k] - changes[k - 1] >= 30 }
+}
+
+test "Sweep, the first wood and New fire change the line at once" {
+  set_time_limit(3m)
+  tab = open_fireplace()
+  wait(100ms)
+  tab.type("Damper", "0")
+  expect becomes_true(20s, () => line_of(tab) == smothered)
+  tab.click("Sweep")
+  wait(400ms)
+  expect line_of(tab) == "The grate is empty. Lay some kindling, with logs over it."
+  click_at(tab, 33.0, 42.0)
+  wait(400ms)
+  expect line_of(tab) == "The wood is cold. Put a match to the kindling."
+
+  tab.click("Match")
+  click_at(tab, 31.0, 44.5)
+  expect becomes_true(10s, () => not line_of(tab).starts_with("The wood is cold."))
+  tab.click("New fire")
+  wait(400ms)
+  expect line_of(tab) == "The wood is cold. Put a match to the kindling."
+}
+
 test "the controls fit a phone" {
   set_time_limit(3m)
   tab = open_fireplace()
