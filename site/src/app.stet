@@ -68,7 +68,7 @@ view Page() {
     ></canvas>
     <header>
       <h1>"Logs Settling in the Grate"</h1>
-      <p role="status">{session.reading?.mood.words else ""}</p>
+      <p role="status">{session.line?.words else ""}</p>
       if session.shows_air {
         <p class="key">
           "Blue is fresh air, and green is unburned gas. Flames are where they meet, if it's hot."

@@ -13,13 +13,14 @@ import ./world { World }
 
 type Request = gesture(Gesture) | damper(F64) | lay_stack | sweep
 
-// What the page says about the world.
-pub data Reading { mood: Mood, grams: Grams, finds_no_room: Bool }
+// What the ledger and the hint say about the world.
+pub data Reading { grams: Grams, finds_no_room: Bool }
 
 // Figures that changed at every frame couldn't be read.
 const ms_between_readings = 250.0
 
 pub var has_gpu: Bool? = none
+pub var line: Mood? = none
 pub var reading: Reading? = none
 pub var tool = Tool.poker
 pub var damper_percent = 100
@@ -100,6 +101,7 @@ task play {
     unspent -= F64(steps) * step_seconds
     advance(edit world, steps)
 
+    @line = world.caption.line
     if now >= next_reading {
       @reading = reading_of(world)
       next_reading = now + ms_between_readings
@@ -115,7 +117,7 @@ fn advance(edit world: World, steps: Int) {
   world.shows_air = @shows_air
 
   thrown_before = world.sparks.thrown
-  for _ in 0..steps { world.step() }
+  world.advance(steps)
   if @has_sound and @speaker is some(playing) {
     flames = world.hearth.fire.air.flames.sum()
     playing.play(flames, world.hearth.bellows.blast(), world.sparks.thrown - thrown_before)
@@ -126,16 +128,14 @@ fn carry_out(request: Request, edit world: World) {
   match request {
     :gesture(gesture) => world.make(gesture)
     :damper(opening) => world.hearth.set_damper(opening)
-    :lay_stack => world.hearth = Hearth.laid()
-    :sweep => world.hearth = Hearth()
+    :lay_stack => world.start_over(Hearth.laid())
+    :sweep => world.start_over(Hearth())
   }
 }
 
 fn reading_of(world: World) -> Reading {
-  fire = world.hearth.fire
   Reading {
-    mood: Mood.of(fire, was: @reading?.mood else :cold),
-    grams: Grams.of(fire),
+    grams: Grams.of(world.hearth.fire),
     finds_no_room: world.hand.finds_no_room(world.hearth),
   }
 }

@@ -1,14 +1,13 @@
 // What the line under the title says as a fire is tended. Times are from opening the page.
 import ./firebox { point }
-import ./mood { Mood }
 
 const promise = "The embers are glowing. They'd light new wood."
 const warning = "The last embers are dying. New wood may need a match."
 
-fn line_of(world: World) -> Str { Mood.of(world.hearth.fire).words }
+fn line_of(world: World) -> Str { world.caption.line?.words else "" }
 
 fn watch(edit world: World, seconds: Int) {
-  for _ in 0..seconds * steps_a_second { world.step() }
+  for _ in 0..seconds * steps_a_second { world.advance(1) }
 }
 
 fn take_up(edit world: World, tool: hand.Tool, x: F64, y: F64) {
@@ -33,7 +32,7 @@ test "embers are promised to light new wood at 6:00, and are dying at 7:00 and 8
     click(edit fed)
   }
 
-  watch(edit fed, 15)
+  watch(edit fed, 6)
   expect line_of(fed) == "It's burning gently."
 
   for expected in [warning, warning, "It has burned down to ash."] {
