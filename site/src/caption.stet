@@ -1,9 +1,14 @@
 // The line under the title. It follows the fire's mood, but slowly enough to be read.
+import ./fire { Fire }
 import ./hearth { Hearth, steps_a_second }
 import ./mood { Mood, has_enough_embers }
 
-// A new caption has no line, so its first one goes up at once.
-pub type Caption { pub readonly line: Mood? = none, steps_up: Int = 0 }
+// A frame can fall anywhere between two steps, so three seconds takes one step more.
+const steps_to_read = 3 * steps_a_second + 1
+
+// `line` is what's shown, and may lag behind `mood`. A new caption has none, so its first line goes
+// up at once.
+pub type Caption { pub readonly line: Mood? = none, steps_up: Int = 0, mood: Mood = :cold }
 
 pub fn Caption.new() -> Caption { Caption {} }
 
@@ -17,11 +22,19 @@ pub fn Caption.follow(edit self, hearth: Hearth, steps: Size) {
   claim if @line == Mood.glowing { has_enough_embers(hearth.fire) }
   claim @line == was or was is none or has_been_read or has_first_wood or is_false_promise
   claim @steps_up == (if @line == was { old @steps_up + steps } else { 0 })
+  claim if was is none or was == Mood.empty { @line == @mood }
 
   @steps_up += steps
-  mood = Mood.of(hearth.fire, was: @line else :cold)
-  if @line != mood {
-    @line = mood
+  @mood = Mood.of(hearth.fire, was: @mood)
+  if @line != @mood and @may_change(hearth.fire) {
+    @line = @mood
     @steps_up = 0
   }
+}
+
+fn Caption.may_change(self, fire: Fire) -> Bool {
+  line = @line else return true
+  line == :empty
+    or (line == :glowing and not mood.could_light_wood(fire))
+    or @steps_up >= steps_to_read
 }

@@ -27,7 +27,9 @@ pub fn Fuel.mass(self) -> Int { @water + @wood + @charcoal + @ash }
 pub fn Fuel.sound(self) -> Int { @wood + @charcoal }
 
 // Its charcoal, if it's at least this hot.
-pub fn Fuel.charcoal_at(self, heat: F64) -> Mass { if @heat >= heat { @charcoal } else { 0 } }
+pub fn Fuel.charcoal_at(self, heat: F64) -> Mass {
+  if @heat >= heat { @charcoal } else { 0 }
+}
 
 // Boils off up to `most` of the water into the cell, and returns how much.
 pub fn Fuel.dry(edit self, edit cell: Cell, most: Mass) -> Mass {

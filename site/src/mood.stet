@@ -38,9 +38,17 @@ fn charcoal_at(fire: Fire, heat: F64) -> Int {
   })
 }
 
+pub fn could_light_wood(fire: Fire) -> Bool {
+  claim result == has_enough_embers(fire)
+
+  charcoal_at(fire, glowing_heat) >= enough_embers
+}
+
 // Flames flicker, so a mood is easier to keep than to enter. `was` is the last one.
 pub fn Mood.of(fire: Fire, was: Mood = :cold) -> Mood {
   claim if result == :glowing { has_enough_embers(fire) }
+  claim if result == :dying { not has_enough_embers(fire) }
+  claim (result == :empty) == (fire.supplied == 0)
 
   if fire.supplied == 0 { return :empty }
 
@@ -53,7 +61,7 @@ pub fn Mood.of(fire: Fire, was: Mood = :cold) -> Mood {
 
   if is_alight and is_stale { return :smothered }
   if flames > (if was == :burning { 5.0 } else { 15.0 }) { return :burning }
-  if charcoal_at(fire, glowing_heat) >= enough_embers { return :glowing }
+  if could_light_wood(fire) { return :glowing }
   if is_alight { return :dying }
   if fire.pieces.sum(piece => piece.sections.sum(Section.sound)) < crumbs { :spent } else { :cold }
 }
