@@ -3,11 +3,21 @@ import ./firebox { point }
 
 const promise = "The embers are glowing. They'd light new wood."
 const warning = "The last embers are dying. New wood may need a match."
+const gentle = "It's burning gently."
+const blazing = "It's blazing."
+const smothered = "It's smothered. Work the bellows, or open the damper."
 
 fn line_of(world: World) -> Str { world.caption.line?.words else "" }
 
-fn watch(edit world: World, seconds: Int) {
-  for _ in 0..seconds * steps_a_second { world.advance(1) }
+// Returns each line that's seen, starting with the one that's up already.
+fn watch(edit world: World, seconds: Int) -> List<Text> {
+  var lines: List<Text> = [line_of(world)]
+  for _ in 0..seconds * steps_a_second {
+    world.advance(1)
+    if lines.last() != line_of(world) { lines.push(line_of(world)) }
+  }
+
+  lines
 }
 
 fn take_up(edit world: World, tool: hand.Tool, x: F64, y: F64) {
@@ -23,7 +33,7 @@ fn click(edit world: World) {
 test "embers are promised to light new wood at 6:00, and are dying at 7:00 and 8:00" {
   set_time_limit(10m)
   var world = World()
-  watch(edit world, 360)
+  _ = watch(edit world, 360)
   expect line_of(world) == promise
 
   var fed = copy world
@@ -32,11 +42,44 @@ test "embers are promised to light new wood at 6:00, and are dying at 7:00 and 8
     click(edit fed)
   }
 
-  watch(edit fed, 6)
-  expect line_of(fed) == "It's burning gently."
+  _ = watch(edit fed, 6)
+  expect line_of(fed) == gentle
 
   for expected in [warning, warning, "It has burned down to ash."] {
-    watch(edit world, 60)
+    _ = watch(edit world, 60)
     expect line_of(world) == expected
+  }
+}
+
+// The damper is shut at a time, and then it's left for 25 seconds.
+fn smothered_at(seconds: Int) -> World {
+  var world = World()
+  _ = watch(edit world, seconds)
+  world.hearth.set_damper(0.0)
+  _ = watch(edit world, 25)
+  world
+}
+
+test "wherever steady pumping raises flames, the line settles on them until it stops" {
+  set_time_limit(10m)
+  start = smothered_at(each(10, 60, 200))
+
+  // The last of these is far from the wood, and never raises a blaze.
+  for (x, y) in [(22.0, 44.0), (46.0, 38.0), (10.0, 45.0)] {
+    for is_held in [true, false] {
+      var world = copy start, lines = List<Text>()
+      take_up(edit world, :bellows, x, y)
+      for second in 0..14 {
+        if is_held { world.make(:press) } else if second % 2 == 0 { click(edit world) }
+        seen = watch(edit world, 1)
+        if second >= 6 { lines.extend(seen) }
+      }
+
+      expect lines[0] == gentle or lines[0] == blazing
+      expect lines.all(line => line == lines[0])
+      world.make(:release)
+      _ = watch(edit world, 8)
+      expect line_of(world) == smothered
+    }
   }
 }
