@@ -29,6 +29,8 @@ pub fn Bellows.fullness(self) -> F64 {
   firebox.ramp(squeezing, 0.0, @stroke) + firebox.ramp(squeezing, 1.0, @stroke)
 }
 
+pub fn Bellows.is_working(self) -> Bool { @stroke < 1.0 }
+
 // A puff that has begun is always finished, so a quick tap gives a whole one.
 pub fn Bellows.pump(edit self, is_pumped: Bool) {
   @is_pumped = is_pumped

@@ -6,9 +6,20 @@ import ./mood { Mood, has_enough_embers }
 // A frame can fall anywhere between two steps, so three seconds takes one step more.
 const steps_to_read = 3 * steps_a_second + 1
 
+// Flames die down between puffs, so they're remembered for as long as slow pumping takes.
+const steps_between_puffs = 2 * steps_a_second
+
+// The flames at one of the hearth's steps, while the bellows were at work.
+data Flare { step: Int, flames: F64 }
+
 // `line` is what's shown, and may lag behind `mood`. A new caption has none, so its first line goes
 // up at once.
-pub type Caption { pub readonly line: Mood? = none, steps_up: Int = 0, mood: Mood = :cold }
+pub type Caption {
+  pub readonly line: Mood? = none,
+  steps_up: Int = 0,
+  mood: Mood = :cold,
+  flares: List<Flare> = [],
+}
 
 pub fn Caption.new() -> Caption { Caption {} }
 
@@ -25,10 +36,18 @@ pub fn Caption.follow(edit self, hearth: Hearth, steps: Size) {
   claim if was is none or was == Mood.empty { @line == @mood }
 
   @steps_up += steps
-  @mood = Mood.of(hearth.fire, was: @mood)
+  @note_flares(hearth)
+  @mood = Mood.of(hearth.fire, was: @mood, fanned: @flares.map(flare => flare.flames).max() else 0.0)
   if @line != @mood and @may_change(hearth.fire) {
     @line = @mood
     @steps_up = 0
+  }
+}
+
+fn Caption.note_flares(edit self, hearth: Hearth) {
+  @flares.retain(flare => hearth.steps - flare.step < steps_between_puffs)
+  if hearth.bellows.is_working() {
+    @flares.push(Flare { step: hearth.steps, flames: hearth.fire.air.flames.sum() })
   }
 }
 

@@ -44,23 +44,25 @@ pub fn could_light_wood(fire: Fire) -> Bool {
   charcoal_at(fire, glowing_heat) >= enough_embers
 }
 
-// Flames flicker, so a mood is easier to keep than to enter. `was` is the last one.
-pub fn Mood.of(fire: Fire, was: Mood = :cold) -> Mood {
+// Flames flicker, so a mood is easier to keep than to enter. `was` is the last one. `fanned`
+// is the most flame that the bellows have raised lately, which counts as if it were still there.
+pub fn Mood.of(fire: Fire, was: Mood = :cold, fanned: F64 = 0.0) -> Mood {
   claim if result == :glowing { has_enough_embers(fire) }
   claim if result == :dying { not has_enough_embers(fire) }
   claim (result == :empty) == (fire.supplied == 0)
 
   if fire.supplied == 0 { return :empty }
 
-  flames = fire.air.flames.sum()
+  flames = max(fire.air.flames.sum(), fanned)
   if flames > (if was == :blazing { 280.0 } else { 400.0 }) { return :blazing }
   is_stale = fire.air.cells.sum(Cell.freshness) < F64(fire.air.cells.size) * 0.3
   is_alight = fire.pieces.any(piece => {
     piece.sections.any(section => max(section.upper.heat, section.lower.heat) >= glowing_heat)
   })
 
-  if is_alight and is_stale { return :smothered }
-  if flames > (if was == :burning { 5.0 } else { 15.0 }) { return :burning }
+  least_flames = if was == :burning { 5.0 } else { 15.0 }
+  if is_alight and is_stale and fanned <= least_flames { return :smothered }
+  if flames > least_flames { return :burning }
   if could_light_wood(fire) { return :glowing }
   if is_alight { return :dying }
   if fire.pieces.sum(piece => piece.sections.sum(Section.sound)) < crumbs { :spent } else { :cold }

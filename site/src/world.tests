@@ -62,7 +62,10 @@ fn smothered_at(seconds: Int) -> World {
 
 test "wherever steady pumping raises flames, the line settles on them until it stops" {
   set_time_limit(10m)
-  start = smothered_at(each(10, 60, 200))
+
+  // An old fire uses less air, so it goes on burning for longer on what was pumped in.
+  (shut_at, seconds_to_smother) = each((10, 8), (60, 8), (200, 15))
+  start = smothered_at(shut_at)
 
   // The last of these is far from the wood, and never raises a blaze.
   for (x, y) in [(22.0, 44.0), (46.0, 38.0), (10.0, 45.0)] {
@@ -78,7 +81,7 @@ test "wherever steady pumping raises flames, the line settles on them until it s
       expect lines[0] == gentle or lines[0] == blazing
       expect lines.all(line => line == lines[0])
       world.make(:release)
-      _ = watch(edit world, 8)
+      _ = watch(edit world, seconds_to_smother)
       expect line_of(world) == smothered
     }
   }
