@@ -86,3 +86,45 @@ test "wherever steady pumping raises flames, the line settles on them until it s
     }
   }
 }
+
+// Expects a promise that's made in the next six seconds to stay for three, and says if one was.
+fn keeps_any_promise(edit world: World) -> Bool {
+  for _ in 0..6 * steps_a_second {
+    world.advance(1)
+    if line_of(world) != promise { continue }
+    expect watch(edit world, 3) == [promise]
+    return true
+  }
+
+  false
+}
+
+test "a promise isn't made over embers that are about to burn down to the limit" {
+  set_time_limit(10m)
+  var embers = World(), promises = 0
+  _ = watch(edit embers, 370)
+  for _ in 0..12 {
+    _ = watch(edit embers, 2)
+    var world = copy embers
+    world.start_over(embers.hearth)
+    take_up(edit world, :bellows, 50.0, 52.0)
+    world.make(:press)
+    if keeps_any_promise(edit world) { promises += 1 }
+  }
+
+  expect 0 < promises < 12
+}
+
+test "a promise isn't made over smothered embers that are about to go cold" {
+  set_time_limit(10m)
+  var embers = smothered_at(60), promises = 0
+  _ = watch(edit embers, 215)
+  for _ in 0..16 {
+    _ = watch(edit embers, 2)
+    var world = copy embers
+    world.hearth.set_damper(1.0)
+    if keeps_any_promise(edit world) { promises += 1 }
+  }
+
+  expect 0 < promises < 16
+}
