@@ -33,15 +33,25 @@ pub fn Caption.follow(edit self, hearth: Hearth, steps: Size) {
   claim if @line == Mood.glowing { has_enough_embers(hearth.fire) }
   claim @line == was or was is none or has_been_read or has_first_wood or is_false_promise
   claim @steps_up == (if @line == was { old @steps_up + steps } else { 0 })
-  claim if was is none or was == Mood.empty { @line == @mood }
+  claim if was is none or was == Mood.empty or has_been_read {
+    @line == @mood or (@mood == :glowing and was != Mood.glowing and @line == Mood.dying)
+  }
 
   @steps_up += steps
   @note_flares(hearth)
-  @mood = Mood.of(hearth.fire, was: @mood, fanned: @flares.map(flare => flare.flames).max() else 0.0)
-  if @line != @mood and @may_change(hearth.fire) {
-    @line = @mood
+  @mood =
+    Mood.of(hearth.fire, was: @mood, fanned: @flares.map(flare => flare.flames).max() else 0.0)
+  wanted = @wanted(hearth.fire)
+  if @line != wanted and @may_change(hearth.fire) {
+    @line = wanted
     @steps_up = 0
   }
+}
+
+// A promise is only begun if it should stay true for long enough to be read.
+fn Caption.wanted(self, fire: Fire) -> Mood {
+  is_new_promise = @mood == :glowing and @line != Mood.glowing
+  if is_new_promise and not mood.has_embers_to_spare(fire) { :dying } else { @mood }
 }
 
 fn Caption.note_flares(edit self, hearth: Hearth) {

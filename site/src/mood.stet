@@ -44,6 +44,12 @@ pub fn could_light_wood(fire: Fire) -> Bool {
   charcoal_at(fire, glowing_heat) >= enough_embers
 }
 
+// Whether it still could after a few more seconds. In three, about 6 g burns away under the
+// bellows, and banked embers cool by a degree or two.
+pub fn has_embers_to_spare(fire: Fire) -> Bool {
+  charcoal_at(fire, glowing_heat + 5.0) >= enough_embers + 10_000_000
+}
+
 // Flames flicker, so a mood is easier to keep than to enter. `was` is the last one. `fanned`
 // is the most flame that the bellows have raised lately, which counts as if it were still there.
 pub fn Mood.of(fire: Fire, was: Mood = :cold, fanned: F64 = 0.0) -> Mood {
