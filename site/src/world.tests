@@ -128,3 +128,12 @@ test "a promise isn't made over smothered embers that are about to go cold" {
 
   expect 0 < promises < 16
 }
+
+test "a fire that's catching isn't said to be dying" {
+  var world = World()
+  world.start_over(Hearth.laid())
+  _ = watch(edit world, 4)
+  take_up(edit world, :matches, corner.x, corner.y)
+  click(edit world)
+  expect watch(edit world, 7) == ["The wood is cold. Put a match to the kindling.", gentle]
+}
