@@ -33,8 +33,8 @@ fn click(edit world: World) {
 test "embers are promised to light new wood at 6:00, and are dying at 7:00 and 8:00" {
   set_time_limit(10m)
   var world = World()
-  _ = watch(edit world, 360)
-  expect line_of(world) == promise
+  world.advance(0)
+  expect watch(edit world, 360) == [gentle, blazing, gentle, promise]
 
   var fed = copy world
   for x in [22.0, 33.0, 44.0] {
