@@ -186,7 +186,7 @@ test "the line settles while the bellows are held down, and is smothered again a
   expect after.all(line => line == smothered)
 }
 
-test "each line stays up for three seconds while the bellows are tapped" {
+test "the line changes just once while the bellows are tapped" {
   set_time_limit(10m)
   tab = open_smothered()
   var lines: List<Text> = [line_of(tab)]
@@ -195,9 +195,21 @@ test "each line stays up for three seconds while the bellows are tapped" {
     read_for(tab, 2s, edit lines)
   }
 
-  changes = changes_in(lines)
-  expect not changes.is_empty()
-  for k in 1..changes.size { expect changes[k] - changes[k - 1] >= 30 }
+  expect changes_in(lines).size == 1 and lines.last() == "It's blazing."
+}
+
+test "a line stays up for three seconds by the clock, though the fire catches sooner" {
+  set_time_limit(3m)
+  tab = open_fireplace()
+  tab.set_frame_rate(each(15, 144))
+  wait(100ms)
+  var lines: List<Text> = [line_of(tab)]
+  tab.click("New fire")
+  click_at(tab, 25.0, 44.0)
+  read_for(tab, 5s, edit lines)
+  [cold, lit] = changes_in(lines) else panic("two changes")
+  expect lines[lit] == "It's burning gently."
+  expect 30 <= lit - cold <= 32
 }
 
 test "Sweep, the first wood and New fire change the line at once" {
