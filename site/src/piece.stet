@@ -2,7 +2,6 @@
 // module has the rule for where it can break.
 import math { pi }
 import ./body { Body, Knot, Pose }
-import ./firebox { Point, point }
 import ./fuel { Fuel }
 import ./gas { Mass }
 

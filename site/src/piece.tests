@@ -1,3 +1,4 @@
+import ./firebox { Point, point }
 import ./gas { Cell }
 import ./woodpile
 
