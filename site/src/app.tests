@@ -96,6 +96,10 @@ test "the ledger names each form of the wood, and adds up" {
   [wood, charcoal, ash, gas, laid] = ledger_of(tab) else panic("five figures")
   expect wood > gas > charcoal > ash > 0
   expect wood + charcoal + ash + gas == laid
+  for (name, grams) in [("wood", wood), ("charcoal", charcoal), ("ash", ash), ("gas", gas)] {
+    expect tab.texts(css("dl .{name} dd")) == ["{grams.with_commas()} g"]
+    expect tab.attribute(css(".shares .{name}"), "style") == "flex-grow: {grams};"
+  }
 }
 
 test "a fire can be swept out, and a new one built and lit" {

@@ -8,8 +8,32 @@ pub data Tally { wood: Int = 0, charcoal: Int = 0, ash: Int = 0, gas: Int = 0 }
 
 pub fn Tally.total(self) -> Int { @wood + @charcoal + @ash + @gas }
 
+// What each name stands for. These share nothing with the code that adds up the figures.
+spec fn all_wood(fire: Fire) -> Int {
+  fire.pieces.sum(piece => piece.sections.sum(section => {
+    section.upper.wood + section.lower.wood + section.upper.water + section.lower.water
+  }))
+}
+
+spec fn all_charcoal(fire: Fire) -> Int {
+  fire.pieces.sum(piece => {
+    piece.sections.sum(section => section.upper.charcoal + section.lower.charcoal)
+  })
+}
+
+spec fn all_ash(fire: Fire) -> Int {
+  fire.bed.heaps.sum()
+    + fire.pieces.sum(piece => piece.sections.sum(section => section.upper.ash + section.lower.ash))
+}
+
+spec fn all_gas(fire: Fire) -> Int {
+  fire.air.escaped + fire.air.cells.sum(cell => cell.gas.steam + cell.gas.fuel + cell.gas.smoke)
+}
+
 pub fn Tally.of(fire: Fire) -> Tally {
   claim result.wood + result.charcoal + result.ash + result.gas == fire.supplied
+  claim result.wood == all_wood(fire) and result.charcoal == all_charcoal(fire)
+  claim result.ash == all_ash(fire) and result.gas == all_gas(fire)
 
   Tally {
     wood: fire.pieces.sum(piece => piece.sections.sum(wood_in)),
@@ -32,10 +56,17 @@ pub data Grams { wood: Int, charcoal: Int, ash: Int, gas: Int, laid: Int }
 
 const gram = 1_000_000
 
+// A figure is out by less than a gram, so it's 0 when there's nothing.
+spec fn shows(grams: Int, micrograms: Int) -> Bool {
+  grams >= 0 and (grams * 1_000_000 - micrograms).abs() < 1_000_000
+}
+
 // It's the running totals that are rounded, so that the figures still add up.
 pub fn Grams.of(fire: Fire) -> Grams {
   claim result.wood + result.charcoal + result.ash + result.gas == result.laid
-  claim result.laid == fire.supplied / gram
+  claim result.laid == fire.supplied / 1_000_000
+  claim shows(result.wood, all_wood(fire)) and shows(result.charcoal, all_charcoal(fire))
+  claim shows(result.ash, all_ash(fire)) and shows(result.gas, all_gas(fire))
 
   tally = Tally.of(fire)
   wood = tally.wood / gram
