@@ -82,11 +82,20 @@ fn Fire.radiance(self, tick: Int) -> Radiance {
 // Breaks each piece that gives way, and returns where the breaks were.
 pub fn Fire.break_weak_pieces(edit self) -> List<Point> {
   claim every k, piece in old @pieces {
-    piece.sections.any(Section.is_weak) or identical(@pieces[k], piece)
+    piece.sections.any(section => section.has_too_little()) or identical(@pieces[k], piece)
   }
+
+  claim every k, piece in old @pieces { is_left_part(@pieces[k], piece) }
+  claim @pieces.size == old @pieces.size + result.size
+  claim result.size == (old @pieces).count(gives_way)
 
   var breaks = List<Point>()
   for k in 0..@pieces.size {
+    invariant @pieces.size == old @pieces.size + breaks.size
+    invariant every later in k..old @pieces.size { identical(@pieces[later], (old @pieces)[later]) }
+    invariant every done in 0..k { is_left_part(@pieces[done], (old @pieces)[done]) }
+    invariant breaks.size == (old @pieces)[..k].count(gives_way)
+
     at = @pieces[k].breaking_point() else continue
     breaks.push(@pieces[k].pose.to_world(point(@pieces[k].along(at), 0.0)))
     right = @pieces[k].break_at(at, @next_id)
@@ -95,6 +104,17 @@ pub fn Fire.break_weak_pieces(edit self) -> List<Point> {
   }
 
   breaks
+}
+
+spec fn gives_way(piece: Piece) -> Bool { piece.breaking_point() is not none }
+
+// It's the whole piece if nothing gave way, and otherwise ends just beside the section that did.
+spec fn is_left_part(part: Piece, whole: Piece) -> Bool {
+  at = whole.breaking_point() else return identical(part, whole)
+  joint = part.sections.size
+  (joint == at or joint == at + 1)
+    and joint < whole.sections.size
+    and identical(part.sections[..], whole.sections[..joint])
 }
 
 // A coal that has burned right out falls into the bed as ash.

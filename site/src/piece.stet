@@ -25,6 +25,9 @@ pub type Side = upper | lower
 pub data Section { upper: Fuel, lower: Fuel, laid: Mass, radius: F64, bend: F64 }
 
 pub fn Section.new(cut: Cut, radius: F64, bend: F64, dampness: F64) -> Section {
+  claim result.laid == result.upper.wood + result.lower.wood
+  claim result.upper.charcoal + result.lower.charcoal + result.upper.ash + result.lower.ash == 0
+
   half_area = if cut == :round { pi * radius * radius / 2.0 } else { radius * section_length }
   wood = (half_area * density).to_int_clamped(1, 1_000_000_000)
   half = Fuel(wood, gas.share_of(wood, dampness))
@@ -37,6 +40,13 @@ pub fn Section.sound(self) -> Int { @upper.sound() + @lower.sound() }
 
 pub fn Section.half(self, side: Side) -> read Fuel {
   if side == :upper { @upper } else { @lower }
+}
+
+// The rule for `is_weak`, spelled out so that a slip in the code can't change the claims too.
+pub spec fn Section.has_too_little(self) -> Bool { @left() * 4 < @laid }
+
+spec fn Section.left(self) -> Int {
+  @upper.wood + @upper.charcoal + @lower.wood + @lower.charcoal
 }
 
 // How much of one of its halves is covered in ash, from 0.0 to 1.0.
@@ -101,10 +111,11 @@ pub fn Piece.along(self, section: Int) -> F64 {
 
 // The thinnest of the weak sections that can't bear their load, if there are any.
 pub fn Piece.breaking_point(self) -> Int? {
-  claim if result is some(at) { 0 <= at < @sections.size and @sections[at].is_weak() }
+  claim if result is some(at) { 0 <= at < @sections.size and @sections[at].has_too_little() }
+  claim if result is some(at) { @gives_way(at) }
   claim if result is some(at) {
     every other in 0..@sections.size {
-      not @gives_way(other) or @sections[at].sound() <= @sections[other].sound()
+      not @gives_way(other) or @sections[at].left() <= @sections[other].left()
     }
   }
 
@@ -122,17 +133,43 @@ pub fn Piece.breaking_point(self) -> Int? {
 
 // A section bears more the farther it is from an end, and more again when the piece is knocked.
 fn Piece.gives_way(self, at: Int) -> Bool {
+  proved require 0 <= at < @sections.size
+  spec may_break = @sections.size > 1 and @sections[at].has_too_little()
+  spec left = @sections[at].left()
+  spec laid = @sections[at].laid
+
+  // The load is pinned down to within a thousandth of the section's wood, which allows for
+  // rounding.
+  claim if result { may_break }
+  claim if 0.0 <= @pose.jolt <= 1.0 and may_break {
+    share = F64(left) * 1000.0 / F64(laid)
+    if result { share < @load_on(at) + 1.0 } else { share > @load_on(at) - 1.0 }
+  }
+
+  // A log that's left alone stands until it's thin, but never hangs together by nothing. A full
+  // knock breaks any weak section that isn't near an end.
+  claim if @pose.jolt == 0.0 and left * 6 >= laid { not result }
+  claim if 0.0 <= @pose.jolt <= 1.0 and may_break and left * 100 < laid { result }
+  claim if @pose.jolt == 1.0 and may_break and 2 <= at < @sections.size - 2 { result }
+
   section = @sections[at]
   overhang = F64(min(at, @sections.size - 1 - at))
   load = 0.02 + min(overhang, 5.0) * 0.028 + min(overhang, 2.0) * @pose.jolt * 0.1
   @sections.size > 1 and section.is_weak() and F64(section.sound()) < F64(section.laid) * load
 }
 
+// How many thousandths of its wood a section needs: 20, and 28 for each of up to five sections
+// between it and the nearer end. A full knock adds 100 for each of the first two.
+spec fn Piece.load_on(self, at: Int) -> F64 {
+  beyond = min(at, @sections.size - 1 - at)
+  20.0 + 28.0 * F64(min(beyond, 5)) + 100.0 * F64(min(beyond, 2)) * @pose.jolt
+}
+
 // Breaks the piece at a weak section, which stays with the shorter part. The part on the right is
 // returned, with the given id.
 pub fn Piece.break_at(edit self, at: Int, id: Int) -> Piece {
   proved require 0 <= at < @sections.size and @sections.size > 1
-  proved require @sections[at].sound() * 4 < @sections[at].laid
+  proved require @sections[at].has_too_little()
   claim identical(@sections + result.sections, old @sections)
   claim @sections.size == at or @sections.size == at + 1
   claim @mass() + result.mass() == old @mass()
