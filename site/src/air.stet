@@ -32,7 +32,7 @@ pub fn Air.new() -> Air {
 pub spec fn Air.mass(self) -> Int { @cells.sum(Cell.mass) + @escaped }
 
 // Only burning makes smoke, so whatever else changes the air claims to add none.
-spec fn smoke_in(cell: Cell) -> Int { cell.gas.smoke }
+pub spec fn smoke_in(cell: Cell) -> Int { cell.gas.smoke }
 
 // Moves everything along with the draft. Heat and oxygen are fetched from upwind, which is smooth.
 // Gas is handed on downwind, so that none can be lost or made.
@@ -103,7 +103,7 @@ pub fn Air.freshen(edit self, at: CellIndex, share: F64) {
 }
 
 spec fn could_flame(cell: Cell) -> Bool {
-  cell.gas.fuel > 0 and cell.oxygen > 0 and cell.heat >= gas.ignition_heat
+  cell.gas.fuel > 0 and cell.oxygen > 0 and cell.heat >= 340.0
 }
 
 // Burns whatever gas has found both heat and oxygen, and lets each cell cool.
@@ -112,6 +112,9 @@ pub fn Air.burn(edit self, seconds: F64) {
   claim every at in 0..cell_count {
     could_flame((old @cells)[at]) or (@flames[at] == 0.0 and @cells[at].gas == (old @cells)[at].gas)
   }
+
+  claim @cells.sum(smoke_in) == old @cells.sum(smoke_in)
+    or any at in 0..cell_count { could_flame((old @cells)[at]) }
 
   for at in 0..cell_count {
     edit cell = @cells[at]

@@ -1,10 +1,11 @@
 // All the matter in the fireplace: the wood, the air and the ash. Other modules can only change it
 // through these methods, so its account balances whatever they do.
-import ./air { Air }
+import ./air { Air, smoke_in }
 import ./ash { Bed }
 import ./body { Body, Pose }
+import ./burning_rules { could_flame, could_glow, is_hot, piece_obeys }
 import ./draft { Draft }
-import ./firebox { CellIndex, Point, cell_at, point }
+import ./firebox { CellIndex, Point, cell_at, cell_count, point }
 import ./gas { Mass }
 import ./heating { Weather }
 import ./piece { Piece, Section, Side }
@@ -47,13 +48,37 @@ pub fn Fire.freshen(edit self, cell: CellIndex, share: F64) { @air.freshen(cell,
 
 // Lets the wood, the flames and the air act on each other for one tick.
 pub fn Fire.burn(edit self, draft: Draft, tick: Int, seconds: F64) {
+  spec cells = old @air.cells
+  spec pieces = old @pieces
+  spec has_embers = any piece in pieces { could_glow(piece, cells, tick) }
+
   // Burning thins the pieces, but never parts them.
-  claim @pieces.size == old @pieces.size
-  claim every k, piece in old @pieces { @pieces[k].sections.size == piece.sections.size }
+  claim @pieces.size == pieces.size
+  claim every k, piece in pieces { @pieces[k].sections.size == piece.sections.size }
+
+  // Neither charcoal nor gas burns without both heat and oxygen, and nothing else makes smoke.
+  claim every k, piece in pieces { piece_obeys(@pieces[k], piece, cells, tick) }
+  claim every cell in 0..cell_count {
+    @air.flames[cell] == 0.0 or could_flame(cell, cells, pieces, tick)
+  }
+
+  claim @air.cells.sum(smoke_in) <= cells.sum(smoke_in)
+    or has_embers
+    or any cell in 0..cell_count { could_flame(cell, cells, pieces, tick) }
 
   radiance = @radiance(tick)
   weather = Weather { draft, radiance, tick, seconds }
   for at in 0..@pieces.size {
+    invariant @pieces.size == pieces.size
+    invariant every later in at..@pieces.size { identical(@pieces[later], pieces[later]) }
+    invariant every done in 0..at { piece_obeys(@pieces[done], pieces[done], cells, tick) }
+    invariant every cell in 0..cell_count { @air.cells[cell].oxygen <= cells[cell].oxygen }
+    invariant every cell in 0..cell_count {
+      if @air.cells[cell].heat >= 340.0 { is_hot(cell, cells, pieces, tick) }
+    }
+
+    invariant @air.cells.sum(smoke_in) == cells.sum(smoke_in) or has_embers
+
     heating.expose(edit @pieces[at], edit @air, edit @bed, weather)
     heating.conduct(edit @pieces[at].sections, seconds)
   }

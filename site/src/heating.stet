@@ -3,6 +3,7 @@
 import shading
 import ./air { Air }
 import ./ash { Bed }
+import ./burning_rules { air_obeys, cell_touching, half_obeys, piece_obeys, section_obeys }
 import ./draft { Draft }
 import ./firebox { CellIndex, Point, cell_at, point, ramp }
 import ./fuel { Fuel }
@@ -62,15 +63,28 @@ fn Exposure.amount(self, rate: F64) -> Mass {
 // Gives a piece one tick in the fire.
 pub fn expose(edit piece: Piece, edit air: Air, edit bed: Bed, weather: Weather) {
   claim piece.mass() + air.mass() + bed.mass() == old piece.mass() + old air.mass() + old bed.mass()
-  claim piece.sections.size == old piece.sections.size
+  claim piece_obeys(piece, old piece, old air.cells, weather.tick)
+  claim air_obeys(air.cells, old air.cells, old piece, weather.tick)
 
   axis = piece.pose.axis()
   for at in 0..piece.sections.size {
     invariant piece.mass() + air.mass() + bed.mass()
       == old piece.mass() + old air.mass() + old bed.mass()
+    invariant piece.sections.size == old piece.sections.size
+    invariant every later in at..piece.sections.size {
+      identical(piece.sections[later], (old piece.sections)[later])
+    }
+
+    invariant every done in 0..at {
+      section_obeys(piece.sections[done], old piece, done, old air.cells, weather.tick)
+    }
+
+    invariant air_obeys(air.cells, old air.cells, old piece, weather.tick)
 
     upper = surface_of(piece, axis, at, :upper, weather.tick)
     lower = surface_of(piece, axis, at, :lower, weather.tick)
+    prove cell_at(upper.at) == cell_touching(old piece, at, :upper, weather.tick)
+    prove cell_at(lower.at) == cell_touching(old piece, at, :lower, weather.tick)
     edit section = piece.sections[at]
     above = exposure_of(section, section.upper, upper, weather)
     below = exposure_of(section, section.lower, lower, weather)
@@ -103,6 +117,8 @@ fn expose_half(edit half: Fuel, edit cell: Cell, exposure: Exposure) {
   claim half.mass() + cell.mass() == old half.mass() + old cell.mass()
   claim can_burn or (half.ash == old half.ash and cell.gas.smoke == old cell.gas.smoke)
   claim can_burn or half.charcoal >= old half.charcoal
+  claim half_obeys(half, old half, old cell) and cell.oxygen <= old cell.oxygen
+  claim if cell.heat >= 340.0 { old cell.heat >= 340.0 or old half.heat >= 340.0 }
 
   dried = half.dry(edit cell, exposure.amount(drying_rate * ramp(100.0, 240.0, half.heat)))
   charred = half.char(edit cell, exposure.amount(charring_rate * gassing(half)))
@@ -116,13 +132,16 @@ fn expose_half(edit half: Fuel, edit cell: Cell, exposure: Exposure) {
 }
 
 // Warms or cools the air that touches a surface, and returns the heat that the surface takes in.
+// The air is never left hotter than both of them were.
 fn exchange_heat(heat: F64, edit cell: Cell, exposure: Exposure) -> F64 {
-  claim cell.gas == old cell.gas
+  claim cell.gas == old cell.gas and cell.oxygen == old cell.oxygen
+  claim if cell.heat >= 340.0 { old cell.heat >= 340.0 or heat >= 340.0 }
 
   difference = cell.heat - heat
   touch = (0.7 + exposure.wind / 60.0) * exposure.seconds
   (to_wood, to_air) = if difference > 0.0 { (warming, 2.5) } else { (cooling, 8.0) }
-  cell.heat -= difference * min(touch * exposure.area * to_air, 0.8)
+  mixed = cell.heat - difference * min(touch * exposure.area * to_air, 0.8)
+  cell.heat = min(mixed, max(cell.heat, heat))
   difference * to_wood * touch + (exposure.glow - glow_of(heat)) * radiation * exposure.seconds
 }
 
@@ -152,6 +171,7 @@ fn eagerness(half: Fuel, cell: Cell, exposure: Exposure) -> F64 {
 // Heat creeps along the grain, and more slowly through from one side to the other.
 pub fn conduct(edit sections: [Section], seconds: F64) {
   claim sections.sum(Section.mass) == old sections.sum(Section.mass)
+  claim every at, was in old sections { burning_rules.has_same_matter(sections[at], was) }
 
   for at in 0..sections.size {
     edit section = sections[at]
