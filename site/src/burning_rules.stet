@@ -1,11 +1,43 @@
 // What one tick of burning may do to the wood and the air. None of this runs: Fire.burn claims it.
 // The numbers are spelled out, so that changing a constant can't change a rule unnoticed.
 import ./air { Cells, smoke_in }
-import ./firebox { CellIndex, cell_at, cell_count }
+import ./firebox { CellIndex, Point, cell_at, cell_count }
 import ./fuel { Fuel }
 import ./gas { Cell }
 import ./heating { surface_of }
 import ./piece { Piece, Section, Side }
+
+// ## Where wood meets air
+
+// Floats are only proved about within limits. No wood in the woodpile comes near these.
+pub spec fn fits_a_fireplace(piece: Piece, at: Int, side: Side) -> Bool {
+  require 0 <= at < piece.sections.size
+
+  section = piece.sections[at]
+  piece.sections.size <= 100
+    and -100.0 <= section.bend <= 100.0
+    and 0.0 <= section.thickness(section.half(side)) <= 100.0
+}
+
+// A place in the piece's coordinates is 0.3 of a cell off the face of one half of a section. That
+// face is flat and two cells long, unless the piece is a single round lump.
+pub spec fn is_on_face(place: Point, piece: Piece, at: Int, side: Side) -> Bool {
+  require 0 <= at < piece.sections.size
+
+  section = piece.sections[at]
+  reach = section.thickness(section.half(side)) + 0.3
+  middle = F64(2 * at + 1 - piece.sections.size)
+  out = if side == :upper { section.bend - place.y } else { place.y - section.bend }
+  if piece.sections.size == 1 {
+    is_on_half_circle(place.x, out, reach)
+  } else {
+    (place.x - middle).abs() <= 1.001 and (out - reach).abs() <= 0.001
+  }
+}
+
+pub spec fn is_on_half_circle(along: F64, out: F64, radius: F64) -> Bool {
+  out >= -0.001 and (along * along + out * out - radius * radius).abs() <= 0.001
+}
 
 // The cell that half of a section touches at a tick.
 pub spec fn cell_touching(piece: Piece, at: Int, side: Side, tick: Int) -> CellIndex {

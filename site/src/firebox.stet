@@ -23,6 +23,15 @@ pub fn index(x: Column, y: Row) -> CellIndex { y * columns + x }
 
 // The cell of the firebox that's nearest to a point.
 pub fn cell_at(at: Point) -> CellIndex {
+  spec x = F64(result % columns)
+  spec y = F64(result / columns)
+
+  claim is_inside(result)
+  claim if left <= at.x < right { x <= at.x < x + 1.0 }
+  claim if 1.0 <= at.y < floor { y <= at.y < y + 1.0 }
+  claim (if at.x < left { x == left }) and (if at.x >= right { x == right - 1.0 })
+  claim (if at.y < 1.0 { y == 1.0 }) and (if at.y >= floor { y == floor - 1.0 })
+
   index(at.x.to_int_clamped(1, columns - 2), at.y.to_int_clamped(1, rows - 2))
 }
 

@@ -29,24 +29,51 @@ const radiation = 130.0
 // Where half of a section meets the air. `outward` points away from the wood.
 pub data Surface { at: Point, outward: Point, area: F64 }
 
-// A half covers more than one cell, so it uses a different part of itself at each tick.
+// In the firebox's coordinates. `axis` is the pose's, which callers work out once for each piece.
 pub fn surface_of(piece: Piece, axis: Point, at: Int, side: Side, tick: Int) -> Surface {
-  section = piece.sections[at]
-  thickness = section.thickness(section.half(side))
-  shift = F64(shading.random(tick % 9973 * 64 + at + piece.id % 97 * 7)) * 2.0 - 1.0
-  (sign, is_lump) = (if side == :upper { -1.0 } else { 1.0 }, piece.sections.size == 1)
-  outward = if is_lump {
-    point(shift, sign * (1.0 - shift * shift).sqrt())
-  } else {
-    point(0.0, sign)
+  proved require 0 <= at < piece.sections.size and identical(axis, piece.pose.axis())
+  claim identical(result.at, piece.pose.to_world(local_surface(piece, at, side, tick).at))
+
+  local = local_surface(piece, at, side, tick)
+  Surface {
+    at: piece.pose.at + local.at.rotate(axis),
+    outward: local.outward.rotate(axis),
+    area: local.area,
+  }
+}
+
+// In the piece's own coordinates. A half covers more than one cell, so it uses a different part of
+// itself at each tick.
+fn local_surface(piece: Piece, at: Int, side: Side, tick: Int) -> Surface {
+  proved require 0 <= at < piece.sections.size
+  claim if burning_rules.fits_a_fireplace(piece, at, side) {
+    burning_rules.is_on_face(result.at, piece, at, side)
   }
 
-  center = point(piece.along(at) + (if is_lump { 0.0 } else { shift }), section.bend)
+  section = piece.sections[at]
+  reach = section.thickness(section.half(side)) + 0.3
+  shift = F64(shading.random(tick % 9973 * 64 + at + piece.id % 97 * 7)) * 2.0 - 1.0
+  sign = if side == :upper { -1.0 } else { 1.0 }
+  area = if piece.cut == :round { section.radius * 1.7 } else { section_length }
+  if piece.sections.size == 1 { return around_lump(section.bend, reach, shift, sign, area) }
   Surface {
-    at: piece.pose.at + (center + outward * (thickness + 0.3)).rotate(axis),
-    outward: outward.rotate(axis),
-    area: if piece.cut == :round { section.radius * 1.7 } else { section_length },
+    at: point(piece.along(at) + shift, section.bend + sign * reach),
+    outward: point(0.0, sign),
+    area,
   }
+}
+
+// A piece of one section is round, so each half's surface is a half circle.
+fn around_lump(bend: F64, reach: F64, shift: F64, sign: F64, area: F64) -> Surface {
+  proved require -1.0 <= shift <= 1.0 and (sign == -1.0 or sign == 1.0)
+  spec out = if sign == -1.0 { bend - result.at.y } else { result.at.y - bend }
+
+  claim if -100.0 <= bend <= 100.0 and 0.0 <= reach <= 101.0 {
+    burning_rules.is_on_half_circle(result.at.x, out, reach)
+  }
+
+  outward = point(shift, sign * (1.0 - shift * shift).sqrt())
+  Surface { at: point(outward.x * reach, bend + outward.y * reach), outward, area }
 }
 
 // All that acts on the wood in one tick, besides the air in its own cells.

@@ -1,0 +1,58 @@
+import ./body { Disc }
+import ./firebox { center_of, columns }
+import ./piece { burn_down }
+
+const tick_seconds = 1.0 / 30.0
+
+// One piece in the middle of the firebox, charred right through and at 700 degrees.
+fn charred(wood: Wood, angle: F64) -> Fire {
+  var fire = Fire()
+  fire.lay(wood, Pose { at: point(33.0, 27.0), angle })
+  for edit section in fire.pieces[0].sections { burn_down(edit section, 0.0) }
+  fire.supplied = fire.pieces[0].sections.sum(Section.mass)
+  fire
+}
+
+fn center_at(cell: CellIndex) -> Point { center_of(cell % columns, cell / columns) }
+
+// The body is the shape that the stack rests on, which is worked out apart from the surfaces.
+test "charcoal takes its oxygen from the cells along its outline, and from no others" {
+  start = charred(each(:log, :round, :kindling), each(0.0, 0.6, 1.57, 3.5, -2.0))
+  (body, was) = (start.pieces[0].body(), start.air.cells)
+  var used = Set<Int>()
+  for tick in 0..40 {
+    var fire = copy start
+    radiance = fire.radiance(tick)
+    weather = Weather { draft: Draft(), radiance, tick, seconds: tick_seconds }
+    heating.expose(edit fire.pieces[0], edit fire.air, edit fire.bed, weather)
+    for cell in 0..cell_count {
+      if fire.air.cells[cell].oxygen < was[cell].oxygen { used.add(cell) }
+    }
+  }
+
+  // A cell's center can be 0.71 from a place in it, and a log's square ends pass its rounded ones.
+  for cell in used {
+    is_at_an_end = body.pose.to_local(center_at(cell)).x.abs() > body.length / 2.0 - 2.5
+    gap = body.gap_to(Disc { center: center_at(cell), radius: 0.0 })
+    expect -0.5 < gap < (if is_at_an_end { 2.0 } else { 1.1 })
+  }
+
+  expect F64(used.size) > body.length * 1.5
+}
+
+test "a log that has oxygen on one side burns all along that side, and not on the other" {
+  (angle, aired) = each((0.0, Side.upper), (0.6, Side.lower), (2.5, Side.upper))
+  var fire = charred(:log, angle)
+  was = copy fire.pieces[0]
+  for cell in 0..cell_count {
+    is_above = was.pose.to_local(center_at(cell)).y < 0.0
+    if is_above != (aired == :upper) { fire.air.cells[cell].oxygen = 0 }
+  }
+
+  fire.burn(Draft(), 7, tick_seconds)
+  for at, section in fire.pieces[0].sections {
+    for side in Side.all {
+      expect (section.half(side).charcoal < was.sections[at].half(side).charcoal) == (side == aired)
+    }
+  }
+}
