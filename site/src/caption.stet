@@ -15,11 +15,11 @@ const steps_between_puffs = 2 * steps_a_second
 // The flames at one of the hearth's steps, while the bellows were at work.
 data Flare { step: Int, flames: F64 }
 
-// `line` is what's shown, and `steps_behind` is how long another has been wanted. A new caption has
-// no line, so its first one goes up at once.
+// `line` is what's shown, `steps_up` is how long it has been, and `steps_behind` is how long
+// another has been wanted. A new caption has no line, so its first one goes up at once.
 pub type Caption {
   pub readonly line: Mood? = none,
-  steps_up: Int = 0,
+  pub readonly steps_up: Int = 0,
   steps_behind: Int = 0,
   mood: Mood = :cold,
   flares: List<Flare> = [],
@@ -35,6 +35,7 @@ pub fn Caption.follow(edit self, hearth: Hearth, steps: Size) {
   spec has_first_wood = was == Mood.empty and hearth.fire.supplied > 0
   spec is_false_promise = was == Mood.glowing and not has_enough_embers(hearth.fire)
 
+  claim @line is not none
   claim if @line == Mood.glowing { has_enough_embers(hearth.fire) }
   claim @line == was or was is none or has_been_read or has_first_wood or is_false_promise
   claim @steps_up == (if @line == was { old @steps_up + steps } else { 0 })

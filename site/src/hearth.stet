@@ -11,7 +11,7 @@ import ./stack { Grip, Stack }
 import ./woodpile { Wood }
 
 pub const steps_a_second = 60
-pub const step_seconds = 1.0 / 60.0
+pub const step_seconds = 1.0 / F64(steps_a_second)
 
 // Wood moves at every step, and the air and the burning at every second one, which is a tick.
 pub const tick_seconds = 2.0 * step_seconds
@@ -150,6 +150,8 @@ pub fn Hearth.held_point(self) -> Point? {
 // ## Time passing
 
 pub fn Hearth.step(edit self) {
+  claim @steps == old @steps + 1 and @fire.supplied == old @fire.supplied
+
   @steps += 1
   @settle()
   @breaks.clear()

@@ -27,8 +27,8 @@ pub spec fn has_enough_embers(fire: Fire) -> Bool {
 }
 
 spec fn embers_in(section: Section) -> Int {
-  (if section.upper.heat >= glowing_heat { section.upper.charcoal } else { 0 })
-    + (if section.lower.heat >= glowing_heat { section.lower.charcoal } else { 0 })
+  (if section.upper.heat >= 300.0 { section.upper.charcoal } else { 0 })
+    + (if section.lower.heat >= 300.0 { section.lower.charcoal } else { 0 })
 }
 
 // The mass of the charcoal that's at least this hot.

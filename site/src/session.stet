@@ -127,7 +127,7 @@ fn advance(edit world: World, steps: Int) {
 fn carry_out(request: Request, edit world: World) {
   match request {
     :gesture(gesture) => world.make(gesture)
-    :damper(opening) => world.hearth.set_damper(opening)
+    :damper(opening) => world.set_damper(opening)
     :lay_stack => world.start_over(Hearth.laid())
     :sweep => world.start_over(Hearth())
   }

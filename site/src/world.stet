@@ -5,8 +5,9 @@ import ./hearth { Hearth, corner, steps_a_second }
 import ./mood { Mood, has_enough_embers }
 import ./sparks { Sparks }
 
+// Other modules can't change the hearth, so no time passes in it that the caption doesn't count.
 pub type World {
-  pub hearth: Hearth,
+  pub readonly hearth: Hearth,
   pub readonly hand: Hand = Hand(),
   pub readonly sparks: Sparks = Sparks(),
   pub readonly caption: Caption = Caption(),
@@ -21,17 +22,44 @@ pub fn World.new() -> World {
   world
 }
 
-pub fn World.make(edit self, gesture: Gesture) { @hand.make(gesture, edit @hearth) }
+pub fn World.make(edit self, gesture: Gesture) {
+  claim identical(@caption, old @caption) and @hearth.steps == old @hearth.steps
+
+  @hand.make(gesture, edit @hearth)
+}
+
+pub fn World.set_damper(edit self, opening: F64) {
+  claim identical(@caption, old @caption) and @hearth.steps == old @hearth.steps
+
+  @hearth.set_damper(opening)
+}
 
 // Replaces the fire, along with what was being said about it.
 pub fn World.start_over(edit self, take hearth: Hearth) {
+  claim @caption.line is none and identical(@hearth, hearth)
+
   @hearth = hearth
   @caption = Caption()
 }
 
 // Moves on to the next frame.
 pub fn World.advance(edit self, steps: Size) {
+  spec was = old @caption.line
+  spec steps_up = old @caption.steps_up + steps
+  spec has_first_wood = was == Mood.empty and old @hearth.fire.supplied > 0
+
+  claim @hearth.steps == old @hearth.steps + steps
+  claim @hearth.fire.supplied == old @hearth.fire.supplied
   claim if @caption.line == Mood.glowing { has_enough_embers(@hearth.fire) }
+
+  // A line is kept for over three seconds of the hearth's own time.
+  claim @caption.line is not none
+  claim @caption.line == was
+    or was is none
+    or steps_up > 3 * steps_a_second
+    or has_first_wood
+    or (was == Mood.glowing and not has_enough_embers(@hearth.fire))
+  claim @caption.steps_up == (if @caption.line == was { steps_up } else { 0 })
 
   for _ in 0..steps { @step() }
   @caption.follow(@hearth, steps)

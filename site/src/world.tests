@@ -55,7 +55,7 @@ test "embers are promised to light new wood at 6:00, and are dying at 7:00 and 8
 fn smothered_at(seconds: Int) -> World {
   var world = World()
   _ = watch(edit world, seconds)
-  world.hearth.set_damper(0.0)
+  world.set_damper(0.0)
   _ = watch(edit world, 25)
   world
 }
@@ -122,7 +122,7 @@ test "a promise isn't made over smothered embers that are about to go cold" {
   for _ in 0..16 {
     _ = watch(edit embers, 2)
     var world = copy embers
-    world.hearth.set_damper(1.0)
+    world.set_damper(1.0)
     if keeps_any_promise(edit world) { promises += 1 }
   }
 
