@@ -4,11 +4,20 @@ import shading
 import widgets/shortcuts
 import widgets/tooltips
 import ./controls { Controls }
+import ./fire
 import ./firebox { Point, point }
+import ./fuel
+import ./gas
 import ./hand
 import ./ledger { Ledger }
 import ./picture/stage
 import ./session
+
+// Whatever the page does, wood and gas only change in Fire.burn, which claims the rules for that.
+claim never uses fuel.Fuel.dry except [fire.Fire.burn]
+claim never uses fuel.Fuel.char except [fire.Fire.burn]
+claim never uses fuel.Fuel.burn except [fire.Fire.burn]
+claim never uses gas.Cell.burn except [fire.Fire.burn]
 
 var hand_at = point(firebox.middle, 20.0)
 

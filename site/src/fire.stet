@@ -26,6 +26,10 @@ pub type Fire {
 pub fn Fire.new() -> Fire { Fire {} }
 
 pub fn Fire.lay(edit self, wood: Wood, pose: Pose) {
+  claim @pieces.size == old @pieces.size + 1
+    and identical(@pieces[..@pieces.size - 1], old @pieces[..])
+  claim every section in @pieces[@pieces.size - 1].sections { section.is_new() }
+
   piece = woodpile.fetch(wood, @next_id, pose)
   @supplied += piece.sections.sum(Section.mass)
   @pieces.push(piece)
@@ -36,6 +40,10 @@ pub fn Fire.bodies(self) -> List<Body> { @pieces.map(Piece.body) }
 
 // Puts each piece where its body has moved to.
 pub fn Fire.follow(edit self, bodies: [Body]) {
+  // However hard it's handled, moving wood neither breaks nor burns it.
+  claim @pieces.size == old @pieces.size
+  claim every k, piece in old @pieces { identical(@pieces[k].sections, piece.sections) }
+
   for at in 0..@pieces.size { @pieces[at].pose = bodies[at].pose }
 }
 
@@ -146,6 +154,7 @@ spec fn is_left_part(part: Piece, whole: Piece) -> Bool {
 pub fn Fire.drop_spent_coals(edit self) {
   // No wood or charcoal is turned to ash without being burned.
   claim @pieces.sum(Piece.sound) == old @pieces.sum(Piece.sound)
+  claim identical(@air, old @air) and @supplied == old @supplied
 
   for at in reverse 0..@pieces.size {
     if not @pieces[at].is_spent() { continue }

@@ -26,6 +26,11 @@ pub type Hand {
 pub fn Hand.new() -> Hand { Hand {} }
 
 pub fn Hand.make(edit self, gesture: Gesture, edit hearth: Hearth) {
+  spec lays_wood = gesture == :release and old @tool is :log | :round | :kindling
+
+  // No other tool brings any mass in, so none can hide in what was laid.
+  claim lays_wood or hearth.fire.supplied == old hearth.fire.supplied
+
   match gesture {
     :choose(tool) => {
       @let_go(edit hearth)

@@ -12,6 +12,10 @@ pub data Match { at: Point, is_held: Bool, seconds_left: F64 = match_seconds }
 
 // Like anything else, it goes out if its cell has no oxygen.
 pub fn Match.burn(edit self, edit fire: Fire, bodies: [Body], seconds: F64) {
+  claim if (old fire.air.cells)[cell_at(old @at)].oxygen == 0 {
+    @seconds_left == 0.0 and identical(fire, old fire)
+  }
+
   if fire.air.cells[cell_at(@at)].freshness() < 0.02 {
     @seconds_left = 0.0
     return

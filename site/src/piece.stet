@@ -25,13 +25,18 @@ pub type Side = upper | lower
 pub data Section { upper: Fuel, lower: Fuel, laid: Mass, radius: F64, bend: F64 }
 
 pub fn Section.new(cut: Cut, radius: F64, bend: F64, dampness: F64) -> Section {
-  claim result.laid == result.upper.wood + result.lower.wood
-  claim result.upper.charcoal + result.lower.charcoal + result.upper.ash + result.lower.ash == 0
+  claim result.is_new()
 
   half_area = if cut == :round { pi * radius * radius / 2.0 } else { radius * section_length }
   wood = (half_area * density).to_int_clamped(1, 1_000_000_000)
   half = Fuel(wood, gas.share_of(wood, dampness))
   Section { upper: half, lower: half, laid: wood * 2, radius, bend }
+}
+
+// All of its dry wood is there, and none has charred or burned.
+pub spec fn Section.is_new(self) -> Bool {
+  @laid == @upper.wood + @lower.wood
+    and @upper.charcoal + @lower.charcoal + @upper.ash + @lower.ash == 0
 }
 
 pub fn Section.mass(self) -> Int { @upper.mass() + @lower.mass() }
@@ -88,6 +93,10 @@ pub spec fn Piece.sound(self) -> Int { @sections.sum(Section.sound) }
 
 // Whether there's nothing left of it but ash.
 pub fn Piece.is_spent(self) -> Bool {
+  claim result == every section in @sections {
+    section.left() + section.upper.water + section.lower.water == 0
+  }
+
   @sections.all(section => section.mass() == section.upper.ash + section.lower.ash)
 }
 
