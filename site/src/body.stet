@@ -68,6 +68,17 @@ pub fn Body.discs(self) -> List<Disc> {
   })
 }
 
+// The top left and bottom right corners of the box around it, measured from its center.
+pub fn Body.corners(self) -> (Point, Point) {
+  var low = point(0.0, 0.0), high = point(0.0, 0.0)
+  for disc in @discs() {
+    low = low.min(disc.center - @pose.at - disc.radius)
+    high = high.max(disc.center - @pose.at + disc.radius)
+  }
+
+  (low, high)
+}
+
 // The disc that's nearest to a point, in the firebox's coordinates. `axis` is the pose's.
 pub fn Body.disc_facing(self, at: Point, axis: Point) -> Disc {
   disc = @disc_near((at - @pose.at).dot(axis))

@@ -1,4 +1,4 @@
-// Finds where bodies touch each other, the grate, the walls and the floor.
+// Finds where bodies touch each other, the grate, the walls, the floor and the top.
 import ./body { Body, Disc }
 import ./firebox { Point, point }
 
@@ -100,6 +100,7 @@ fn add_walls(edit found: List<Contact>, first: Int, id: Int, outline: Outline, g
       (point(0.0, -1.0), ground[x.to_int_clamped(0, ground.size - 1)] - y),
       (point(1.0, 0.0), x - firebox.left),
       (point(-1.0, 0.0), firebox.right - x),
+      (point(0.0, 1.0), y - firebox.top),
     ]
     for wall, (normal, distance) in walls {
       gap = distance - disc.radius
@@ -115,7 +116,7 @@ fn add_bars(edit found: List<Contact>, first: Int, body: Body, outline: Outline)
     if not outline.reaches(bar.center - bar.radius, bar.center + bar.radius) { continue }
     facing = body.disc_facing(bar.center, outline.axis)
     if facing.gap_to(bar) > outline.margin { continue }
-    found.push(between(key_of(body.id, k, -4), first, none, facing, bar))
+    found.push(between(key_of(body.id, k, -5), first, none, facing, bar))
   }
 }
 
@@ -133,5 +134,5 @@ fn between(key: Int, first: Int, second: Int?, disc: Disc, other: Disc) -> Conta
 
 // Two contacts with the same key would only start the solver from a worse guess.
 fn key_of(id: Int, part: Int, other: Int) -> Int {
-  (id % 2048 * 64 + part % 64) * 4096 + other % 2048 + 4
+  (id % 2048 * 64 + part % 64) * 4096 + other % 2048 + 5
 }

@@ -10,6 +10,7 @@ pub const cell_count = columns * rows
 pub const left = 1.0
 pub const right = 65.0
 pub const middle = 33.0
+pub const top = 1.0
 pub const floor = 53.0
 
 pub type Point = vectors.Vec2<F64>
@@ -28,9 +29,9 @@ pub fn cell_at(at: Point) -> CellIndex {
 
   claim is_inside(result)
   claim if left <= at.x < right { x <= at.x < x + 1.0 }
-  claim if 1.0 <= at.y < floor { y <= at.y < y + 1.0 }
+  claim if top <= at.y < floor { y <= at.y < y + 1.0 }
   claim (if at.x < left { x == left }) and (if at.x >= right { x == right - 1.0 })
-  claim (if at.y < 1.0 { y == 1.0 }) and (if at.y >= floor { y == floor - 1.0 })
+  claim (if at.y < top { y == top }) and (if at.y >= floor { y == floor - 1.0 })
 
   index(at.x.to_int_clamped(1, columns - 2), at.y.to_int_clamped(1, rows - 2))
 }

@@ -1,4 +1,5 @@
-import ./hearth { burning, run_for }
+import random
+import ./hearth { burning, overreach, run_for }
 
 fn perform(edit hearth: Hearth, gestures: [Gesture]) {
   var hand = Hand()
@@ -71,6 +72,44 @@ test "changing tools stops the bellows" {
   expect hearth.bellows.stroke == 1.0
 }
 
+// Contacts are a little soft, so wood that's slammed into a wall sinks in for an instant.
+const deepest_dent = 1.5
+
+// Looks at every part of every piece after each step, since wood that's thrown out falls back.
+fn watch(edit hearth: Hearth, steps: Int) {
+  for _ in 0..steps {
+    hearth.step()
+    for piece in hearth.fire.pieces {
+      expect overreach(piece) < deepest_dent
+      expect 0.0 <= piece.pose.jolt <= 1.0
+      for section in piece.sections {
+        expect 15.0 < section.upper.heat < 1500.0 and 15.0 < section.lower.heat < 1500.0
+      }
+    }
+  }
+}
+
+test "wood that's flung upward with the tongs hits the top of the firebox, and falls back" {
+  var hearth = with_one(each(:log, :round, :kindling)), hand = Hand(), highest = firebox.floor
+  for gesture in [
+    Gesture.choose(:tongs),
+    :move(hearth.fire.pieces[0].pose.at),
+    :press,
+    :move(point(31.0, -10.0)),
+  ] {
+    hand.make(gesture, edit hearth)
+  }
+
+  for step in 0..180 {
+    if step == 15 { hand.make(:release, edit hearth) }
+    watch(edit hearth, 1)
+    body = hearth.fire.pieces[0].body()
+    highest = min(highest, body.pose.at.y + body.corners().0.y)
+  }
+
+  expect highest.is_near(firebox.top, 0.3) and hearth.fire.pieces[0].pose.at.y > 39.0
+}
+
 type Deed = use(tool: Tool, from: (u8, u8), to: (u8, u8)) | slide_damper(u8)
 
 // These reach well past the firebox on every side.
@@ -91,7 +130,7 @@ test "whatever the hand does, the wood stays in the fireplace at a sane heat" (d
           :release,
         ] {
           hand.make(gesture, edit hearth)
-          for _ in 0..6 { hearth.step() }
+          watch(edit hearth, 6)
         }
       }
     }
@@ -100,5 +139,38 @@ test "whatever the hand does, the wood stays in the fireplace at a sane heat" (d
   for piece in hearth.fire.pieces {
     expect 0.0 < piece.pose.at.x < firebox.right and piece.pose.at.y < firebox.floor
     expect piece.sections.all(section => 15.0 < section.lower.heat < 1500.0)
+  }
+}
+
+fn anywhere(edit rng: random.Rng) -> Point { place_of((u8(rng.below(100)), u8(rng.below(80)))) }
+
+// A press at a random place seldom lands on wood, so this aims at some, and then jerks it about.
+fn thrash(edit hearth: Hearth, edit rng: random.Rng) {
+  var hand = Hand()
+  tools = [Tool.tongs, :tongs, :tongs, :poker, :poker, :log, :round, :kindling]
+  piece = hearth.fire.pieces[rng.below(hearth.fire.pieces.size)]
+  grip = piece.pose.to_world(point(piece.along(rng.below(piece.sections.size)), 0.0))
+  for gesture in [Gesture.choose(tools[rng.below(tools.size)]), :move(grip), :press] {
+    hand.make(gesture, edit hearth)
+  }
+
+  for _ in 0..=rng.below(4) {
+    hand.make(:move(anywhere(edit rng)), edit hearth)
+    watch(edit hearth, 3 + rng.below(20))
+  }
+
+  hand.make(:release, edit hearth)
+}
+
+test "logs and embers that are thrashed about never leave the firebox, and settle inside it" {
+  set_time_limit(10m)
+  start = burning(each(2, 200))
+  for seed in 0..30 {
+    var hearth = copy start, rng = random.new(seed)
+    for _ in 0..8 { thrash(edit hearth, edit rng) }
+    watch(edit hearth, 120)
+
+    // A log on end can jam between a wall and the grate's horn, in a gap that's a cell too narrow.
+    for piece in hearth.fire.pieces { expect overreach(piece) < 0.5 }
   }
 }

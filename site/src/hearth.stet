@@ -75,14 +75,16 @@ pub fn Hearth.lay(edit self, wood: Wood, pose: Pose) -> Bool {
   true
 }
 
-// The next piece of this wood, moved in from the walls and lifted until it touches nothing.
+// The next piece of this wood, moved in from the walls and the top, and lifted until it touches
+// nothing.
 pub fn Hearth.room_for(self, wood: Wood, pose: Pose) -> Piece? {
   var piece = woodpile.fetch(wood, @fire.next_id, pose)
-  reach = piece.length() / 2.0 * pose.axis().x.abs() + wood.radius
-  piece.pose.at.x = pose.at.x.clamp(firebox.left + reach, firebox.right - reach)
-  piece.pose.at.y = min(pose.at.y, contacts.grate_y)
+  (low, high) = piece.body().corners()
+  highest = firebox.top - low.y
+  piece.pose.at.x = pose.at.x.clamp(firebox.left - low.x, firebox.right - high.x)
+  piece.pose.at.y = pose.at.y.clamp(highest, contacts.grate_y)
   bodies = @fire.bodies()
-  while piece.pose.at.y > highest_laying {
+  while piece.pose.at.y > highest_laying and piece.pose.at.y >= highest {
     if contacts.is_clear(piece.body(), bodies) { return piece }
     piece.pose.at.y -= 0.5
   }

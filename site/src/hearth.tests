@@ -18,6 +18,18 @@ fn mean_flames(edit hearth: Hearth) -> F64 {
   sum / F64(steps_a_second)
 }
 
+// How far a piece sticks out past the walls, the floor or the top. A NaN fails any comparison.
+pub fn overreach(piece: Piece) -> F64 {
+  var most = 0.0
+  for disc in piece.body().discs() {
+    (low, high) = (disc.center - disc.radius, disc.center + disc.radius)
+    most = max(most, max(firebox.left - low.x, high.x - firebox.right))
+    most = max(most, max(firebox.top - low.y, high.y - firebox.floor))
+  }
+
+  most
+}
+
 // A good stack, this long after it was lit.
 pub fn burning(seconds: Int) -> Hearth {
   var hearth = Hearth.laid()
@@ -71,6 +83,29 @@ test "wood is laid on top of what's there, until there's no room" {
   heights = hearth.fire.pieces.map(piece => piece.pose.at.y)
   expect 4 <= heights.size <= 7
   for k in 1..heights.size { expect heights[k] < heights[k - 1] - 4.5 }
+}
+
+test "wood that's laid at any tilt, by any edge, is inside the firebox" {
+  wood = each(Wood.log, :round, :kindling)
+  var hearth = Hearth()
+  for _ in 0..20 {
+    for at in [point(2.0, 7.0), point(33.0, 7.0), point(64.0, 20.0), point(33.0, 52.0)] {
+      for turn in 0..16 {
+        pose = Pose { at, angle: F64(turn) * 0.3927 }
+        piece = hearth.room_for(wood, pose) else panic("there's room above the grate")
+        expect overreach(piece) < 0.001
+      }
+    }
+
+    // The next piece has another shape.
+    hearth.fire.lay(:kindling, Pose { at: point(33.0, 52.0) })
+  }
+}
+
+test "a log isn't stood on a stack that would leave it sticking up the flue" {
+  var hearth = Hearth.laid()
+  expect not hearth.lay(:log, Pose { at: point(33.0, 10.0), angle: 1.5 })
+  expect hearth.lay(:log, Pose { at: point(33.0, 10.0) })
 }
 
 test "shutting the damper smothers the fire, and the bellows bring it back" {
