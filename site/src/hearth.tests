@@ -45,6 +45,9 @@ test "a stack that isn't lit stands as it was laid" {
   expect hearth.fire.pieces.size == good_stack.size
   expect Tally.of(hearth.fire) == Tally { wood: hearth.fire.supplied }
   for k, piece in hearth.fire.pieces { expect (piece.pose.at - before[k]).length() < 0.3 }
+
+  // A knock adds to the load on a log, so there mustn't be any at rest.
+  expect hearth.fire.pieces.all(piece => piece.pose.jolt == 0.0)
 }
 
 test "a good stack catches, chars, breaks up and burns down to ash" {
@@ -66,6 +69,56 @@ test "a good stack catches, chars, breaks up and burns down to ash" {
   expect end.total() == hearth.fire.supplied
   expect end.wood == 0 and end.charcoal == 0
   expect hearth.fire.bed.depths().any(depth => depth > 1.5)
+}
+
+type Layout = mirrored | flat | rounds_only | lean_to | tall
+
+// Each has kindling at the bottom, as a person might build it.
+fn wood_in(layout: Layout) -> List<(Wood, F64, F64, F64)> {
+  kindling: List<(Wood, F64, F64, F64)> = [
+    (:kindling, 33.0, 43.0, 0.0),
+    (:kindling, 31.0, 41.0, 0.2),
+    (:kindling, 35.0, 40.0, -0.2),
+    (:kindling, 33.0, 39.0, 0.0),
+  ]
+  props = [18.3, 47.7].map(x => (Wood.round, x, 41.0, 0.0))
+  logs = List.filled(3, (Wood.log, 33.0, 34.0, 0.0))
+  match layout {
+    :mirrored => good_stack.map(((wood, x, y, angle)) => (wood, 66.0 - x, y, -angle))
+    :flat => kindling + logs[..2]
+    :rounds_only => kindling + [25.0, 33.0, 41.0].map(x => (Wood.round, x, 35.0, 0.0))
+    :lean_to => props[1..] + kindling + List.filled(2, (Wood.log, 33.0, 35.0, -0.2))
+    :tall => props + kindling + logs
+  }
+}
+
+fn expect_only_ash(hearth: Hearth) {
+  end = Tally.of(hearth.fire)
+  expect Mood.of(hearth.fire) == :spent and hearth.fire.pieces.is_empty()
+  expect end.wood == 0 and end.charcoal == 0
+
+  // Dry wood leaves 12% of 24% as ash, and damp wood a little less.
+  expect end.total() * 2 / 100 < hearth.fire.bed.heaps.sum() < end.total() * 3 / 100
+}
+
+test "other good stacks burn down to nothing but ash, lit from either end" {
+  set_time_limit(10m)
+  (layout, x) = each(
+    (Layout.mirrored, 41.0),
+    (Layout.flat, 27.0),
+    (Layout.rounds_only, 39.0),
+    (Layout.lean_to, 27.0),
+    (Layout.tall, 39.0),
+  )
+  var hearth = Hearth()
+  for (wood, across, down, angle) in wood_in(layout) {
+    expect hearth.lay(wood, Pose { at: point(across, down), angle })
+    run_for(edit hearth, 1)
+  }
+
+  hearth.strike_match(point(x, 44.0))
+  run_for(edit hearth, 600)
+  expect_only_ash(hearth)
 }
 
 test "one match won't light a damp log" {
