@@ -177,6 +177,56 @@ test "shutting the damper smothers the fire, and the bellows bring it back" {
   expect Tally.of(blown.fire).ash > Tally.of(left_alone.fire).ash
 }
 
+// Opens the damper for ten seconds, with or without the bellows, and then lets go of them.
+fn aired(smothered: Hearth, is_pumped: Bool) -> Hearth {
+  var hearth = copy smothered
+  hearth.set_damper(1.0)
+  hearth.reach_for(point(30.0, 44.0))
+  hearth.bellows.pump(is_pumped)
+  run_for(edit hearth, 10)
+  hearth.let_go()
+  hearth
+}
+
+fn smothered_for(seconds: Int, lit_for: Int) -> Hearth {
+  var hearth = burning(lit_for)
+  hearth.set_damper(0.0)
+  run_for(edit hearth, seconds)
+  hearth
+}
+
+test "a fire that the bellows have revived goes on blazing after they're put down" {
+  set_time_limit(10m)
+  (lit_for, shut_for) = each((10, 100), (20, 30), (70, 200))
+  smothered = smothered_for(shut_for, lit_for)
+  expect Mood.of(smothered.fire) == :smothered
+
+  var blown = aired(smothered, true)
+  expect Tally.of(blown.fire).wood < Tally.of(aired(smothered, false).fire).wood
+  run_for(edit blown, 30)
+  expect not blown.bellows.is_working() and mean_flames(edit blown) > 400.0
+}
+
+test "the bellows save a fire that's too far gone for the damper, and it burns down to ash" {
+  set_time_limit(10m)
+  var smothered = smothered_for(120, lit_for: 20)
+
+  // Opening the damper is enough at first, so this waits until it isn't.
+  loop {
+    var opened = aired(smothered, false)
+    run_for(edit opened, 20)
+    if Mood.of(opened.fire) == :cold { break }
+    run_for(edit smothered, 3)
+    expect Mood.of(smothered.fire) == :smothered
+  }
+
+  var blown = aired(smothered, true)
+  run_for(edit blown, 20)
+  expect Mood.of(blown.fire) == :blazing
+  run_for(edit blown, 560)
+  expect_only_ash(blown)
+}
+
 test "the bellows can't light cold wood" {
   var hearth = Hearth.laid()
   hearth.bellows.at = corner
