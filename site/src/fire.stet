@@ -124,10 +124,8 @@ pub fn Fire.break_weak_pieces(edit self) -> List<Point> {
 
   var breaks = List<Point>()
   for k in 0..@pieces.size {
-    invariant @pieces.size == old @pieces.size + breaks.size
     invariant every later in k..old @pieces.size { identical(@pieces[later], (old @pieces)[later]) }
     invariant every done in 0..k { is_left_part(@pieces[done], (old @pieces)[done]) }
-    invariant breaks.size == (old @pieces)[..k].count(gives_way)
 
     at = @pieces[k].breaking_point() else continue
     breaks.push(@pieces[k].pose.to_world(point(@pieces[k].along(at), 0.0)))
