@@ -129,6 +129,38 @@ test "a promise isn't made over smothered embers that are about to go cold" {
   expect 0 < promises < 16
 }
 
+// Sweeps the grate, lays a stick at each of these places along it, and lights the heap.
+fn lit_heap(places: [F64]) -> World {
+  var world = World()
+  world.start_over(Hearth())
+  for x in places {
+    take_up(edit world, :kindling, x, 44.0)
+    click(edit world)
+    world.advance(steps_a_second / 2)
+  }
+
+  take_up(edit world, :matches, 33.0, 44.5)
+  click(edit world)
+  world
+}
+
+test "a promise that follows the last flames of a heap of kindling stays up to be read" {
+  set_time_limit(5m)
+  var world = lit_heap(List.filled(18, 33.0))
+  _ = watch(edit world, 38)
+  take_up(edit world, :kindling, 33.0, 44.0)
+  click(edit world)
+
+  var steps_promised = 0
+  for _ in 0..45 * steps_a_second {
+    world.advance(1)
+    if line_of(world) == promise { steps_promised += 1 }
+  }
+
+  expect line_of(world) == warning
+  expect steps_promised == 0 or steps_promised > 3 * steps_a_second
+}
+
 test "a fire that's catching isn't said to be dying" {
   var world = World()
   world.start_over(Hearth.laid())
