@@ -1,4 +1,5 @@
 // What the line under the title says as a fire is tended. Times are from opening the page.
+import random
 import ./firebox { point }
 
 const promise = "The embers are glowing. They'd light new wood."
@@ -159,6 +160,42 @@ test "a promise that follows the last flames of a heap of kindling stays up to b
 
   expect line_of(world) == warning
   expect steps_promised == 0 or steps_promised > 3 * steps_a_second
+}
+
+// Lets a fire burn down to the last tick at which a promise could go up.
+fn at_last_promise(take world: World) -> World {
+  while not mood.has_embers_to_spare(world.hearth.fire) { world.advance(steps_a_second) }
+  for steps in [steps_a_second, 2] {
+    loop {
+      var later = copy world
+      later.advance(steps)
+      if not mood.has_embers_to_spare(later.hearth.fire) { break }
+      world = later
+    }
+  }
+
+  world
+}
+
+test "embers of any fineness keep the last promise that's made over them, however they're tended" {
+  set_time_limit(10m)
+  sticks = each(5, 9, 14, 22, 36)
+  var rng = random.new(sticks)
+  start = at_last_promise(lit_heap(List.filled_by(sticks, _ => 25.0 + rng.float() * 16.0)))
+  for tool in hand.Tool.all {
+    for _ in 0..4 {
+      var world = copy start
+      pieces = start.hearth.fire.pieces
+      (from, to) = (pieces[rng.below(pieces.size)].pose.at, pieces[rng.below(pieces.size)].pose.at)
+      take_up(edit world, tool, from.x, from.y)
+      world.make(:press)
+      world.make(:move(to))
+      world.advance(2 * steps_a_second)
+      world.make(:release)
+      world.advance(steps_a_second + 1)
+      expect mood.could_light_wood(world.hearth.fire)
+    }
+  }
 }
 
 test "a fire that's catching isn't said to be dying" {
