@@ -6,7 +6,7 @@ import ./firebox { CellIndex, Column, Point, Row, cell_at, cell_count, columns, 
 const vent_rows = 20
 const flue_from = 12
 const flue_to = columns - flue_from
-const top_speed = 75.0
+pub const top_speed = 75.0
 
 // A chimney draws a little even when it's cold.
 const chimney_pull = 1.5

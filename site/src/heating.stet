@@ -4,11 +4,11 @@ import shading
 import ./air { Air }
 import ./ash { Bed }
 import ./burning_rules { air_obeys, cell_touching, half_obeys, piece_obeys, section_obeys }
-import ./draft { Draft }
+import ./draft { Draft, top_speed }
 import ./firebox { CellIndex, Point, cell_at, point, ramp }
 import ./fuel { Fuel }
 import ./gas { Cell, Mass }
-import ./piece { Piece, Section, Side, section_length }
+import ./piece { Cut, Piece, Section, Side, section_length }
 import ./radiance { Radiance, glow_of }
 
 // The fastest that each change goes, in micrograms.
@@ -54,13 +54,18 @@ fn local_surface(piece: Piece, at: Int, side: Side, tick: Int) -> Surface {
   reach = section.thickness(section.half(side)) + 0.3
   shift = F64(shading.random(tick % 9973 * 64 + at + piece.id % 97 * 7)) * 2.0 - 1.0
   sign = if side == :upper { -1.0 } else { 1.0 }
-  area = if piece.cut == :round { section.radius * 1.7 } else { section_length }
+  area = area_of(piece.cut, section)
   if piece.sections.size == 1 { return around_lump(section.bend, reach, shift, sign, area) }
   Surface {
     at: point(piece.along(at) + shift, section.bend + sign * reach),
     outward: point(0.0, sign),
     area,
   }
+}
+
+// The surface of each half of a section.
+fn area_of(cut: Cut, section: Section) -> F64 {
+  if cut == :round { section.radius * 1.7 } else { section_length }
 }
 
 // A piece of one section is round, so each half's surface is a half circle.
@@ -190,9 +195,15 @@ fn gassing(half: Fuel) -> F64 {
 
 // Charcoal burns faster when it's hot, bare of ash, and fanned with fresh air.
 fn eagerness(half: Fuel, cell: Cell, exposure: Exposure) -> F64 {
-  fanning = 0.6 + exposure.wind / 32.0
-  crust(half) * ramp(250.0, 500.0, half.heat) * cell.freshness() * fanning
+  crust(half) * ramp(250.0, 500.0, half.heat) * cell.freshness() * fanning(exposure.wind)
     * (1.0 - exposure.coat * 0.5)
+}
+
+fn fanning(wind: F64) -> F64 { 0.6 + wind / 32.0 }
+
+// The charcoal that half of a section would burn in this time, in a gale of fresh air.
+pub fn most_burned(cut: Cut, section: Section, seconds: F64) -> Mass {
+  (burning_rate * fanning(top_speed) * area_of(cut, section) * seconds).to_int_clamped(0, 1_000_000_000)
 }
 
 // Heat creeps along the grain, and more slowly through from one side to the other.

@@ -2,6 +2,7 @@
 import ./fire { Fire }
 import ./fuel { glowing_heat }
 import ./gas { Cell }
+import ./heating
 import ./piece { Section }
 
 pub table Mood | words: Str {
@@ -44,10 +45,19 @@ pub fn could_light_wood(fire: Fire) -> Bool {
   charcoal_at(fire, glowing_heat) >= enough_embers
 }
 
-// Whether it still could after a few more seconds. In three, about 6 g burns away under the
-// bellows, and banked embers cool by a degree or two.
+// Whether it still could after three more seconds. In that time banked embers cool by a degree or
+// two, and many small coals lose far more than a few large ones.
 pub fn has_embers_to_spare(fire: Fire) -> Bool {
-  charcoal_at(fire, glowing_heat + 5.0) >= enough_embers + 10_000_000
+  heat = glowing_heat + 5.0
+  charcoal_at(fire, heat) >= enough_embers + max(charcoal_at_risk(fire, heat), 10_000_000)
+}
+
+// How much of the charcoal that's at least this hot could burn away in three seconds.
+fn charcoal_at_risk(fire: Fire, heat: F64) -> Int {
+  fire.pieces.sum(piece => piece.sections.sum(section => {
+    most = heating.most_burned(piece.cut, section, 3.0)
+    min(section.upper.charcoal_at(heat), most) + min(section.lower.charcoal_at(heat), most)
+  }))
 }
 
 // Flames flicker, so a mood is easier to keep than to enter. `was` is the last one. `fanned`
