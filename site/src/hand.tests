@@ -72,6 +72,37 @@ test "changing tools stops the bellows" {
   expect hearth.bellows.stroke == 1.0
 }
 
+// Drops new wood between a wall and the grate, and forces it down and over with the tongs.
+fn wedge(edit hearth: Hearth, wood: Wood, pose: Pose, toward: F64) {
+  expect hearth.lay(wood, pose)
+  run_for(edit hearth, 1)
+  piece = newest_in(hearth)
+  top = piece.pose.to_world(point(piece.along(0) * 0.8, 0.0))
+  down = Gesture.move(point(toward, 50.0))
+  perform(edit hearth, [:choose(:tongs), :move(top), :press, down, down, :release])
+}
+
+fn newest_in(hearth: Hearth) -> Piece { hearth.fire.pieces.last() else panic("there's wood") }
+
+// Pulls the newest piece straight up, and says if it has come clear of the grate's horns.
+fn lifts_out(edit hearth: Hearth) -> Bool {
+  at = newest_in(hearth).pose.at
+  up = Gesture.move(point(at.x, 6.0))
+  perform(edit hearth, [:choose(:tongs), :move(at), :press, up, up])
+  body = newest_in(hearth).body()
+  body.pose.at.y + body.corners().1.y < 38.5
+}
+
+test "a log that's been forced down beside the grate can be pulled out again" {
+  var hearth = Hearth()
+
+  // The fourth piece is a thick one.
+  for _ in 0..3 { expect hearth.lay(:kindling, Pose { at: point(33.0, 44.0) }) }
+  wedge(edit hearth, :log, Pose { at: point(2.0, 18.0), angle: 1.57 }, 10.0)
+  expect newest_in(hearth).pose.at.y > 25.0
+  expect lifts_out(edit hearth)
+}
+
 // Contacts are a little soft, so wood that's slammed into a wall sinks in for an instant.
 const deepest_dent = 1.5
 

@@ -203,7 +203,10 @@ fn fanning(wind: F64) -> F64 { 0.6 + wind / 32.0 }
 
 // The charcoal that half of a section would burn in this time, in a gale of fresh air.
 pub fn most_burned(cut: Cut, section: Section, seconds: F64) -> Mass {
-  (burning_rate * fanning(top_speed) * area_of(cut, section) * seconds).to_int_clamped(0, 1_000_000_000)
+  (burning_rate * fanning(top_speed) * area_of(cut, section) * seconds).to_int_clamped(
+    0,
+    1_000_000_000,
+  )
 }
 
 // Heat creeps along the grain, and more slowly through from one side to the other.
