@@ -103,6 +103,20 @@ test "a log that's been forced down beside the grate can be pulled out again" {
   expect lifts_out(edit hearth)
 }
 
+test "whatever the tongs can force into a gap, they can pull out of it" {
+  set_time_limit(5m)
+  seed = each(0..24)
+  var hearth = Hearth(), rng = random.new(seed)
+
+  // Each piece has another shape.
+  for _ in 0..rng.below(12) { expect hearth.lay(:kindling, Pose { at: point(33.0, 44.0) }) }
+  (wall, inward) = if seed % 2 == 0 { (firebox.left, 1.0) } else { (firebox.right, -1.0) }
+  (wood, lean) = if seed % 3 == 0 { (Wood.round, 0.0) } else { (Wood.log, rng.float() * 20.0) }
+  pose = Pose { at: point(wall, 18.0), angle: 1.5 + rng.float() * 0.15 }
+  wedge(edit hearth, wood, pose, wall + inward * lean)
+  expect lifts_out(edit hearth)
+}
+
 // Contacts are a little soft, so wood that's slammed into a wall sinks in for an instant.
 const deepest_dent = 1.5
 
