@@ -80,6 +80,7 @@ fn wedge(edit hearth: Hearth, wood: Wood, pose: Pose, toward: F64) {
   top = piece.pose.to_world(point(piece.along(0) * 0.8, 0.0))
   down = Gesture.move(point(toward, 50.0))
   perform(edit hearth, [:choose(:tongs), :move(top), :press, down, down, :release])
+  run_for(edit hearth, 2)
 }
 
 fn newest_in(hearth: Hearth) -> Piece { hearth.fire.pieces.last() else panic("there's wood") }
