@@ -107,7 +107,9 @@ data Touch {
   parting_speed: F64,
 }
 
-fn Touch.of(contact: Contact, bodies: [Body], seconds: F64) -> Touch {
+// `lifted` is the body that a hand is pulling up. If it's wedged, it's squeezed harder than any
+// hand could pull against, so it slides freely on the fireplace.
+fn Touch.of(contact: Contact, bodies: [Body], lifted: Int?, seconds: F64) -> Touch {
   (first, second, at) = (contact.first, contact.second, contact.at)
   roughness = bodies[first].roughness * (second.map(other => bodies[other].roughness) else 1.0)
   Touch {
@@ -115,7 +117,7 @@ fn Touch.of(contact: Contact, bodies: [Body], seconds: F64) -> Touch {
     push: link(bodies, first, second, at, contact.normal),
     rub: link(bodies, first, second, at, contact.normal.perpendicular()),
     roll: twist(bodies, first, second),
-    friction: friction * roughness,
+    friction: if lifted == first and second is none { 0.0 } else { friction * roughness },
     flat: roughness
       * max(flat_of(bodies[first]), second.map(other => flat_of(bodies[other])) else 0.0),
     // A gap may close within the step, and an overlap is undone gently.
@@ -162,6 +164,11 @@ fn Grip.pulls(self, bodies: [Body], seconds: F64) -> List<Pull> {
   ]
 }
 
+// The held body's place in the list, if it's being pulled upward.
+fn Grip.lifted(self, bodies: [Body]) -> Int? {
+  bodies.find_where(body => body.id == @id and @goal.y < body.pose.to_world(@local).y - 1.0)
+}
+
 fn limited(velocity: Point, most: F64) -> Point { velocity * (most / max(velocity.length(), most)) }
 
 // Moves the bodies on by one short step. `ground` is the floor's y in each column.
@@ -170,8 +177,9 @@ pub fn Stack.step(edit self, edit bodies: [Body], ground: [F64], grip: Grip?, se
   var movers = bodies.map(Mover.of)
   movers.push(Mover { x: 0.0, y: 0.0, spin: 0.0, give: 0.0, turn: 0.0 })
   var pulls = grip.map(held => held.pulls(bodies, seconds)) else []
+  lifted = grip?.lifted(bodies)
   var touches =
-    contacts.find(bodies, ground, seconds).map(found => Touch.of(found, bodies, seconds))
+    contacts.find(bodies, ground, seconds).map(found => Touch.of(found, bodies, lifted, seconds))
 
   for edit touch in touches {
     last = @impulses.get(touch.key) else continue
