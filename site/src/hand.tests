@@ -32,6 +32,12 @@ test "a click lays one piece of the chosen wood, and a drag tilts it" {
   expect stick.pose.angle.is_near(0.785, 0.001)
 }
 
+test "a click just under the arch drops wood into an empty grate" {
+  var hearth = Hearth()
+  perform(edit hearth, [:choose(:kindling), :move(point(33.0, 5.0)), :press, :release])
+  expect hearth.fire.pieces.size == 1
+}
+
 test "the tongs lift a log, and it falls when they let go" {
   var hearth = with_one(:log)
   perform(edit hearth, [
