@@ -167,6 +167,21 @@ type Deed = use(tool: Tool, from: (u8, u8), to: (u8, u8)) | slide_damper(u8)
 // These reach well past the firebox on every side.
 fn place_of(pair: (u8, u8)) -> Point { point(F64(pair.0 % 100) - 17.0, F64(pair.1 % 80) - 10.0) }
 
+test "an empty grate has room for any wood, wherever it's pressed and dragged" (
+  from: (u8, u8),
+  to: (u8, u8),
+) {
+  var hearth = Hearth(), hand = Hand()
+  tool = each(Tool.log, :round, :kindling)
+  for gesture in [Gesture.choose(tool), :move(place_of(from)), :press, :move(place_of(to))] {
+    hand.make(gesture, edit hearth)
+    expect not hand.finds_no_room(hearth)
+  }
+
+  hand.make(:release, edit hearth)
+  expect hearth.fire.pieces.size == 1 and overreach(hearth.fire.pieces[0]) < 0.001
+}
+
 test "whatever the hand does, the wood stays in the fireplace at a sane heat" (deeds: [Deed; 6]) {
   set_time_limit(3m)
   var hearth = burning(2), hand = Hand()
