@@ -1,7 +1,7 @@
 // The hand that tends the fire. It turns presses and drags into what each tool does.
 import ./body { Pose }
 import ./firebox { Point, point }
-import ./hearth { Hearth }
+import ./hearth { Hearth, highest_reach }
 import ./piece { Piece }
 import ./woodpile { Wood }
 
@@ -54,7 +54,8 @@ pub fn Hand.make(edit self, gesture: Gesture, edit hearth: Hearth) {
 
 // The nearest place in the firebox that a tool can get to.
 pub fn within_reach(at: Point) -> Point {
-  at.max(point(firebox.left + 1.2, 6.0)).min(point(firebox.right - 1.2, firebox.floor - 1.2))
+  at.max(point(firebox.left + 1.2, highest_reach))
+    .min(point(firebox.right - 1.2, firebox.floor - 1.2))
 }
 
 fn Hand.press(edit self, edit hearth: Hearth) {

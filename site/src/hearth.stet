@@ -16,7 +16,9 @@ pub const step_seconds = 1.0 / F64(steps_a_second)
 // Wood moves at every step, and the air and the burning at every second one, which is a tick.
 pub const tick_seconds = 2.0 * step_seconds
 
-const highest_laying = 6.0
+// No tool goes above this, and nor does the middle of new wood.
+pub const highest_reach = 6.0
+
 const poker_radius = 1.1
 
 // No piece of wood has this id.
@@ -80,11 +82,11 @@ pub fn Hearth.lay(edit self, wood: Wood, pose: Pose) -> Bool {
 pub fn Hearth.room_for(self, wood: Wood, pose: Pose) -> Piece? {
   var piece = woodpile.fetch(wood, @fire.next_id, pose)
   (low, high) = piece.body().corners()
-  highest = firebox.top - low.y
+  highest = max(firebox.top - low.y, highest_reach)
   piece.pose.at.x = pose.at.x.clamp(firebox.left - low.x, firebox.right - high.x)
   piece.pose.at.y = pose.at.y.clamp(highest, contacts.grate_y)
   bodies = @fire.bodies()
-  while piece.pose.at.y > highest_laying and piece.pose.at.y >= highest {
+  while piece.pose.at.y >= highest {
     if contacts.is_clear(piece.body(), bodies) { return piece }
     piece.pose.at.y -= 0.5
   }
