@@ -155,6 +155,19 @@ test "wood that's laid at any tilt, by any edge, is inside the firebox" {
   }
 }
 
+test "a stick is never laid through the middle of another" {
+  var hearth = Hearth()
+  expect hearth.lay(:kindling, Pose { at: point(33.0, 20.0) })
+  for across in 0..120 {
+    for down in 0..40 {
+      at = point(27.0, 18.0) + point(F64(across), F64(down)) * 0.1
+      upright =
+        hearth.room_for(:kindling, Pose { at, angle: 1.57 }) else panic("there's room above")
+      expect upright.pose.at.y < 13.0
+    }
+  }
+}
+
 test "a log isn't stood on a stack that would leave it sticking up the flue" {
   var hearth = Hearth.laid()
   expect not hearth.lay(:log, Pose { at: point(33.0, 10.0), angle: 1.5 })
