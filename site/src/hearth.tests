@@ -1,3 +1,4 @@
+import random
 import ./mood { Mood }
 import ./tally { Tally }
 
@@ -166,6 +167,42 @@ test "a stick is never laid through the middle of another" {
       expect upright.pose.at.y < 13.0
     }
   }
+}
+
+// How far one body is sunk into another, looking at every tenth of a cell along it.
+fn overlap(body: Body, other: Body) -> F64 {
+  var most = 0.0
+  for tenth in -180..=180 {
+    disc = body.disc_near(F64(tenth) * 0.1)
+    most = max(most, -other.gap_to(Disc { ..disc, center: body.pose.to_world(disc.center) }))
+  }
+
+  most
+}
+
+fn near_the_middle(edit rng: random.Rng) -> Pose {
+  Pose { at: point(29.0, 24.0) + point(rng.float(), rng.float()) * 8.0, angle: rng.float() * 6.3 }
+}
+
+test "new wood at most grazes what's there, at any tilt" {
+  set_time_limit(3m)
+  var rng = random.new(1), start = Hearth(), laid = 0
+  woods = [Wood.kindling, :kindling, :kindling, :log, :round]
+  for _ in 0..20 {
+    for _ in 0..1500 {
+      var hearth = copy start
+      if not hearth.lay(woods[rng.below(5)], near_the_middle(edit rng)) { continue }
+      first = hearth.fire.pieces.last() else panic("it was laid")
+      second = hearth.room_for(woods[rng.below(5)], near_the_middle(edit rng)) else continue
+      expect overlap(second.body(), first.body()) < 0.3
+      laid += 1
+    }
+
+    // The next pieces have other shapes.
+    start.fire.lay(:kindling, Pose { at: point(33.0, 52.0) })
+  }
+
+  expect laid > 20_000
 }
 
 test "a log isn't stood on a stack that would leave it sticking up the flue" {
