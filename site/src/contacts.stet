@@ -82,14 +82,17 @@ pub fn find(bodies: [Body], ground: [F64], seconds: F64) -> List<Contact> {
   found
 }
 
-// Whether a body is above the grate, and touches neither that nor any of the others.
+// Whether a body is above the grate, and touches neither that nor any of the others. Two thin
+// sticks can cross between their discs.
 pub fn is_clear(body: Body, others: [Body]) -> Bool {
-  discs = body.discs()
+  outline = Outline.of(body, 0.0)
+  discs = outline.discs
   discs.all(disc => disc.center.y < grate_y)
     and bars.all(bar => body.gap_to(bar) > 0.0)
     and others.all(
       other => discs.all(disc => other.gap_to(disc) > 0.0)
         and other.discs().all(disc => body.gap_to(disc) > 0.0)
+        and not outline.crosses(other, other.pose.axis())
     )
 }
 
