@@ -206,3 +206,19 @@ test "a fire that's catching isn't said to be dying" {
   click(edit world)
   expect watch(edit world, 7) == ["The wood is cold. Put a match to the kindling.", gentle]
 }
+
+test "a fire that's been smothered until it's cold needs air before it needs a match" {
+  set_time_limit(5m)
+  var world = smothered_at(4)
+  _ = watch(edit world, 120)
+  take_up(edit world, :matches, 33.0, 44.0)
+  click(edit world)
+  world.advance(2)
+  expect world.hearth.lit_match is none
+  expect line_of(world) == smothered
+
+  world.set_damper(1.0)
+  expect watch(edit world, 30) == [smothered, "The wood is cold. Put a match to the kindling."]
+  click(edit world)
+  expect watch(edit world, 10).has(gentle)
+}
