@@ -1,7 +1,7 @@
 // How the fire is doing, in a few words.
 import ./fire { Fire }
 import ./fuel { glowing_heat }
-import ./gas { Cell }
+import ./gas { fresh_oxygen }
 import ./heating
 import ./piece { Section }
 
@@ -60,18 +60,25 @@ fn charcoal_at_risk(fire: Fire, heat: F64) -> Int {
   }))
 }
 
+// The air has at least 30% of the oxygen that the room's would.
+spec fn has_fresh_air(fire: Fire) -> Bool {
+  fire.air.cells.sum(cell => cell.oxygen) >= fire.air.cells.size * 7_800
+}
+
 // Flames flicker, so a mood is easier to keep than to enter. `was` is the last one. `fanned`
 // is the most flame that the bellows have raised lately, which counts as if it were still there.
 pub fn Mood.of(fire: Fire, was: Mood = :cold, fanned: F64 = 0.0) -> Mood {
   claim if result == :glowing { has_enough_embers(fire) }
   claim if result == :dying { not has_enough_embers(fire) }
+  claim if result == :cold { has_fresh_air(fire) }
+  claim if result == :smothered { not has_fresh_air(fire) }
   claim (result == :empty) == (fire.supplied == 0)
 
   if fire.supplied == 0 { return :empty }
 
   flames = max(fire.air.flames.sum(), fanned)
   if flames > (if was == :blazing { 280.0 } else { 400.0 }) { return :blazing }
-  is_stale = fire.air.cells.sum(Cell.freshness) < F64(fire.air.cells.size) * 0.3
+  is_stale = fire.air.cells.sum(cell => cell.oxygen) < fire.air.cells.size * fresh_oxygen * 30 / 100
   is_alight = fire.pieces.any(piece => {
     piece.sections.any(section => max(section.upper.heat, section.lower.heat) >= glowing_heat)
   })
