@@ -88,5 +88,8 @@ pub fn Mood.of(fire: Fire, was: Mood = :cold, fanned: F64 = 0.0) -> Mood {
   if flames > least_flames { return :burning }
   if could_light_wood(fire) { return :glowing }
   if is_alight { return :dying }
-  if fire.pieces.sum(piece => piece.sections.sum(Section.sound)) < crumbs { :spent } else { :cold }
+  if fire.pieces.sum(piece => piece.sections.sum(Section.sound)) < crumbs { return :spent }
+
+  // A match would go out in stale air.
+  if is_stale { :smothered } else { :cold }
 }
