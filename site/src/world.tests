@@ -222,3 +222,11 @@ test "a fire that's been smothered until it's cold needs air before it needs a m
   click(edit world)
   expect watch(edit world, 10).has(gentle)
 }
+
+test "the bellows are under a pointer that hasn't moved since a Sweep" {
+  var world = World()
+  take_up(edit world, :kindling, 20.0, 40.0)
+  world.start_over(Hearth())
+  world.make(:choose(:bellows))
+  expect world.hearth.bellows.at == point(20.0, 40.0)
+}
