@@ -34,9 +34,10 @@ pub fn World.set_damper(edit self, opening: F64) {
   @hearth.set_damper(opening)
 }
 
-// Replaces the fire, along with what was being said about it.
+// Replaces the fire, along with what was being said about it. The tools stay where they are.
 pub fn World.start_over(edit self, take hearth: Hearth) {
   claim @caption.line is none and identical(@hearth, hearth)
+  claim identical(@hand, old @hand) and identical(@hearth.bellows.at, old @hearth.bellows.at)
 
   @hearth = hearth
   @caption = Caption()
