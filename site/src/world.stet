@@ -36,10 +36,13 @@ pub fn World.set_damper(edit self, opening: F64) {
 
 // Replaces the fire, along with what was being said about it. The tools stay where they are.
 pub fn World.start_over(edit self, take hearth: Hearth) {
-  claim @caption.line is none and identical(@hearth, hearth)
+  claim @caption.line is none and @hearth.steps == hearth.steps
+  claim identical(@hearth.fire, hearth.fire) and identical(@hearth.draft, hearth.draft)
   claim identical(@hand, old @hand) and identical(@hearth.bellows.at, old @hearth.bellows.at)
 
+  nozzle = @hearth.bellows.at
   @hearth = hearth
+  @hearth.bellows.at = nozzle
   @caption = Caption()
 }
 
