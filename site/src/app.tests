@@ -395,3 +395,32 @@ test "the grate's horns stand dark against the bricks" {
     expect brick.r - brick.b > (iron.r - iron.b) * 2
   }
 }
+
+// Sweeps the grate, and takes up rounds.
+fn start_afresh(tab: BrowserTab) {
+  wait(200ms)
+  tab.click("Sweep")
+  tab.click("Round")
+  wait(200ms)
+}
+
+// Whether there's a round lying at each of three places along the grate.
+fn rounds_on_the_grate(tab: BrowserTab) -> List<Bool> {
+  tab.click("Match")
+  wait(2s)
+  glance(tab)
+  [18.3, 35.1, 47.7].map(x => color_of(tab, x - 1.2, 40.5).g > 45)
+}
+
+test "a round that's laid while the GPU is away lands where it was put" {
+  set_time_limit(3m)
+  tab = open_fireplace()
+  start_afresh(tab)
+  point_to(tab, 18.3, 40.0)
+  wait(200ms)
+  tab.lose_gpu()
+  wait(500ms)
+  click_at(tab, 47.7, 40.0)
+  wait(8s)
+  expect rounds_on_the_grate(tab) == [false, false, true]
+}
