@@ -49,6 +49,10 @@ fn point_to(tab: BrowserTab, x: F64, y: F64) {
   tab.point_at(css("canvas"), (x + 17.0) * 7.0, (y + 5.16) * 7.0)
 }
 
+fn touch(tab: BrowserTab, x: F64, y: F64, finger: Int = 1) {
+  tab.finger_down(css("canvas"), (x + 17.0) * 7.0, (y + 5.16) * 7.0, finger: finger)
+}
+
 fn difference(a: TestColor, b: TestColor) -> Int {
   (a.r - b.r).abs() + (a.g - b.g).abs() + (a.b - b.b).abs()
 }
@@ -423,4 +427,30 @@ test "a round that's laid while the GPU is away lands where it was put" {
   click_at(tab, 47.7, 40.0)
   wait(8s)
   expect rounds_on_the_grate(tab) == [false, false, true]
+}
+
+test "a stack that's laid by mouse, keys and finger is the same, whenever the GPU is lost" {
+  set_time_limit(5m)
+  lost_before = each(0..4)
+  tab = open_fireplace()
+  start_afresh(tab)
+  for step in 0..4 {
+    if step == lost_before { tab.lose_gpu() }
+    wait(200ms)
+    match step {
+      0 => click_at(tab, 18.3, 40.0)
+      1 => {
+        for _ in 0..8 { tab.press("right") }
+      }
+      2 => tab.press("space")
+      else => {
+        touch(tab, 47.7, 40.0)
+        tab.finger_up()
+      }
+    }
+  }
+
+  wait(8s)
+  expect rounds_on_the_grate(tab) == [true, true, true]
+  expect 700 < ledger_of(tab)[4] < 1200
 }
