@@ -37,8 +37,9 @@ pub fn show_on(canvas: HTMLCanvasElement) { @screen = canvas }
 pub fn make(gesture: Gesture) {
   if gesture is :choose(chosen) { @tool = chosen }
 
-  // With no GPU there are no frames, and the pointer's moves would pile up.
-  if @has_gpu == true or gesture is not :move(_) { @requests.push(:gesture(gesture)) }
+  // Only the last of a run of moves matters. With no GPU there are no frames, and they'd pile up.
+  if gesture is :move(_) and @requests.last() is some(:gesture(:move(_))) { _ = @requests.pop() }
+  @requests.push(:gesture(gesture))
 }
 
 pub fn toggle_air() { @shows_air = not @shows_air }
