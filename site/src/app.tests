@@ -454,3 +454,14 @@ test "a stack that's laid by mouse, keys and finger is the same, whenever the GP
   expect rounds_on_the_grate(tab) == [true, true, true]
   expect 700 < ledger_of(tab)[4] < 1200
 }
+
+test "a second finger doesn't move the round that the first is laying" {
+  set_time_limit(3m)
+  tab = open_fireplace()
+  start_afresh(tab)
+  touch(tab, 18.3, 40.0)
+  touch(tab, 47.7, 40.0, finger: 2)
+  tab.finger_up()
+  tab.finger_up(finger: 2)
+  expect rounds_on_the_grate(tab) == [true, false, false]
+}
