@@ -53,6 +53,10 @@ fn touch(tab: BrowserTab, x: F64, y: F64, finger: Int = 1) {
   tab.finger_down(css("canvas"), (x + 17.0) * 7.0, (y + 5.16) * 7.0, finger: finger)
 }
 
+fn slide(tab: BrowserTab, x: F64, y: F64, finger: Int = 1) {
+  tab.finger_move(css("canvas"), (x + 17.0) * 7.0, (y + 5.16) * 7.0, finger: finger)
+}
+
 fn difference(a: TestColor, b: TestColor) -> Int {
   (a.r - b.r).abs() + (a.g - b.g).abs() + (a.b - b.b).abs()
 }
@@ -464,4 +468,37 @@ test "a second finger doesn't move the round that the first is laying" {
   tab.finger_up()
   tab.finger_up(finger: 2)
   expect rounds_on_the_grate(tab) == [true, false, false]
+}
+
+type Intrusion = tap | swipe | mouse
+
+test "a tool obeys the finger that pressed it until that lifts, whatever other pointers do" {
+  set_time_limit(5m)
+  intrusion = each(Intrusion.all)
+  tab = open_fireplace()
+  start_afresh(tab)
+  click_at(tab, 18.3, 40.0)
+  tab.click("Tongs")
+  wait(500ms)
+  touch(tab, 18.3, 41.0)
+  slide(tab, 47.7, 35.0)
+  match intrusion {
+    :tap => {
+      touch(tab, 10.0, 20.0, finger: 2)
+      tab.finger_up(finger: 2)
+    }
+    :swipe => {
+      touch(tab, 10.0, 20.0, finger: 2)
+      slide(tab, 18.3, 30.0, finger: 2)
+    }
+    :mouse => click_at(tab, 10.0, 20.0)
+  }
+
+  wait(1s)
+  tab.finger_up()
+
+  // The next press is obeyed, whichever pointer it's from.
+  tab.press("4")
+  click_at(tab, 35.1, 40.0)
+  expect rounds_on_the_grate(tab) == [false, true, true]
 }
