@@ -21,7 +21,25 @@ claim never uses gas.Cell.burn except [fire.Fire.burn]
 
 var hand_at = point(firebox.middle, 20.0)
 
+// There's only one hand, so while a pointer is pressing, any others are ignored.
+var pressing_pointer: Int? = none
+
+fn is_ignored(event: PointerEvent) -> Bool { @pressing_pointer is some(id) and id != event.id }
+
+fn press(event: PointerEvent) {
+  follow(event)
+  if is_ignored(event) or event.button != 0 { return }
+  @pressing_pointer = event.id
+  session.make(:press)
+}
+
+fn let_go(gesture: hand.Gesture) {
+  @pressing_pointer = none
+  session.make(gesture)
+}
+
 fn follow(event: PointerEvent) {
+  if is_ignored(event) { return }
   (width, height) = (max(event.width, 1.0), max(event.height, 1.0))
   camera = stage.view_for(F32(width / height))
   at = camera.top_left + shading.vec2(F32(event.x / width), F32(event.y / height)) * camera.size
@@ -63,17 +81,14 @@ view Page() {
       aria-label="A wood fire in a stone fireplace. The arrow keys move the tool, and the space bar uses it."
       tabindex="0"
       on.mount={session.show_on(element)}
-      on.pointerdown={
-        follow(event)
-        if event.button == 0 { session.make(:press) }
-      }
+      on.pointerdown={press(event)}
       on.pointermove={follow(event)}
-      on.pointerup={session.make(:release)}
-      on.pointercancel={session.make(:leave)}
-      on.pointerleave={session.make(:leave)}
+      on.pointerup={if not is_ignored(event) { let_go(:release) }}
+      on.pointercancel={if not is_ignored(event) { let_go(:leave) }}
+      on.pointerleave={if not is_ignored(event) { let_go(:leave) }}
       on.keydown={steer(event)}
       on.keyup={if event.key == " " { session.make(:release) }}
-      on.blur={session.make(:leave)}
+      on.blur={let_go(:leave)}
     ></canvas>
     <header>
       <h1>"Logs Settling in the Grate"</h1>
