@@ -3,6 +3,7 @@ import browser
 import shading
 import widgets/shortcuts
 import widgets/tooltips
+import ./bellows
 import ./controls { Controls }
 import ./fire
 import ./firebox { Point, point }
@@ -10,6 +11,7 @@ import ./fuel
 import ./gas
 import ./hand
 import ./ledger { Ledger }
+import ./matches
 import ./picture/stage
 import ./session
 
@@ -18,6 +20,11 @@ claim never uses fuel.Fuel.dry except [fire.Fire.burn]
 claim never uses fuel.Fuel.char except [fire.Fire.burn]
 claim never uses fuel.Fuel.burn except [fire.Fire.burn]
 claim never uses gas.Cell.burn except [fire.Fire.burn]
+
+// Those rules ask for heat and oxygen, which only the match and the bellows may bring between
+// ticks.
+claim never uses fire.Fire.kindle except [matches.Match.burn]
+claim never uses fire.Fire.freshen except [bellows.Bellows.blow]
 
 var hand_at = point(firebox.middle, 20.0)
 

@@ -34,7 +34,7 @@ pub fn Fuel.charcoal_at(self, heat: F64) -> Mass {
 // Boils off up to `most` of the water into the cell, and returns how much.
 pub fn Fuel.dry(edit self, edit cell: Cell, most: Mass) -> Mass {
   claim result == (if old @heat >= boiling_heat { min(most, old @water) } else { 0 })
-  claim @water == old @water - result
+  claim @water == old @water - result and cell.gas.steam == old cell.gas.steam + result
   claim @wood == old @wood and @charcoal == old @charcoal and @ash == old @ash
   claim cell.gas.smoke == old cell.gas.smoke and cell.oxygen == old cell.oxygen
   claim @mass() + cell.mass() == old @mass() + old cell.mass()

@@ -23,13 +23,17 @@ pub fn World.new() -> World {
 }
 
 pub fn World.make(edit self, gesture: Gesture) {
+  spec lays_wood = gesture == :release and old @hand.tool is :log | :round | :kindling
+
   claim identical(@caption, old @caption) and @hearth.steps == old @hearth.steps
+  claim lays_wood or @hearth.fire.supplied == old @hearth.fire.supplied
 
   @hand.make(gesture, edit @hearth)
 }
 
 pub fn World.set_damper(edit self, opening: F64) {
   claim identical(@caption, old @caption) and @hearth.steps == old @hearth.steps
+  claim identical(@hearth.fire, old @hearth.fire)
 
   @hearth.set_damper(opening)
 }
