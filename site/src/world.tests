@@ -52,11 +52,48 @@ test "embers are promised to light new wood at 6:00, and are dying at 7:00 and 8
   }
 }
 
+// The damper has just been slid to a percentage, this many seconds after the page opened.
+fn damped(percent: Int, at: Int) -> World {
+  var world = World()
+  _ = watch(edit world, at)
+  world.set_damper(F64(percent) / 100.0)
+  world
+}
+
+test "a fire that's damped down at 1:00 burns gently, and is never called smothered" {
+  set_time_limit(5m)
+  var world = damped(each(50, 60, 70), at: 60)
+  expect watch(edit world, 30) == [blazing, gentle]
+  expect watch(edit world, 150) == [gentle]
+}
+
+test "a fire whose damper is shut or nearly shut at 1:00 is smothered from 1:20 on" {
+  set_time_limit(5m)
+  var world = damped(each(0, 20), at: 60)
+  _ = watch(edit world, 20)
+  expect watch(edit world, 160) == [smothered]
+}
+
+test "the line settles over flames that are close to flickers" {
+  set_time_limit(5m)
+  var world = damped(each(25, 30, 35, 40, 45), at: 60)
+  _ = watch(edit world, 20)
+  lines = watch(edit world, 160)
+  expect lines.size <= 3 and lines.all(line => line == gentle or line == smothered)
+}
+
+test "a fire that's burning gently in stale air is smothered once the damper is shut" {
+  set_time_limit(5m)
+  var world = damped(60, at: 60)
+  _ = watch(edit world, 60)
+  expect line_of(world) == gentle
+  world.set_damper(0.0)
+  expect watch(edit world, 20) == [gentle, smothered]
+}
+
 // The damper is shut at a time, and then it's left for 25 seconds.
 fn smothered_at(seconds: Int) -> World {
-  var world = World()
-  _ = watch(edit world, seconds)
-  world.set_damper(0.0)
+  var world = damped(0, at: seconds)
   _ = watch(edit world, 25)
   world
 }
