@@ -1,7 +1,7 @@
 // The line under the title. It follows the fire's mood, but slowly enough to be read.
 import ./fire { Fire }
 import ./hearth { Hearth, steps_a_second }
-import ./mood { Mood, has_enough_embers }
+import ./mood { Mood, has_clear_flames, has_enough_embers }
 
 // A frame can fall anywhere between two steps, so three seconds takes one step more.
 const steps_to_read = 3 * steps_a_second + 1
@@ -41,6 +41,11 @@ pub fn Caption.follow(edit self, hearth: Hearth, steps: Size) {
   claim @steps_up == (if @line == was { old @steps_up + steps } else { 0 })
   claim if was is none or was == Mood.empty or is_overdue { @is_up_to_date(was) }
   claim @is_up_to_date(was) or @steps_behind == old @steps_behind + steps
+
+  // Over clear flames, "smothered" never goes up, and if it's up already then its time is running out.
+  claim if @line == Mood.smothered and has_clear_flames(hearth.fire) {
+    was == Mood.smothered and not is_overdue and @steps_behind == old @steps_behind + steps
+  }
 
   @steps_up += steps
   @judge(hearth)

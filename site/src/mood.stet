@@ -65,6 +65,9 @@ spec fn has_fresh_air(fire: Fire) -> Bool {
   fire.air.cells.sum(cell => cell.oxygen) >= fire.air.cells.size * 7_800
 }
 
+// There's more flame than flickers ever come to.
+pub spec fn has_clear_flames(fire: Fire) -> Bool { fire.air.flames.sum() > 30.0 }
+
 // Flames flicker, so a mood is easier to keep than to enter. `was` is the last one. `fanned`
 // is the most flame that the bellows have raised lately, which counts as if it were still there.
 pub fn Mood.of(fire: Fire, was: Mood = :cold, fanned: F64 = 0.0) -> Mood {
@@ -72,6 +75,7 @@ pub fn Mood.of(fire: Fire, was: Mood = :cold, fanned: F64 = 0.0) -> Mood {
   claim if result == :dying { not has_enough_embers(fire) }
   claim if result == :cold { has_fresh_air(fire) }
   claim if result == :smothered { not has_fresh_air(fire) }
+  claim if has_clear_flames(fire) { result is :burning | :blazing | :empty }
   claim (result == :empty) == (fire.supplied == 0)
 
   if fire.supplied == 0 { return :empty }

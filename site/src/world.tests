@@ -1,6 +1,7 @@
 // What the line under the title says as a fire is tended. Times are from opening the page.
 import random
 import ./firebox { point }
+import ./hearth { flames_in }
 
 const promise = "The embers are glowing. They'd light new wood."
 const warning = "The last embers are dying. New wood may need a match."
@@ -89,6 +90,31 @@ test "a fire that's burning gently in stale air is smothered once the damper is 
   expect line_of(world) == gentle
   world.set_damper(0.0)
   expect watch(edit world, 20) == [gentle, smothered]
+}
+
+test "wherever the damper is left, the line comes to suit the flames, and doesn't swing" {
+  set_time_limit(10m)
+  seed = each(0..6)
+  var world = World(), rng = random.new(seed)
+  _ = watch(edit world, 10 + seed * 25)
+  for _ in 0..4 {
+    // Above 70%, the air is seldom stale.
+    world.set_damper(F64(rng.below(15)) * 0.05)
+    _ = watch(edit world, 15)
+
+    var lines: List<Text> = [line_of(world)], flames = List<F64>()
+    for _ in 0..30 * steps_a_second {
+      world.advance(1)
+      flames.push(flames_in(world.hearth))
+      if lines.last() != line_of(world) { lines.push(line_of(world)) }
+    }
+
+    // On the screen, 40 is a small steady flame, and 5 is none at all.
+    mean = flames.sum() / F64(flames.size)
+    if mean > 40.0 { expect not lines.has(smothered) }
+    if mean < 5.0 { expect line_of(world) != gentle }
+    if lines.has(smothered) { expect lines.size <= 2 }
+  }
 }
 
 // The damper is shut at a time, and then it's left for 25 seconds.
