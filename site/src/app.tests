@@ -140,7 +140,7 @@ test "the damper smothers the fire, and a new fire opens it again" {
   wait(10s)
   tab.type("Damper", "0")
   expect becomes_true(
-    20s,
+    25s,
     () => tab.is_visible("It's smothered. Work the bellows, or open the damper."),
   )
   tab.click("New fire")
@@ -169,6 +169,18 @@ fn changes_in(lines: [Text]) -> List<Int> {
   }
 
   changes
+}
+
+test "the page says that a damped fire is burning gently, until the damper is shut" {
+  set_time_limit(10m)
+  tab = open_fireplace()
+  wait(60s)
+  tab.type("Damper", "60")
+  wait(60s)
+  expect line_of(tab) == "It's burning gently."
+  tab.type("Damper", "0")
+  wait(20s)
+  expect line_of(tab) == smothered
 }
 
 // It's 1:25, the damper was shut at 1:00, and the bellows are at the left end of the kindling.
@@ -229,7 +241,9 @@ test "Sweep, the first wood and New fire change the line at once" {
   tab = open_fireplace()
   wait(100ms)
   tab.type("Damper", "0")
-  expect becomes_true(20s, () => line_of(tab) == smothered)
+
+  // A young fire's flames last a long time on the air that's shut in.
+  expect becomes_true(45s, () => line_of(tab) == smothered)
   tab.click("Sweep")
   wait(400ms)
   expect line_of(tab) == "The grate is empty. Lay some kindling, with logs over it."

@@ -42,7 +42,7 @@ pub fn Caption.follow(edit self, hearth: Hearth, steps: Size) {
   claim if was is none or was == Mood.empty or is_overdue { @is_up_to_date(was) }
   claim @is_up_to_date(was) or @steps_behind == old @steps_behind + steps
 
-  // Over clear flames, "smothered" never goes up, and if it's up already then its time is running out.
+  // Over clear flames, "smothered" never goes up. If it's up already, its time is running out.
   claim if @line == Mood.smothered and has_clear_flames(hearth.fire) {
     was == Mood.smothered and not is_overdue and @steps_behind == old @steps_behind + steps
   }
@@ -72,7 +72,7 @@ fn Caption.judge(edit self, hearth: Hearth) {
   // A blaze that dips for an instant needn't start over while its line is still up.
   was = if @line == Mood.blazing { Mood.blazing } else { @mood }
   fanned = @flares.map(flare => flare.flames).max() else 0.0
-  @mood = Mood.of(hearth.fire, was: was, fanned: fanned)
+  @mood = Mood.of(hearth.fire, was: was, fanned: fanned, line: @line)
 }
 
 // A promise is only begun if it should stay true for long enough to be read.

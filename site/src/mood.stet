@@ -70,7 +70,8 @@ pub spec fn has_clear_flames(fire: Fire) -> Bool { fire.air.flames.sum() > 30.0 
 
 // Flames flicker, so a mood is easier to keep than to enter. `was` is the last one. `fanned`
 // is the most flame that the bellows have raised lately, which counts as if it were still there.
-pub fn Mood.of(fire: Fire, was: Mood = :cold, fanned: F64 = 0.0) -> Mood {
+// `line` is the mood that's being shown.
+pub fn Mood.of(fire: Fire, was: Mood = :cold, fanned: F64 = 0.0, line: Mood? = none) -> Mood {
   claim if result == :glowing { has_enough_embers(fire) }
   claim if result == :dying { not has_enough_embers(fire) }
   claim if result == :cold { has_fresh_air(fire) }
@@ -80,12 +81,19 @@ pub fn Mood.of(fire: Fire, was: Mood = :cold, fanned: F64 = 0.0) -> Mood {
 
   if fire.supplied == 0 { return :empty }
 
-  flames = max(fire.air.flames.sum(), fanned)
+  // With max, the prover would have to know that `fanned` isn't a NaN.
+  present = fire.air.flames.sum()
+  flames = if fanned > present { fanned } else { present }
   if flames > (if was == :blazing { 280.0 } else { 400.0 }) { return :blazing }
   is_stale = fire.air.cells.sum(cell => cell.oxygen) < fire.air.cells.size * fresh_oxygen * 30 / 100
   is_alight = fire.pieces.any(piece => {
     piece.sections.any(section => max(section.upper.heat, section.lower.heat) >= glowing_heat)
   })
+
+  // In stale air, flames swing widely from moment to moment. So this limit goes by the line, and
+  // they have to stay past it for as long as the line takes to follow.
+  most_flickers = if line is some(:burning | :blazing) { 10.0 } else { 30.0 }
+  if is_stale and flames > most_flickers { return :burning }
 
   least_flames = if was == :burning { 5.0 } else { 15.0 }
   if is_alight and is_stale and fanned <= least_flames { return :smothered }

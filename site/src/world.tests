@@ -92,6 +92,17 @@ test "a fire that's burning gently in stale air is smothered once the damper is 
   expect watch(edit world, 20) == [gentle, smothered]
 }
 
+// Lets a second pass, and returns how much flame there was in it.
+fn mean_flames(edit world: World) -> F64 {
+  var sum = 0.0
+  for _ in 0..steps_a_second {
+    world.advance(1)
+    sum += flames_in(world.hearth)
+  }
+
+  sum / F64(steps_a_second)
+}
+
 test "wherever the damper is left, the line comes to suit the flames, and doesn't swing" {
   set_time_limit(10m)
   seed = each(0..6)
@@ -100,19 +111,19 @@ test "wherever the damper is left, the line comes to suit the flames, and doesn'
   for _ in 0..4 {
     // Above 70%, the air is seldom stale.
     world.set_damper(F64(rng.below(15)) * 0.05)
-    _ = watch(edit world, 15)
+    var lines = List<Text>(), means = List<F64>()
+    for second in 0..45 {
+      means.push(mean_flames(edit world))
 
-    var lines: List<Text> = [line_of(world)], flames = List<F64>()
-    for _ in 0..30 * steps_a_second {
-      world.advance(1)
-      flames.push(flames_in(world.hearth))
-      if lines.last() != line_of(world) { lines.push(line_of(world)) }
+      // On the screen, 40 is a small steady flame, and 5 is none at all.
+      lately = means[max(second - 3, 0)..]
+      if lately.size == 4 and lately.all(mean => mean > 40.0) { expect line_of(world) != smothered }
+      if lately.size == 4 and lately.all(mean => mean < 5.0) { expect line_of(world) != gentle }
+
+      // The fire takes a while to answer the damper.
+      if second >= 15 and lines.last() != line_of(world) { lines.push(line_of(world)) }
     }
 
-    // On the screen, 40 is a small steady flame, and 5 is none at all.
-    mean = flames.sum() / F64(flames.size)
-    if mean > 40.0 { expect not lines.has(smothered) }
-    if mean < 5.0 { expect line_of(world) != gentle }
     if lines.has(smothered) { expect lines.size <= 2 }
   }
 }
@@ -127,8 +138,8 @@ fn smothered_at(seconds: Int) -> World {
 test "wherever steady pumping raises flames, the line settles on them until it stops" {
   set_time_limit(10m)
 
-  // An old fire uses less air, so it goes on burning for longer on what was pumped in.
-  (shut_at, seconds_to_smother) = each((10, 8), (60, 8), (200, 15))
+  // An old fire uses less air, so its flames last for over half a minute on what was pumped in.
+  (shut_at, seconds_to_smother) = each((10, 8), (60, 8), (200, 40))
   start = smothered_at(shut_at)
 
   // The last of these is far from the wood, and never raises a blaze.
@@ -145,7 +156,7 @@ test "wherever steady pumping raises flames, the line settles on them until it s
       expect lines[0] == gentle or lines[0] == blazing
       expect lines.all(line => line == lines[0])
       world.make(:release)
-      _ = watch(edit world, seconds_to_smother)
+      expect watch(edit world, seconds_to_smother).count(line => line == smothered) == 1
       expect line_of(world) == smothered
     }
   }
