@@ -516,3 +516,92 @@ test "a tool obeys the finger that pressed it until that lifts, whatever other p
   click_at(tab, 35.1, 40.0)
   expect rounds_on_the_grate(tab) == [false, true, true]
 }
+
+const no_room = "There's no room for it there."
+const hint_for_log = "Click to lay it, or drag to tilt it first."
+
+fn laid_in(tab: BrowserTab) -> Int { ledger_of(tab)[4] }
+
+// Sweeps, and taps high in the firebox with Log every two seconds. It returns half a second after
+// the first tap that lays nothing.
+fn tap_until_refused(tab: BrowserTab) {
+  wait(200ms)
+  tab.click("Sweep")
+  tab.click("Log")
+  wait(500ms)
+  picture = tab.bounding_box(css("canvas"))
+  for _ in 0..12 {
+    before = laid_in(tab)
+    tab.finger_down(css("canvas"), picture.width / 2.0, picture.height * 0.18)
+    tab.finger_up()
+    wait(500ms)
+    if laid_in(tab) == before { return }
+    expect not tab.is_visible(no_room)
+    wait(1500ms)
+  }
+
+  panic("a dozen logs don't fit")
+}
+
+test "a tap that's refused says that there's no room, and then the hint comes back" {
+  set_time_limit(5m)
+  tab = open_fireplace()
+  tap_until_refused(tab)
+  laid = laid_in(tab)
+  expect tab.is_visible(no_room)
+  wait(2s)
+  expect tab.is_visible(no_room)
+  wait(1500ms)
+  expect tab.is_visible(hint_for_log) and laid_in(tab) == laid
+}
+
+test "a very short window shows a refusal clear of the controls, but no hints" {
+  set_time_limit(5m)
+  tab = open_fireplace()
+  tab.resize(800, 360)
+  tap_until_refused(tab)
+  expect tab.is_visible(no_room)
+  wait(2s)
+  expect tab.is_visible(no_room)
+  words = tab.bounding_box(no_room)
+  expect words.y >= 0.0 and words.y + words.height <= 360.0
+  expect not tab.bounding_boxes(css(".group")).any(group => group.overlaps(words))
+  wait(1500ms)
+  expect not tab.is_visible(css(".hint"))
+}
+
+// A log that's stood on end doesn't fit over the opening stack.
+fn stand_log_on_the_stack(tab: BrowserTab) {
+  point_to(tab, 33.0, 16.0)
+  tab.pointer_down()
+  point_to(tab, 33.0, 8.0)
+  tab.pointer_up()
+}
+
+fn open_with_log() -> BrowserTab {
+  tab = open_fireplace()
+  wait(200ms)
+  tab.click("Log")
+  tab
+}
+
+test "a refusal stays up when the mouse leaves the picture" {
+  set_time_limit(3m)
+  tab = open_with_log()
+  stand_log_on_the_stack(tab)
+  tab.hover("Sound")
+  wait(2500ms)
+  expect tab.is_visible(no_room) and laid_in(tab) == 4993
+}
+
+test "a refusal gives way to the hint for another tool" {
+  set_time_limit(3m)
+  tab = open_with_log()
+  stand_log_on_the_stack(tab)
+  tab.hover("Sound")
+  wait(1s)
+  expect tab.is_visible(no_room)
+  tab.click("Poker")
+  wait(500ms)
+  expect tab.is_visible("Press and drag to shove the wood. Jab a charred log to break it.")
+}
