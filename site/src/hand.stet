@@ -16,20 +16,32 @@ table wood_for(tool: Tool) -> Wood? {
 
 pub type Gesture = choose(Tool) | move(Point) | press | release | leave
 
-// `at` is none when the pointer is away from the picture.
+// `at` is none when the pointer is away from the picture. `refusals` is how many times in a row
+// the wood in hand has been let go, and found no room.
 pub type Hand {
   pub readonly tool: Tool = :poker,
   pub readonly at: Point? = none,
+  pub readonly refusals: Int = 0,
   pressed_at: Point? = none,
 }
+  claim @refusals >= 0 and (@pressed_at is none or @at is not none)
 
 pub fn Hand.new() -> Hand { Hand {} }
 
 pub fn Hand.make(edit self, gesture: Gesture, edit hearth: Hearth) {
   spec lays_wood = gesture == :release and old @tool is :log | :round | :kindling
+  spec pieces_before = old hearth.fire.pieces.size
 
   // No other tool brings any mass in, so none can hide in what was laid.
   claim lays_wood or hearth.fire.supplied == old hearth.fire.supplied
+
+  // Wood that's let go is either laid or refused. Only laying, or another tool, ends the refusals.
+  claim if lays_wood and old @pressed_at is not none {
+    (hearth.fire.pieces.size == pieces_before + 1 and @refusals == 0)
+      or (identical(hearth.fire, old hearth.fire) and @refusals == old @refusals + 1)
+  } else {
+    @refusals == (if @tool == old @tool { old @refusals } else { 0 })
+  }
 
   match gesture {
     :choose(tool) => {
