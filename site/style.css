@@ -37,6 +37,9 @@ footer { inset: auto 0.4rem 0.6rem; display: grid; justify-items: center; gap: 0
 .group input { width: 5rem; height: 1.25rem; min-height: 0; margin: 0; }
 .group button[aria-pressed="true"] { color: #ffb765; background: rgb(232 134 58 / 0.2); }
 
+/* A tooltip opens just where the hint is, and mustn't cover a refusal. */
+main:has(.refusal) .floating-panel { visibility: hidden; }
+
 /* In a tall window there's no wall beside the fire, so the words go above it. */
 @media (max-aspect-ratio: 5 / 4) {
   header { top: 0.8rem; left: 1rem; width: calc(100vw - 13rem); }
@@ -49,7 +52,7 @@ footer { inset: auto 0.4rem 0.6rem; display: grid; justify-items: center; gap: 0
 }
 
 /* In a small one, the tools have to fit on the hearthstone in one row. */
-@media (max-height: 30rem) { .hint, h1 { display: none; } }
+@media (max-height: 30rem) { .hint:not(.refusal), h1 { display: none; } }
 @media (max-height: 30rem), (max-width: 52rem) and (orientation: landscape) {
   footer { bottom: 0.2rem; }
   .group button, .group label { min-width: 2.4rem; font-size: 0; gap: 0; }

@@ -39,8 +39,8 @@ pub const commands: List<Command<Tool>> =
 
 pub view Controls() {
   <footer>
-    <p class="hint">
-      if session.reading?.finds_no_room == true {
+    <p class="hint" class.refusal={session.shows_refusal}>
+      if session.shows_refusal or session.reading?.finds_no_room == true {
         "There's no room for it there."
       } else {
         {hint_for(session.tool)}

@@ -46,6 +46,7 @@ pub fn Hand.make(edit self, gesture: Gesture, edit hearth: Hearth) {
   match gesture {
     :choose(tool) => {
       @let_go(edit hearth)
+      if tool != @tool { @refusals = 0 }
       @tool = tool
     }
     :move(at) => {
@@ -54,7 +55,10 @@ pub fn Hand.make(edit self, gesture: Gesture, edit hearth: Hearth) {
     }
     :press => @press(edit hearth)
     :release => {
-      if @pressed_at is not none and @laying() is some((wood, pose)) { _ = hearth.lay(wood, pose) }
+      if @pressed_at is not none and @laying() is some((wood, pose)) {
+        @refusals = if hearth.lay(wood, pose) { 0 } else { @refusals + 1 }
+      }
+
       @let_go(edit hearth)
     }
     :leave => {

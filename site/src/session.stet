@@ -26,6 +26,7 @@ pub var tool = Tool.poker
 pub var damper_percent = 100
 pub var shows_air = false
 pub var has_sound = false
+pub live shows_refusal = show_refusal.running
 
 var screen: HTMLCanvasElement? = none
 var speaker: Sound? = none
@@ -37,7 +38,7 @@ pub fn show_on(canvas: HTMLCanvasElement) { @screen = canvas }
 pub fn make(gesture: Gesture) {
   if gesture is :choose(chosen) { @tool = chosen }
 
-  // Only the last of a run of moves matters. With no GPU there are no frames, and they'd pile up.
+  // Only the last of a run of moves matters. Until there's a GPU, they'd pile up.
   if gesture is :move(_) and @requests.last() is some(:gesture(:move(_))) { _ = @requests.pop() }
   @requests.push(:gesture(gesture))
 }
@@ -91,6 +92,9 @@ task play {
     // Steps are all the same length. A hidden tab gets no frames, so the gap is limited.
     seconds = min((now - last_frame) / 1000.0, 4.25 * step_seconds)
     last_frame = now
+
+    // These needn't wait for a GPU, and a refusal has to be told at once.
+    for request in replace(edit @requests, []) { carry_out(request, edit world) }
     if @has_gpu != true { continue }
     if painters_gpu != @gpus_found {
       painter = Painter()
@@ -114,7 +118,6 @@ task play {
 }
 
 fn advance(edit world: World, steps: Int) {
-  for request in replace(edit @requests, []) { carry_out(request, edit world) }
   world.shows_air = @shows_air
 
   thrown_before = world.sparks.thrown
@@ -127,11 +130,30 @@ fn advance(edit world: World, steps: Int) {
 
 fn carry_out(request: Request, edit world: World) {
   match request {
-    :gesture(gesture) => world.make(gesture)
+    :gesture(gesture) => obey(gesture, edit world)
     :damper(opening) => world.set_damper(opening)
-    :lay_stack => world.start_over(Hearth.laid())
-    :sweep => world.start_over(Hearth())
+    :lay_stack => replace_fire(edit world, Hearth.laid())
+    :sweep => replace_fire(edit world, Hearth())
   }
+}
+
+fn obey(gesture: Gesture, edit world: World) {
+  refusals_before = world.hand.refusals
+  world.make(gesture)
+  if world.hand.refusals > refusals_before { show_refusal() }
+  if world.hand.refusals == 0 { show_refusal.stop() }
+}
+
+fn replace_fire(edit world: World, take hearth: Hearth) {
+  world.start_over(hearth)
+  show_refusal.stop()
+}
+
+// This goes by the clock, since the fire's own time runs slow if frames are scarce.
+action show_refusal() {
+  restart if running
+
+  await sleep(3s)
 }
 
 fn reading_of(world: World) -> Reading {
