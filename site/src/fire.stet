@@ -10,18 +10,22 @@ import ./gas { Mass }
 import ./heating { Weather }
 import ./piece { Piece, Section, Side }
 import ./radiance { Radiance }
+import ./shovel { Load, blade_columns, full_load }
 import ./woodpile { Wood }
 
-// `supplied` is the mass of all the wood that has been put in.
+// `load` is the ash on the shovel, and `supplied` is the mass of all the wood that has been put in.
 pub type Fire {
   pub readonly pieces: List<Piece> = [],
   pub readonly air: Air = Air(),
   pub readonly bed: Bed = Bed(),
+  pub readonly load: Load = 0,
+  pub readonly bucket: Mass = 0,
   pub readonly supplied: Mass = 0,
   pub readonly next_id: Int = 1,
 }
   // No mass is ever lost or made.
-  claim @supplied == @pieces.sum(Piece.mass) + @air.mass() + @bed.mass()
+  claim @supplied == @pieces.sum(Piece.mass) + @air.mass() + @bed.mass() + @load + @bucket
+  claim @load <= 30_000_000
 
 pub fn Fire.new() -> Fire { Fire {} }
 
@@ -159,4 +163,34 @@ pub fn Fire.drop_spent_coals(edit self) {
     spent = @pieces.remove(at)
     @bed.add(spent.pose.at.x, spent.sections.sum(Section.mass))
   }
+}
+
+// ## The shovel
+
+// Takes up the ash at the blade, as far as there's room for it.
+pub fn Fire.dig(edit self, blade: Point) {
+  claim identical(self, Fire { ..old self, bed: @bed, load: @load }) and @load >= old @load
+
+  if not (firebox.left <= blade.x <= firebox.right) { return }
+  middle = cell_at(blade) % firebox.columns
+  for column in max(middle - blade_columns, 0)..min(middle + blade_columns + 1, firebox.columns) {
+    if shovel.reaches_ash(blade.y, @bed.depth(column)) {
+      @load += @bed.dig(column, full_load - @load)
+    }
+  }
+}
+
+pub fn Fire.fill_bucket(edit self) {
+  claim identical(self, Fire { ..old self, load: 0, bucket: old @bucket + old @load })
+
+  @bucket += @load
+  @load = 0
+}
+
+// Lets the load fall, from a place that's the middle of its fall.
+pub fn Fire.tip(edit self, from: Point) {
+  claim identical(self, Fire { ..old self, bed: @bed, load: 0 })
+
+  @bed.scatter(from.x, shovel.spread, @load)
+  @load = 0
 }

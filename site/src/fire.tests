@@ -56,3 +56,32 @@ test "a log that has oxygen on one side burns all along that side, and not on th
     }
   }
 }
+
+// An empty grate over an even bed of ash, which is this many grams in each of its 64 columns.
+pub fn with_bed(grams: Int) -> Fire {
+  var bed = Bed()
+  for column in 1..columns - 1 { bed.add(F64(column), grams * 1_000_000) }
+  Fire { bed, supplied: grams * 64_000_000 }
+}
+
+test "the shovel takes the ash at its blade, until it holds 30 g" {
+  var fire = with_bed(2)
+  fire.dig(point(20.5, 51.0))
+  expect fire.load == 10_000_000 and fire.bed.heaps[18..23].sum() == 0
+  for x in 21..40 { fire.dig(point(F64(x), 51.0)) }
+  expect fire.load == 30_000_000 and fire.bed.heaps[18..33].sum() == 0
+  expect fire.bed.heaps[33] == 2_000_000
+}
+
+test "the shovel takes nothing over the ash, on the hearthstone or beside the firebox" {
+  var fire = with_bed(1)
+  fire.dig(each(point(33.0, 30.0), point(33.0, 48.0), point(33.0, 58.0), point(-4.0, 52.0)))
+  expect fire.load == 0
+}
+
+test "a tipped load lands evenly on a third of the grate's width, even beside a wall" {
+  (x, first) = each((33.0, 25), (2.2, 1), (63.8, 48))
+  var fire = Fire { load: 17_000_000, supplied: 17_000_000 }
+  fire.tip(shovel.fall_from(point(x, 20.0)))
+  expect fire.load == 0 and fire.bed.heaps[first..first + 17].all(heap => heap == 1_000_000)
+}

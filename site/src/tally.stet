@@ -22,7 +22,7 @@ spec fn all_charcoal(fire: Fire) -> Int {
 }
 
 spec fn all_ash(fire: Fire) -> Int {
-  fire.bed.heaps.sum()
+  fire.bed.heaps.sum() + fire.load + fire.bucket
     + fire.pieces.sum(piece => piece.sections.sum(section => section.upper.ash + section.lower.ash))
 }
 
@@ -38,7 +38,7 @@ pub fn Tally.of(fire: Fire) -> Tally {
   Tally {
     wood: fire.pieces.sum(piece => piece.sections.sum(wood_in)),
     charcoal: fire.pieces.sum(piece => piece.sections.sum(charcoal_in)),
-    ash: fire.pieces.sum(piece => piece.sections.sum(ash_in)) + fire.bed.heaps.sum(),
+    ash: fire.pieces.sum(piece => piece.sections.sum(ash_in)) + fire.bed.heaps.sum() + fire.load + fire.bucket,
     gas: fire.air.cells.sum(Cell.mass) + fire.air.escaped,
   }
 }
@@ -51,8 +51,8 @@ fn charcoal_in(section: Section) -> Int { section.upper.charcoal + section.lower
 
 fn ash_in(section: Section) -> Int { section.upper.ash + section.lower.ash }
 
-// A tally as it's shown, with the mass of all the wood that was laid.
-pub data Grams { wood: Int, charcoal: Int, ash: Int, gas: Int, laid: Int }
+// A tally as it's shown, with the mass of all the wood that was laid. `bucket` is part of `ash`.
+pub data Grams { wood: Int, charcoal: Int, ash: Int, bucket: Int, gas: Int, laid: Int }
 
 const gram = 1_000_000
 
@@ -67,6 +67,7 @@ pub fn Grams.of(fire: Fire) -> Grams {
   claim result.laid == fire.supplied / 1_000_000
   claim shows(result.wood, all_wood(fire)) and shows(result.charcoal, all_charcoal(fire))
   claim shows(result.ash, all_ash(fire)) and shows(result.gas, all_gas(fire))
+  claim result.bucket == fire.bucket / 1_000_000 and result.bucket <= result.ash
 
   tally = Tally.of(fire)
   wood = tally.wood / gram
@@ -76,6 +77,7 @@ pub fn Grams.of(fire: Fire) -> Grams {
     wood,
     charcoal: unburned - wood,
     ash: solid - unburned,
+    bucket: fire.bucket / gram,
     gas: tally.total() / gram - solid,
     laid: fire.supplied / gram,
   }
