@@ -1,7 +1,7 @@
 @import "stet/look";
 @palette { color: #e8863a; gray: warm }
 
-:root { --font-size: 14px; --font-heading: Georgia, "Times New Roman", serif; --panel: rgb(14 10 8 / 0.72); }
+:root { --font-size: 14px; --font-heading: Georgia, "Times New Roman", serif; --panel: rgb(14 10 8 / 0.72); --button: 3.9rem; }
 html, body { margin: 0; height: 100%; overflow: hidden; background: black; }
 main { color: #efe2d2; }
 canvas { position: fixed; inset: 0; width: 100%; height: 100%; touch-action: none; cursor: crosshair; }
@@ -26,16 +26,21 @@ aside dl { display: grid; gap: 0.1rem; margin: 0; grid-template-columns: 1fr; }
 aside dl div { display: flex; justify-content: space-between; gap: 0.4rem; }
 aside dt, aside dd { margin: 0; padding: 0; font-size: 0.85rem; line-height: 1.5; color: inherit; font-weight: normal; white-space: nowrap; }
 aside dt::before { content: ""; display: inline-block; width: 0.5em; height: 0.5em; margin: 0 0.55em 0.1em 0; border-radius: 50%; background: var(--swatch, none); }
+aside .part { opacity: 0.8; }
 aside .total { margin-top: 0.2rem; padding-top: 0.2rem; border-top: 1px solid rgb(255 255 255 / 0.2); }
 
 footer { inset: auto 0.4rem 0.6rem; display: grid; justify-items: center; gap: 0.35rem; }
 .hint { margin: 0; text-align: center; }
 .bar { display: flex; flex-wrap: wrap; justify-content: center; gap: 0.35rem 0.6rem; }
 .group { display: flex; padding: 0.2rem; border-radius: 0.75rem; background: var(--panel); pointer-events: auto; }
-.group button, .group label { display: flex; flex-direction: column; align-items: center; justify-content: space-between; gap: 0.1rem; height: auto; min-width: 3.9rem; margin: 0; padding: 0.35rem 0.4rem 0.2rem; font-size: 0.75rem; font-weight: normal; line-height: 1.4; color: inherit; }
+.group button, .group label { display: flex; flex-direction: column; align-items: center; justify-content: space-between; gap: 0.1rem; height: auto; min-width: var(--button); margin: 0; padding: 0.35rem 0.4rem 0.2rem; font-size: 0.75rem; font-weight: normal; line-height: 1.4; color: inherit; }
 .group svg { width: 1.25rem; height: 1.25rem; }
 .group input { width: 5rem; height: 1.25rem; min-height: 0; margin: 0; }
 .group button[aria-pressed="true"] { color: #ffb765; background: rgb(232 134 58 / 0.2); }
+
+/* The eight tools share the width of seven other buttons, and the longer names take more of it. */
+.tools { box-sizing: content-box; width: calc(7 * var(--button)); }
+.group.tools button { flex: auto; width: auto; min-width: 0; padding-inline: 0; }
 
 /* A tooltip opens just where the hint is, and mustn't cover a refusal. */
 main:has(.refusal) .floating-panel { visibility: hidden; }
@@ -48,12 +53,14 @@ main:has(.refusal) .floating-panel { visibility: hidden; }
 }
 
 @media (max-width: 30rem) {
-  .group button { min-width: 0; width: 13vw; padding-inline: 0; }
+  :root { --button: 13vw; }
+  .group button { width: 13vw; padding-inline: 0; }
 }
 
 /* In a small one, the tools have to fit on the hearthstone in one row. */
 @media (max-height: 30rem) { .hint:not(.refusal), h1 { display: none; } }
 @media (max-height: 30rem), (max-width: 52rem) and (orientation: landscape) {
   footer { bottom: 0.2rem; }
-  .group button, .group label { min-width: 2.4rem; font-size: 0; gap: 0; }
+  :root { --button: 2.4rem; }
+  .group button, .group label { font-size: 0; gap: 0; }
 }

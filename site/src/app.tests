@@ -720,3 +720,38 @@ test "a refusal is only cut short by laying wood, another tool or another fire" 
     expect (sequel, halves_left) == (sequel, halves_left_after(sequel))
   }
 }
+
+// ## The shovel
+
+const bucket_x = 63.5
+const bucket_y = 49.0
+
+test "the ledger has a line for the bucket once that has a gram, until the fire is replaced" {
+  set_time_limit(10m)
+  tab = open_fireplace()
+  wait(60s)
+  tab.press("8")
+  expect tab.is_visible("Drag through the ash. Let go over the bucket, or the embers.")
+  expect tab.texts(css("dt")) == ["Wood", "Charcoal", "Ash", "Gas", "Laid"]
+
+  // These all come within a frame, and the straight way to the bucket has no ash on it.
+  point_to(tab, 10.0, 30.0)
+  tab.pointer_down()
+  for (x, y) in [(10.0, 52.0), (55.0, 52.0), (bucket_x, bucket_y)] { point_to(tab, x, y) }
+  tab.pointer_up()
+  wait(400ms)
+  expect tab.texts(css("dt")) == ["Wood", "Charcoal", "Ash", "In the bucket", "Gas", "Laid"]
+  [wood, charcoal, ash, bucket, gas, laid] = ledger_of(tab) else panic("six figures")
+  expect bucket == 6 and ash > bucket and wood + charcoal + ash + gas == laid
+
+  // There's a little on the shovel by now too.
+  point_to(tab, 10.0, 52.0)
+  tab.pointer_down()
+  point_to(tab, 55.0, 52.0)
+  tab.focus(each("Sweep", "New fire"))
+  tab.press("enter")
+  tab.pointer_up()
+  wait(400ms)
+  expect tab.texts(css("dt")) == ["Wood", "Charcoal", "Ash", "Gas", "Laid"]
+  expect ledger_of(tab)[2] == 0
+}

@@ -12,6 +12,7 @@ table label_of(tool: Tool) -> Str {
   :kindling => "Kindling"
   :matches  => "Match"
   :bellows  => "Bellows"
+  :shovel   => "Shovel"
 }
 
 table icon_of(tool: Tool) -> icons.Drawing {
@@ -22,6 +23,7 @@ table icon_of(tool: Tool) -> icons.Drawing {
   :kindling => icons.tally_3
   :matches  => icons.flame
   :bellows  => icons.wind
+  :shovel   => icons.shovel
 }
 
 table hint_for(tool: Tool) -> Str {
@@ -31,6 +33,7 @@ table hint_for(tool: Tool) -> Str {
   :round            => "Click to lay it end on. Rounds hold logs apart, and let air in."
   :matches          => "Hold it under thin wood, or let it drop."
   :bellows          => "Hold to pump fresh air at the embers."
+  :shovel           => "Drag through the ash. Let go over the bucket, or the embers."
 }
 
 // The tools are on the number keys, in order.
@@ -47,7 +50,7 @@ pub view Controls() {
       }
     </p>
     <div class="bar">
-      <div class="group" role="group" aria-label="Tools">
+      <div class="group tools" role="group" aria-label="Tools">
         for command in commands key command.label {
           <button
             class="ghost"

@@ -3,9 +3,10 @@ import ./body { Pose }
 import ./firebox { Point, point }
 import ./hearth { Hearth, highest_reach }
 import ./piece { Piece }
+import ./shovel
 import ./woodpile { Wood }
 
-pub type Tool = poker | tongs | log | round | kindling | matches | bellows
+pub type Tool = poker | tongs | log | round | kindling | matches | bellows | shovel
 
 table wood_for(tool: Tool) -> Wood? {
   :log      => Wood.log
@@ -31,6 +32,8 @@ pub fn Hand.new() -> Hand { Hand {} }
 pub fn Hand.make(edit self, gesture: Gesture, edit hearth: Hearth) {
   spec lays_wood = gesture == :release and old @tool is :log | :round | :kindling
   spec pieces_before = old hearth.fire.pieces.size
+  spec has_shovel = old @tool == :shovel and old @pressed_at is not none
+  spec is_at_bucket = old @at is some(at) and shovel.is_over_bucket(at)
 
   // No other tool brings any mass in, so none can hide in what was laid.
   claim lays_wood or hearth.fire.supplied == old hearth.fire.supplied
@@ -43,6 +46,14 @@ pub fn Hand.make(edit self, gesture: Gesture, edit hearth: Hearth) {
     @refusals == (if @tool == old @tool { old @refusals } else { 0 })
   }
 
+  // The bucket takes the whole of a load that's let go over it, and nothing else changes it. The
+  // shovel is emptied however it's put down.
+  claim hearth.fire.bucket
+    == old hearth.fire.bucket
+      + (if has_shovel and gesture == :release and is_at_bucket { old hearth.fire.load } else { 0 })
+  claim if has_shovel and @pressed_at is none { hearth.fire.load == 0 }
+  claim has_shovel or hearth.fire.load == old hearth.fire.load
+
   match gesture {
     :choose(tool) => {
       @let_go(edit hearth)
@@ -50,6 +61,7 @@ pub fn Hand.make(edit self, gesture: Gesture, edit hearth: Hearth) {
       @tool = tool
     }
     :move(at) => {
+      if @shoveling_at() is some(from) { hearth.dig(from, at) }
       @at = at
       hearth.reach_for(within_reach(at))
     }
@@ -59,6 +71,7 @@ pub fn Hand.make(edit self, gesture: Gesture, edit hearth: Hearth) {
         @refusals = if hearth.lay(wood, pose) { 0 } else { @refusals + 1 }
       }
 
+      if @shoveling_at() is some(at) and shovel.is_over_bucket(at) { hearth.fill_bucket() }
       @let_go(edit hearth)
     }
     :leave => {
@@ -82,13 +95,19 @@ fn Hand.press(edit self, edit hearth: Hearth) {
     :tongs => hearth.grab(at)
     :matches => hearth.strike_match(within_reach(at), is_held: true)
     :bellows => hearth.bellows.pump(true)
-    :log | :round | :kindling => {}
+    :log | :round | :kindling | :shovel => {}
   }
 }
 
 fn Hand.let_go(edit self, edit hearth: Hearth) {
+  if @shoveling_at() is some(at) { hearth.tip_shovel(within_reach(at)) }
   @pressed_at = none
   hearth.let_go()
+}
+
+// Where the shovel is, while it's being pressed.
+fn Hand.shoveling_at(self) -> Point? {
+  if @tool == :shovel and @pressed_at is not none { @at } else { none }
 }
 
 // New wood goes where the press began, and lies along the line that it's dragged in.

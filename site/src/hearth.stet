@@ -7,6 +7,7 @@ import ./fire { Fire }
 import ./firebox { Point, point }
 import ./matches { Match }
 import ./piece { Piece }
+import ./shovel
 import ./stack { Grip, Stack }
 import ./woodpile { Wood }
 
@@ -124,6 +125,16 @@ pub fn Hearth.thrust_poker(edit self, at: Point) {
   @hold = :poker(tip: Pose { at }, goal: at)
 }
 
+// Drags the shovel along a line, half a cell at a time.
+pub fn Hearth.dig(edit self, from: Point, to: Point) {
+  steps = ((to - from).length() * 2.0).to_int_clamped(0, 10_000) + 1
+  for step in 0..=steps { @fire.dig(from + (to - from) * (F64(step) / F64(steps))) }
+}
+
+pub fn Hearth.fill_bucket(edit self) { @fire.fill_bucket() }
+
+pub fn Hearth.tip_shovel(edit self, at: Point) { @fire.tip(shovel.fall_from(at)) }
+
 // Moves whichever tool is in hand.
 pub fn Hearth.reach_for(edit self, at: Point) {
   @bellows.at = at
@@ -155,6 +166,7 @@ pub fn Hearth.held_point(self) -> Point? {
 
 pub fn Hearth.step(edit self) {
   claim @steps == old @steps + 1 and @fire.supplied == old @fire.supplied
+  claim @fire.load == old @fire.load and @fire.bucket == old @fire.bucket
 
   @steps += 1
   @settle()

@@ -31,6 +31,8 @@ pub fn overreach(piece: Piece) -> F64 {
   most
 }
 
+pub fn over(take fire: Fire) -> Hearth { Hearth { fire } }
+
 // A good stack, this long after it was lit.
 pub fn burning(seconds: Int) -> Hearth {
   var hearth = Hearth.laid()

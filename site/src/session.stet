@@ -38,8 +38,10 @@ pub fn show_on(canvas: HTMLCanvasElement) { @screen = canvas }
 pub fn make(gesture: Gesture) {
   if gesture is :choose(chosen) { @tool = chosen }
 
-  // Only the last of a run of moves matters. Until there's a GPU, they'd pile up.
-  if gesture is :move(_) and @requests.last() is some(:gesture(:move(_))) { _ = @requests.pop() }
+  // Only the last of a run of moves matters, except to the shovel, which digs all along its path.
+  // Until there's a GPU, they'd pile up.
+  is_repeat = gesture is :move(_) and @requests.last() is some(:gesture(:move(_)))
+  if is_repeat and (@tool != :shovel or @gpus_found == 0) { _ = @requests.pop() }
   @requests.push(:gesture(gesture))
 }
 

@@ -27,6 +27,7 @@ pub fn World.make(edit self, gesture: Gesture) {
 
   claim identical(@caption, old @caption) and @hearth.steps == old @hearth.steps
   claim lays_wood or @hearth.fire.supplied == old @hearth.fire.supplied
+  claim @hearth.fire.bucket >= old @hearth.fire.bucket
 
   @hand.make(gesture, edit @hearth)
 }
@@ -58,6 +59,7 @@ pub fn World.advance(edit self, steps: Size) {
 
   claim @hearth.steps == old @hearth.steps + steps
   claim @hearth.fire.supplied == old @hearth.fire.supplied
+  claim @hearth.fire.load == old @hearth.fire.load and @hearth.fire.bucket == old @hearth.fire.bucket
   claim if @caption.line == Mood.glowing { has_enough_embers(@hearth.fire) }
 
   // A line is kept for over three seconds of the hearth's own time.

@@ -3,16 +3,16 @@ import random
 import ./firebox { point }
 import ./hearth { flames_in }
 
-const promise = "The embers are glowing. They'd light new wood."
+pub const promise = "The embers are glowing. They'd light new wood."
 const warning = "The last embers are dying. New wood may need a match."
-const gentle = "It's burning gently."
-const blazing = "It's blazing."
-const smothered = "It's smothered. Work the bellows, or open the damper."
+pub const gentle = "It's burning gently."
+pub const blazing = "It's blazing."
+pub const smothered = "It's smothered. Work the bellows, or open the damper."
 
-fn line_of(world: World) -> Str { world.caption.line?.words else "" }
+pub fn line_of(world: World) -> Str { world.caption.line?.words else "" }
 
 // Returns each line that's seen, starting with the one that's up already.
-fn watch(edit world: World, seconds: Int) -> List<Text> {
+pub fn watch(edit world: World, seconds: Int) -> List<Text> {
   var lines: List<Text> = [line_of(world)]
   for _ in 0..seconds * steps_a_second {
     world.advance(1)
@@ -22,12 +22,12 @@ fn watch(edit world: World, seconds: Int) -> List<Text> {
   lines
 }
 
-fn take_up(edit world: World, tool: hand.Tool, x: F64, y: F64) {
+pub fn take_up(edit world: World, tool: hand.Tool, x: F64, y: F64) {
   world.make(:choose(tool))
   world.make(:move(point(x, y)))
 }
 
-fn click(edit world: World) {
+pub fn click(edit world: World) {
   world.make(:press)
   world.make(:release)
 }
