@@ -30,7 +30,8 @@ aside .part { opacity: 0.8; }
 aside .total { margin-top: 0.2rem; padding-top: 0.2rem; border-top: 1px solid rgb(255 255 255 / 0.2); }
 
 footer { inset: auto 0.4rem 0.6rem; display: grid; justify-items: center; gap: 0.35rem; }
-.hint { margin: 0; text-align: center; }
+/* The hint stops short of the bucket, which begins 26 of the picture's cells from the middle. */
+.hint { max-width: min(72vh, 74vw); margin: 0; text-align: center; }
 .bar { display: flex; flex-wrap: wrap; justify-content: center; gap: 0.35rem 0.6rem; }
 .group { display: flex; padding: 0.2rem; border-radius: 0.75rem; background: var(--panel); pointer-events: auto; }
 .group button, .group label { display: flex; flex-direction: column; align-items: center; justify-content: space-between; gap: 0.1rem; height: auto; min-width: var(--button); margin: 0; padding: 0.35rem 0.4rem 0.2rem; font-size: 0.75rem; font-weight: normal; line-height: 1.4; color: inherit; }
@@ -57,10 +58,16 @@ main:has(.refusal) .floating-panel { visibility: hidden; }
   .group button { width: 13vw; padding-inline: 0; }
 }
 
-/* In a small one, the tools have to fit on the hearthstone in one row. */
+/* In a small one, the tools have to fit on the hearthstone in one row. In a small square one, their names would push them up over the bucket. */
 @media (max-height: 30rem) { .hint:not(.refusal), h1 { display: none; } }
-@media (max-height: 30rem), (max-width: 52rem) and (orientation: landscape) {
+@media (max-height: 30rem), (max-width: 52rem) and (orientation: landscape), (max-width: 38rem) and (max-height: 43rem) and (min-aspect-ratio: 17 / 25) {
   footer { bottom: 0.2rem; }
   :root { --button: 2.4rem; }
   .group button, .group label { font-size: 0; gap: 0; }
+}
+
+/* In a tiny one they take two rows anyway, which keep to the left of the bucket. */
+@media (max-height: 30rem) and (max-width: 35rem) {
+  :root { --button: 2.3rem; }
+  .bar { justify-content: start; }
 }

@@ -755,3 +755,119 @@ test "the ledger has a line for the bucket once that has a gram, until the fire 
   expect tab.texts(css("dt")) == ["Wood", "Charcoal", "Ash", "Gas", "Laid"]
   expect ledger_of(tab)[2] == 0
 }
+
+// Where a place in the picture is in the window, whatever its size.
+fn pixel_of(tab: BrowserTab, x: F64, y: F64) -> (F64, F64) {
+  picture = tab.bounding_box(css("canvas"))
+  cell = min(picture.height / 72.0, picture.width / 70.0)
+  (picture.width / 2.0 + (x - 33.0) * cell, picture.height * 0.53 + (y - 33.0) * cell)
+}
+
+fn expect_bucket_and_tools_in_view(tab: BrowserTab) {
+  ((left, top), (right, bottom)) = (pixel_of(tab, 59.5, 47.3), pixel_of(tab, 67.5, 57.0))
+  window = tab.bounding_box(css("canvas"))
+  expect right <= window.width and bottom <= window.height
+  words = tab.bounding_boxes(css("header, aside, .hint"))
+  for box in words + tab.bounding_boxes(css(".group")) {
+    expect box.x >= right
+      or box.x + box.width <= left
+      or box.y >= bottom
+      or box.y + box.height <= top
+  }
+
+  tools = tab.bounding_boxes(css(".tools button"))
+  expect tools.size == 8 and not tab.overflows_horizontally(css(".tools"))
+  for box in tools {
+    expect box.x >= 0.0 and box.x + box.width <= window.width and box.width >= 20.0
+    expect box.y + box.height <= window.height and not words.any(other => other.overlaps(box))
+  }
+}
+
+test "the bucket and the eight tools have nothing over them, in windows of many shapes" {
+  set_time_limit(5m)
+  tab = open_fireplace()
+  for width in [320, 375, 480, 540, 600, 700, 840, 1100, 1920] {
+    for height in [320, 400, 500, 560, 600, 640, 700, 840, 1080] {
+      tab.resize(width, height)
+      wait(70ms)
+      expect_bucket_and_tools_in_view(tab)
+    }
+  }
+}
+
+fn press_times(tab: BrowserTab, key: Str, times: Int) {
+  for _ in 0..times { tab.press(key) }
+}
+
+fn shovel_by_keys_and_finger(width: Int, height: Int) {
+  tab = open_fireplace()
+  tab.resize(width, height)
+  wait(9m)
+  expect ledger_of(tab) == [0, 0, 123, 4870, 4993]
+
+  tab.press_in(css("canvas"), "8")
+  press_times(tab, "down", 16)
+  tab.key_down("space")
+  press_times(tab, "right", 16)
+  tab.key_up("space")
+  wait(400ms)
+  expect ledger_of(tab) == [0, 0, 123, 30, 4870, 4993]
+
+  (start, end) = (pixel_of(tab, 8.0, 52.0), pixel_of(tab, bucket_x, 52.0))
+  tab.finger_down(css("canvas"), start.0, start.1)
+  tab.finger_move(css("canvas"), end.0, end.1)
+  tab.finger_up()
+  wait(400ms)
+  expect ledger_of(tab) == [0, 0, 123, 60, 4870, 4993]
+  expect_bucket_and_tools_in_view(tab)
+}
+
+// These are three tests so that their nine minutes can pass side by side.
+test "the keys and a finger each put a load in the bucket, in a large window" {
+  set_time_limit(20m)
+  shovel_by_keys_and_finger(1100, 700)
+}
+
+test "the keys and a finger each put a load in the bucket, on a phone" {
+  set_time_limit(20m)
+  shovel_by_keys_and_finger(390, 800)
+}
+
+test "the keys and a finger each put a load in the bucket, in a very short window" {
+  set_time_limit(20m)
+  shovel_by_keys_and_finger(800, 360)
+}
+
+// Ash is the palest thing in the firebox, and isn't as orange as a flame or the bricks.
+fn is_ash(color: TestColor) -> Bool { color.g > 45 and color.b > 30 and color.r < color.g * 2 }
+
+test "the picture has the shovel's load, its dent, ash falling, and the bucket filling" {
+  set_time_limit(10m)
+  tab = open_fireplace()
+  wait(120s)
+  tab.press("8")
+  point_to(tab, 10.0, 20.0)
+  look(tab)
+  expect is_ash(color_of(tab, 31.0, 53.0)) and not is_ash(color_of(tab, 10.0, 19.0))
+  expect is_gray(color_of(tab, bucket_x, 54.5)) and not is_ash(color_of(tab, bucket_x, 50.15))
+
+  point_to(tab, 8.0, 52.0)
+  tab.pointer_down()
+  for (x, y) in [(55.0, 52.0), (10.0, 20.0)] { point_to(tab, x, y) }
+  look(tab)
+  expect not is_ash(color_of(tab, 31.0, 53.0)) and is_ash(color_of(tab, 10.0, 19.0))
+
+  bare_wall = count_around(tab, 9.0, 26.0, is_ash)
+  tab.pointer_up()
+  look(tab)
+  expect count_around(tab, 9.0, 26.0, is_ash) > bare_wall + 3
+
+  point_to(tab, 2.0, 52.0)
+  tab.pointer_down()
+  point_to(tab, bucket_x, 52.0)
+  tab.pointer_up()
+  point_to(tab, 10.0, 20.0)
+  wait(2s)
+  glance(tab)
+  expect is_ash(color_of(tab, bucket_x, 50.15)) and not is_ash(color_of(tab, 10.0, 19.0))
+}

@@ -30,8 +30,10 @@ pub spec fn Bed.mass(self) -> Int { @heaps.sum() }
 pub fn Bed.add(edit self, x: F64, mass: Mass) {
   claim @mass() == old @mass() + mass
 
-  @heaps[x.to_int_clamped(1, columns - 2)] += mass
+  @heaps[column_at(x)] += mass
 }
+
+fn column_at(x: F64) -> Column { x.to_int_clamped(1, columns - 2) }
 
 // Takes up to `most` of the ash in a column, and returns how much.
 pub fn Bed.dig(edit self, column: Column, most: Mass) -> Mass {
@@ -43,21 +45,23 @@ pub fn Bed.dig(edit self, column: Column, most: Mass) -> Mass {
   dug
 }
 
-// Shares a mass evenly among the columns that are within `reach` of a place.
+// Shares loose ash evenly among the columns that are within `reach` of a place.
 pub fn Bed.scatter(edit self, x: F64, reach: F64, mass: Mass) {
   claim @mass() == old @mass() + mass
 
+  if mass == 0 { return }
+  (first, last) = (column_at(x - reach), column_at(x + reach))
   var left = mass
-  columns_aside = reach.to_int_clamped(0, columns)
-  for k in 0..2 * columns_aside {
+  for column in first..last {
     invariant @mass() + left == old @mass() + mass
 
-    share = left / (2 * columns_aside + 1 - k)
-    @add(x + F64(k - columns_aside), share)
+    share = left / (last + 1 - column)
+    @add(F64(column), share)
     left -= share
   }
 
-  @add(x + F64(columns_aside), left)
+  @add(F64(last), left)
+  for column in first..=last { @cuts[column] = 0.0 }
 }
 
 pub fn Bed.depth(self, column: Column) -> F64 { depth_of(@heaps[column]) }

@@ -11,10 +11,10 @@ test "no amount of ash reaches the grate" (mass: Mass) { expect depth_of(mass) <
 
 test "a dent stands for a while, and then crumbles" {
   var bed = Bed()
-  bed.scatter(33.0, 32.0, 195_000_000)
+  bed.scatter(33.0, 32.0, 192_000_000)
   for column in 30..36 { expect bed.dig(column, 30_000_000) == 3_000_000 }
   for _ in 0..300 { bed.slump() }
   expect bed.depth(33) < bed.depth(26) - 2.0
   for _ in 0..3000 { bed.slump() }
-  expect bed.depth(33) > bed.depth(26) - 1.6 and bed.heaps.sum() == 177_000_000
+  expect bed.depth(33) > bed.depth(26) - 1.6 and bed.heaps.sum() == 174_000_000
 }

@@ -80,7 +80,7 @@ test "the shovel takes nothing over the ash, on the hearthstone or beside the fi
 }
 
 test "a tipped load lands evenly on a third of the grate's width, even beside a wall" {
-  (x, first) = each((33.0, 25), (2.2, 1), (63.8, 48))
+  (x, first) = each((33.5, 25), (2.2, 1), (63.8, 48))
   var fire = Fire { load: 17_000_000, supplied: 17_000_000 }
   fire.tip(shovel.fall_from(point(x, 20.0)))
   expect fire.load == 0 and fire.bed.heaps[first..first + 17].all(heap => heap == 1_000_000)

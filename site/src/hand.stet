@@ -71,7 +71,7 @@ pub fn Hand.make(edit self, gesture: Gesture, edit hearth: Hearth) {
         @refusals = if hearth.lay(wood, pose) { 0 } else { @refusals + 1 }
       }
 
-      if @shoveling_at() is some(at) and shovel.is_over_bucket(at) { hearth.fill_bucket() }
+      if @shoveling_at() is some(at) and shovel.is_over_bucket(at) { hearth.fill_bucket(at) }
       @let_go(edit hearth)
     }
     :leave => {

@@ -7,7 +7,7 @@ import ./fire { Fire }
 import ./firebox { Point, point }
 import ./matches { Match }
 import ./piece { Piece }
-import ./shovel
+import ./shovel { Spill, bucket_rim }
 import ./stack { Grip, Stack }
 import ./woodpile { Wood }
 
@@ -34,6 +34,7 @@ pub type Hearth {
   pub readonly draft: Draft = Draft(),
   pub readonly lit_match: Match? = none,
   pub readonly breaks: List<Point> = [],
+  pub readonly spills: List<Spill> = [],
   pub readonly hold: Hold = :nothing,
   pub bellows: Bellows = Bellows {},
   pub readonly steps: Int = 0,
@@ -131,9 +132,20 @@ pub fn Hearth.dig(edit self, from: Point, to: Point) {
   for step in 0..=steps { @fire.dig(from + (to - from) * (F64(step) / F64(steps))) }
 }
 
-pub fn Hearth.fill_bucket(edit self) { @fire.fill_bucket() }
+pub fn Hearth.fill_bucket(edit self, from: Point) {
+  @spill(Spill { from, middle: bucket_rim.x, reach: 2.5, to: bucket_rim.y, mass: @fire.load })
+  @fire.fill_bucket()
+}
 
-pub fn Hearth.tip_shovel(edit self, at: Point) { @fire.tip(shovel.fall_from(at)) }
+pub fn Hearth.tip_shovel(edit self, from: Point) {
+  fall = shovel.fall_from(from)
+  @spill(Spill { from, middle: fall.x, reach: shovel.spread, to: firebox.floor, mass: @fire.load })
+  @fire.tip(fall)
+}
+
+fn Hearth.spill(edit self, spill: Spill) {
+  if spill.mass > 0 { @spills.push(spill) }
+}
 
 // Moves whichever tool is in hand.
 pub fn Hearth.reach_for(edit self, at: Point) {
@@ -171,6 +183,8 @@ pub fn Hearth.step(edit self) {
   @steps += 1
   @settle()
   @breaks.clear()
+  for edit spill in @spills { spill.seconds += step_seconds }
+  @spills.retain(spill => spill.seconds < shovel.spill_seconds)
   if @steps % 2 == 0 { @tick() }
 }
 

@@ -13,7 +13,9 @@ pub view Ledger(grams: Grams) {
       <Entry name="Wood" color="wood" grams={grams.wood}/>
       <Entry name="Charcoal" color="charcoal" grams={grams.charcoal}/>
       <Entry name="Ash" color="ash" grams={grams.ash}/>
-      if grams.bucket > 0 { <Entry name="In the bucket" color="part" grams={grams.bucket}/> }
+      if grams.bucket > 0 {
+        <Entry name="In the bucket" color="part" grams={grams.bucket}/>
+      }
       <Entry name="Gas" color="gas" grams={grams.gas}/>
       <Entry name="Laid" color="total" grams={grams.laid}/>
     </dl>

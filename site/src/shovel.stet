@@ -36,3 +36,9 @@ pub const bucket_height = 8.0
 pub fn is_over_bucket(at: Point) -> Bool {
   (at.x - bucket_rim.x).abs() <= bucket_radius and (at.y - bucket_rim.y).abs() <= bucket_height
 }
+
+// Ash that has just fallen, from a place down to the height `to`, and out to `reach` on each side
+// of `middle`. It's only for show, since its mass is counted where it lands from the start.
+pub data Spill { from: Point, middle: F64, reach: F64, to: F64, mass: Int, seconds: F64 = 0.0 }
+
+pub const spill_seconds = 1.2

@@ -102,7 +102,7 @@ test "only letting go over the bucket fills it, and anything else tips the load"
   var hearth = over(with_bed(2))
   perform(edit hearth, fill + [:move(at), ending])
   expect hearth.fire.load == 0 and hearth.fire.bucket == bucket * gram
-  expect hearth.fire.bed.heaps[48..].sum() == (34 + 30 - bucket) * gram
+  expect hearth.fire.bed.heaps[47..].sum() == (36 + 30 - bucket) * gram
 }
 
 test "a shovel that isn't pressed takes nothing" {

@@ -22,7 +22,9 @@ spec fn all_charcoal(fire: Fire) -> Int {
 }
 
 spec fn all_ash(fire: Fire) -> Int {
-  fire.bed.heaps.sum() + fire.load + fire.bucket
+  fire.bed.heaps.sum()
+    + fire.load
+    + fire.bucket
     + fire.pieces.sum(piece => piece.sections.sum(section => section.upper.ash + section.lower.ash))
 }
 
@@ -38,7 +40,10 @@ pub fn Tally.of(fire: Fire) -> Tally {
   Tally {
     wood: fire.pieces.sum(piece => piece.sections.sum(wood_in)),
     charcoal: fire.pieces.sum(piece => piece.sections.sum(charcoal_in)),
-    ash: fire.pieces.sum(piece => piece.sections.sum(ash_in)) + fire.bed.heaps.sum() + fire.load + fire.bucket,
+    ash: fire.pieces.sum(piece => piece.sections.sum(ash_in))
+      + fire.bed.heaps.sum()
+      + fire.load
+      + fire.bucket,
     gas: fire.air.cells.sum(Cell.mass) + fire.air.escaped,
   }
 }

@@ -59,7 +59,8 @@ pub fn World.advance(edit self, steps: Size) {
 
   claim @hearth.steps == old @hearth.steps + steps
   claim @hearth.fire.supplied == old @hearth.fire.supplied
-  claim @hearth.fire.load == old @hearth.fire.load and @hearth.fire.bucket == old @hearth.fire.bucket
+  claim @hearth.fire.load == old @hearth.fire.load
+    and @hearth.fire.bucket == old @hearth.fire.bucket
   claim if @caption.line == Mood.glowing { has_enough_embers(@hearth.fire) }
 
   // A line is kept for over three seconds of the hearth's own time.

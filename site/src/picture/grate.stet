@@ -1,6 +1,6 @@
 // The iron grate, and the ash under it.
 import shading {
-  Quad, Rgba, Vec2, Vec3, abs, mix, noise, rgb, saturate, smoothstep, sqrt, vec2, vec3,
+  Quad, Rgb, Rgba, Vec2, Vec3, abs, mix, noise, rgb, saturate, smoothstep, sqrt, vec2, vec3,
 }
 import ../contacts
 import ../firebox
@@ -64,11 +64,15 @@ pub fn ash_at(stage: Stage, depths: [F32], at: Vec2) -> Rgba? {
   bump = lumps - roughness(at * vec2(0.5, 1) + vec2(0, 0.2))
   height = saturate((bottom - at.y) / (bottom - top))
   normal = vec3(slope * 0.6, bump * 2.5 - height * 1.1, 0.7).normalize_or_zero()
-  color =
-    rgb(0.5, 0.5, 0.48) * ((0.45 + lumps * 0.4 + noise(at * 5) * 0.2) * (0.45 + height * 0.65))
-  (
-    color * (stage.firelight_on(at, normal, 0.3) * 0.7 + room_light(normal) * rgb(1.3, 1.2, 0.98))
-  ).with_alpha(smoothstep(-0.5, 0.6, inside) * saturate(depth * 2.5))
+  shade = (0.45 + lumps * 0.4 + noise(at * 5) * 0.2) * (0.45 + height * 0.65)
+  lit_ash(stage, at, normal, shade)
+    .with_alpha(smoothstep(-0.5, 0.6, inside) * saturate(depth * 2.5))
+}
+
+// Ash, wherever it is. `shade` is 1.0 where it's palest.
+pub fn lit_ash(stage: Stage, at: Vec2, normal: Vec3, shade: F32) -> Rgb {
+  rgb(0.5, 0.5, 0.48) * shade
+    * (stage.firelight_on(at, normal, 0.3) * 0.7 + room_light(normal) * rgb(1.3, 1.2, 0.98))
 }
 
 fn depth_at(depths: [F32], x: F32) -> F32 {

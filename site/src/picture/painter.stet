@@ -5,7 +5,9 @@ import graphics as g
 import shading { Camera2d, Quad, Rgba, Vec2, black, transparent }
 import ../hearth { Hearth }
 import ../world { World }
+import ./bucket
 import ./currents
+import ./dust
 import ./flames
 import ./grate
 import ./lens
@@ -53,6 +55,9 @@ pub fn Painter.draw(edit self, canvas: HTMLCanvasElement, world: World, seconds:
       if is_room { wall.color_at(stage, pixel).opaque() } else { transparent }
     })
 
+    dust.draw(edit pass, stage, hearth.spills)
+    fullness = bucket.fullness_of(hearth.fire.bucket)
+    paint(edit pass, bucket.quad, :alpha, at => bucket.color_at(stage, fullness, at))
     draw_hand(edit pass, stage, world)
   })
 

@@ -5,15 +5,16 @@ import shading {
 }
 import ../firebox { Point, point }
 import ../matches { Match, match_seconds }
+import ../shovel { full_load }
 import ../world { World }
 import ./flames
-import ./patterns { distance_to_line }
+import ./patterns { distance_to_line, roughness }
 import ./stage { Stage, room_light }
 
-type Kind = poker | tongs | matchstick | bellows
+type Kind = poker | tongs | matchstick | bellows | shovel
 
-// `state` runs from 0.0 to 1.0. It's how open the tongs are, how full the bellows, or how far a
-// match has burned.
+// `state` runs from 0.0 to 1.0. It's how open the tongs are, how full the bellows or the shovel,
+// or how far a match has burned.
 pub data Prop { kind: Kind, tip: Vec2, axis: Vec2, state: F32 }
 
 // Long tools are held from here, in front of the hearth.
@@ -32,6 +33,8 @@ pub fn props_of(world: World) -> List<Prop> {
     :tongs =>
       props.push(prop(:tongs, tip, axis, if world.hearth.hold is :nothing { 1.0 } else { 0.0 }))
     :bellows => props.push(prop(:bellows, bellows.at, -bellows.aim(), bellows.fullness()))
+    :shovel =>
+      props.push(prop(:shovel, tip, point(1.0, 0.0), F64(world.hearth.fire.load) / F64(full_load)))
     :matches if world.hearth.lit_match?.is_held != true =>
       props.push(matchstick(Match { at: pointer, is_held: true }))
     else => {}
@@ -54,6 +57,7 @@ pub fn Prop.quad(self) -> Quad {
     :poker | :tongs => (76, 4.5)
     :matchstick => (10, 1)
     :bellows => (36, 10)
+    :shovel => (26, 13)
   }
 
   Quad.stroke(@tip, @tip + @axis * length, width)
@@ -94,6 +98,7 @@ fn Prop.part_at(self, at: Vec2) -> Part {
     :tongs => tongs(at, @state)
     :matchstick => burnt_match(at, @state)
     :bellows => bellows_part(at, @state)
+    :shovel => shovel_part(at, @state)
   }
 }
 
@@ -141,6 +146,29 @@ fn bellows_part(place: Vec2, fullness: F32) -> Part {
     .nearer(rod(at, vec2(8, 0.9), vec2(34, 0.9 + 26 * spread), 0.6, wood))
     .nearer(rod(at, vec2(0, 0), vec2(8, 0), 0.3 + saturate(at.x / 8) * 0.75, brass))
     .nearer(rod(at, vec2(8.4, 0), vec2(8.4, 0.7), 1, brass))
+}
+
+// It's held level, so that the load stays on. The pan is deeper toward the handle.
+fn shovel_part(at: Vec2, fullness: F32) -> Part {
+  pan = Part {
+    distance: max(abs(at.x) - 3.6, max(at.y - 1, 0.2 - at.x * 0.16 - at.y)) - 0.15,
+    radius: 0.35,
+    color: steel * 2,
+  }
+
+  shaft = rod(at, vec2(3.6, 0), vec2(7, -3.2), 0.36, steel)
+    .nearer(rod(at, vec2(7, -3.2), vec2(24, -8.5), 0.36, steel))
+    .nearer(rod(at, vec2(24, -8.5), vec2(32, -11), 0.8 + sin(at.x * 1.6) * 0.15, brass))
+  iron = pan.nearer(shaft)
+  if fullness == 0 or iron.distance < 0 { return iron }
+
+  lumps = roughness(at * 0.9)
+  top = shading.sqrt(fullness) * 3.2 * (1 - (at.x / 3.5).powi(2)) * (0.8 + lumps * 0.4)
+  iron.nearer(Part {
+    distance: max((0.3 - at.x * 0.16 - top - at.y) * 0.7, max((at.y - 0.9) * 8, abs(at.x) - 3.5)),
+    radius: 1.5,
+    color: rgb(0.6, 0.56, 0.46) * (0.5 + lumps * 0.5 + noise(at * 5) * 0.2),
+  })
 }
 
 // A match's own flame is too small for the grid, so it's drawn as part of the match.
