@@ -72,7 +72,8 @@ fn Caption.judge(edit self, hearth: Hearth) {
   // A blaze that dips for an instant needn't start over while its line is still up.
   was = if @line == Mood.blazing { Mood.blazing } else { @mood }
   fanned = @flares.map(flare => flare.flames).max() else 0.0
-  @mood = Mood.of(hearth.fire, was: was, fanned: fanned, line: @line)
+  is_open = hearth.draft.damper == 1.0
+  @mood = Mood.of(hearth.fire, was: was, fanned: fanned, line: @line, is_open: is_open)
 }
 
 // A promise is only begun if it should stay true for long enough to be read.

@@ -18,6 +18,7 @@ type Field = List<F64> where it.size == cell_count
 // Speeds are in cells a second. `across` is the speed through each cell's left side, and `down`
 // through its top. `open_across` and `open_down` say how open those sides are, from 0.0 to 1.0.
 pub type Draft {
+  pub readonly damper: F64 = 1.0,
   across: Field = zeros(),
   down: Field = zeros(),
   open_across: Field = zeros(),
@@ -43,8 +44,16 @@ pub fn Draft.new() -> Draft {
 
 // The damper works both the flue and the vents, from shut at 0.0 to open at 1.0.
 pub fn Draft.set_damper(edit self, opening: F64) {
-  openness = opening.powi(4) * 0.9
-  for x in flue_from..flue_to { @open_down[index(x, 1)] = openness }
+  @damper = opening
+  for x in flue_from..flue_to { @open_down[index(x, 1)] = @openness() }
+  @narrow_vents(1.0)
+}
+
+fn Draft.openness(self) -> F64 { @damper.powi(4) * 0.9 }
+
+// Leaves the vents this share of the opening that the damper gives them.
+pub fn Draft.narrow_vents(edit self, share: F64) {
+  openness = @openness() * share
   for y in rows - 1 - vent_rows..rows - 1 {
     @open_across[index(1, y)] = openness
     @open_across[index(columns - 1, y)] = openness

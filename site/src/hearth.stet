@@ -216,6 +216,7 @@ fn Hearth.tick(edit self) {
   @fire.air.stir(edit @draft, @seconds(), tick_seconds)
   @draft.obstruct(bodies, tick_seconds)
   @bellows.blow(edit @fire, edit @draft, tick_seconds)
+  @draft.narrow_vents(@fire.bed.airway())
   @draft.balance()
 
   @fire.burn(@draft, @steps / 2, tick_seconds)

@@ -33,6 +33,16 @@ pub fn overreach(piece: Piece) -> F64 {
 
 pub fn over(take fire: Fire) -> Hearth { Hearth { fire } }
 
+pub fn stacked_over(take fire: Fire) -> Hearth {
+  var hearth = over(fire)
+  for (wood, x, y, angle) in good_stack {
+    expect hearth.lay(wood, Pose { at: point(x, y), angle })
+    run_for(edit hearth, 1)
+  }
+
+  hearth
+}
+
 // A good stack, this long after it was lit.
 pub fn burning(seconds: Int) -> Hearth {
   var hearth = Hearth.laid()

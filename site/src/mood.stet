@@ -13,6 +13,7 @@ pub table Mood | words: Str {
   dying        | "The last embers are dying. New wood may need a match."
   burning      | "It's burning gently."
   blazing      | "It's blazing."
+  choked       | "The grate is choked with ash. Shovel some out."
   spent        | "It has burned down to ash."
 }
 
@@ -70,15 +71,25 @@ pub spec fn has_clear_flames(fire: Fire) -> Bool { fire.air.flames.sum() > 30.0 
 
 // Flames flicker, so a mood is easier to keep than to enter. `was` is the last one. `fanned`
 // is the most flame that the bellows have raised lately, which counts as if it were still there.
-// `line` is the mood that's being shown.
-pub fn Mood.of(fire: Fire, was: Mood = :cold, fanned: F64 = 0.0, line: Mood? = none) -> Mood {
+// `line` is the mood that's being shown, and `is_open` is whether the damper is fully open.
+pub fn Mood.of(fire: Fire, was: Mood = :cold, fanned: F64 = 0.0, line: Mood? = none, is_open: Bool = false) -> Mood {
   claim if result == :glowing { has_enough_embers(fire) }
   claim if result == :dying { not has_enough_embers(fire) }
   claim if result == :cold { has_fresh_air(fire) }
   claim if result == :smothered { not has_fresh_air(fire) }
-  claim if has_clear_flames(fire) { result is :burning | :blazing | :empty }
+  claim if has_clear_flames(fire) { result is :burning | :blazing | :choked | :empty }
   claim (result == :empty) == (fire.supplied == 0)
+  claim if result == :choked { fire.bed.is_choking }
+  claim if fire.bed.is_choking {
+    result is not :burning | :blazing and not (result == :smothered and is_open)
+  }
 
+  mood = ignoring_bed(fire, was, fanned, line)
+  is_held_back = mood is :burning | :blazing or (mood == :smothered and is_open)
+  if fire.bed.is_choking and is_held_back { :choked } else { mood }
+}
+
+fn ignoring_bed(fire: Fire, was: Mood, fanned: F64, line: Mood?) -> Mood {
   if fire.supplied == 0 { return :empty }
 
   // With max, the prover would have to know that `fanned` isn't a NaN.
@@ -92,10 +103,10 @@ pub fn Mood.of(fire: Fire, was: Mood = :cold, fanned: F64 = 0.0, line: Mood? = n
 
   // In stale air, flames swing widely from moment to moment. So this limit goes by the line, and
   // they have to stay past it for as long as the line takes to follow.
-  most_flickers = if line is some(:burning | :blazing) { 10.0 } else { 30.0 }
+  most_flickers = if line is some(:burning | :blazing | :choked) { 10.0 } else { 30.0 }
   if is_stale and flames > most_flickers { return :burning }
 
-  least_flames = if was == :burning { 5.0 } else { 15.0 }
+  least_flames = if was is :burning | :choked { 5.0 } else { 15.0 }
   if is_alight and is_stale and fanned <= least_flames { return :smothered }
   if flames > least_flames { return :burning }
   if could_light_wood(fire) { return :glowing }

@@ -1,9 +1,9 @@
 // Tending a fire with the shovel. Times are from opening the page.
 import ./fire { with_bed }
 import ./hand { Gesture, Hand }
-import ./hearth { Hearth, over, steps_a_second }
+import ./hearth { Hearth, corner, over, stacked_over, steps_a_second }
 import ./tally { Grams, Tally }
-import ./world { World, click, take_up }
+import ./world { World, blazing, click, gentle, line_of, smothered, take_up, watch }
 
 const gram = 1_000_000
 
@@ -34,6 +34,11 @@ pub fn let_go_at(edit world: World, at: Point) {
   world.make(:release)
 }
 
+fn lay_log(edit world: World) {
+  take_up(edit world, :log, 33.0, 30.0)
+  click(edit world)
+}
+
 // These figures are from before there was a shovel.
 test "a fire that's never shoveled burns as it did, to the microgram, up to 150 g of ash" {
   set_time_limit(5m)
@@ -42,8 +47,7 @@ test "a fire that's never shoveled burns as it did, to the microgram, up to 150 
   expect Tally.of(alone.hearth.fire) == Tally { charcoal: 6808568, ash: 122878973, gas: 4864101273 }
 
   for seconds in [100, 100, 50] {
-    take_up(edit fed, :log, 33.0, 30.0)
-    click(edit fed)
+    lay_log(edit fed)
     pass(edit fed, seconds)
   }
 
@@ -122,4 +126,87 @@ test "the shovel passes in front of the wood, and moves none of it" {
   }
 
   expect shoveled.hearth.fire == alone.hearth.fire
+}
+
+// ## A choked grate
+
+const choked = "The grate is choked with ash. Shovel some out."
+const burned_down = "It has burned down to ash."
+
+// Lets a second pass, with a log laid at 3:20 and every 100 seconds after.
+fn feed(edit world: World, second: Int) {
+  if second >= 200 and second % 100 == 0 { lay_log(edit world) }
+  expect not watch(edit world, 1).has(smothered)
+}
+
+// Feeds a fire until the line first says that it's choked, and returns how many seconds that took.
+fn fed_until_choked() -> (World, Int) {
+  var world = World(), seconds = 0
+  while line_of(world) != choked {
+    feed(edit world, seconds)
+    seconds += 1
+    expect seconds <= 900
+  }
+
+  (world, seconds)
+}
+
+test "a fire that's fed chokes between 10:00 and 15:00, and still burns down to ash" {
+  set_time_limit(10m)
+  (start, choked_at) = fed_until_choked()
+  var world = copy start
+  expect choked_at >= 600 and 250 * gram <= bed_of(world) < 252 * gram
+
+  // The rail that the bars stand on is six cells above the floor.
+  expect 5.0 < (world.hearth.fire.bed.depths().max() else 0.0) < 6.0
+
+  for second in choked_at..900 {
+    feed(edit world, second)
+    expect line_of(world) == choked
+  }
+
+  lines = watch(edit world, 840)
+  expect not lines.any(line => line == smothered or line == gentle or line == blazing)
+  expect lines.last() == burned_down and world.hearth.fire.pieces.is_empty()
+}
+
+fn gas_from_two_logs(take world: World) -> Int {
+  before = Grams.of(world.hearth.fire)
+  for _ in 0..2 { lay_log(edit world) }
+  pass(edit world, 60)
+  after = Grams.of(world.hearth.fire)
+  expect after.laid > before.laid + 2500
+  after.gas - before.gas
+}
+
+test "shoveling out a choked grate brings the fire back" {
+  set_time_limit(10m)
+  (start, _) = fed_until_choked()
+  var cleared = copy start, waited = copy start
+  while bed_of(cleared) >= 100 * gram {
+    scoop(edit cleared)
+    let_go_at(edit cleared, bucket_rim)
+  }
+
+  pass(edit cleared, 5)
+  waited.advance(cleared.hearth.steps - waited.hearth.steps)
+  expect line_of(cleared) != choked and line_of(waited) == choked
+  expect gas_from_two_logs(waited) * 4 <= gas_from_two_logs(cleared) * 3
+}
+
+test "a choked fire is only smothered while the damper is shut, however deep the ash" {
+  set_time_limit(10m)
+  var world = World()
+  world.start_over(stacked_over(with_bed(each(4, 40))))
+  take_up(edit world, :matches, corner.x, corner.y)
+  click(edit world)
+  pass(edit world, 60)
+  expect line_of(world) == choked
+
+  world.set_damper(0.0)
+  expect watch(edit world, 40) == [choked, smothered]
+  world.set_damper(1.0)
+  pass(edit world, 2)
+  lines = watch(edit world, 900)
+  expect not lines.has(smothered) and lines.last() == burned_down
 }
