@@ -37,6 +37,11 @@ pub fn Bellows.pump(edit self, is_pumped: Bool) {
   if is_pumped and @stroke == 1.0 { @stroke = 0.0 }
 }
 
+// Whether they're blowing hard enough at a place to lift the ash there.
+pub fn Bellows.is_blasting(self, at: Point) -> Bool {
+  @blast() > 0.5 and (at - @at - @aim() * 3.0).length() < F64(blast_radius) + 2.0
+}
+
 pub fn Bellows.blow(edit self, edit fire: Fire, edit draft: Draft, seconds: F64) {
   @stroke = min(@stroke + seconds / stroke_seconds, 1.0)
   @pump(@is_pumped)

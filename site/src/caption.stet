@@ -37,6 +37,7 @@ pub fn Caption.follow(edit self, hearth: Hearth, steps: Size) {
 
   claim @line is not none
   claim if @line == Mood.glowing { has_enough_embers(hearth.fire) }
+  claim if @line == Mood.banked and was != Mood.banked { mood.has_banked_embers(hearth.fire) }
   claim @line == was or was is none or has_been_read or has_first_wood or is_false_promise
   claim @steps_up == (if @line == was { old @steps_up + steps } else { 0 })
   claim if was is none or was == Mood.empty or is_overdue { @is_up_to_date(was) }
@@ -60,7 +61,7 @@ pub fn Caption.follow(edit self, hearth: Hearth, steps: Size) {
 
 // The line is the mood's, unless a new promise is being held back.
 spec fn Caption.is_up_to_date(self, was: Mood?) -> Bool {
-  @line == @mood or (@mood == :glowing and was != Mood.glowing and @line == Mood.dying)
+  @line == @mood or (@mood == :glowing and was != Mood.glowing and @line is some(:dying | :banked))
 }
 
 fn Caption.judge(edit self, hearth: Hearth) {
@@ -79,7 +80,8 @@ fn Caption.judge(edit self, hearth: Hearth) {
 // A promise is only begun if it should stay true for long enough to be read.
 fn Caption.wanted(self, fire: Fire) -> Mood {
   is_new_promise = @mood == :glowing and @line != Mood.glowing
-  if is_new_promise and not mood.has_embers_to_spare(fire) { :dying } else { @mood }
+  if not is_new_promise or mood.has_embers_to_spare(fire) { return @mood }
+  if mood.is_banked(fire) { :banked } else { :dying }
 }
 
 fn Caption.may_change(self, fire: Fire) -> Bool {

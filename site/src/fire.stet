@@ -8,7 +8,7 @@ import ./draft { Draft }
 import ./firebox { CellIndex, Point, cell_at, cell_count, point }
 import ./gas { Mass }
 import ./heating { Weather }
-import ./piece { Piece, Section, Side }
+import ./piece { Piece, Section, Side, cover_mass }
 import ./radiance { Radiance }
 import ./shovel { Load, blade_columns, full_load }
 import ./woodpile { Wood }
@@ -107,7 +107,11 @@ fn Fire.radiance(self, tick: Int) -> Radiance {
     for at, section in piece.sections {
       for side in Side.all {
         surface = heating.surface_of(piece, axis, at, side, tick)
-        radiance.add_surface(cell_at(surface.at), surface.area, section.half(side).heat)
+        radiance.add_surface(
+          cell_at(surface.at),
+          surface.area,
+          section.outer_heat(section.half(side)),
+        )
       }
     }
   }
@@ -187,10 +191,57 @@ pub fn Fire.fill_bucket(edit self) {
   @load = 0
 }
 
-// Lets the load fall, from a place that's the middle of its fall.
+// Lets the load fall, from a place that's the middle of its fall. It covers what it can of the
+// sections beneath, and the rest joins the bed.
 pub fn Fire.tip(edit self, from: Point) {
-  claim identical(self, Fire { ..old self, bed: @bed, load: 0 })
+  claim has_only_moved_ash(self, old self) and @load == 0 and @bucket == old @bucket
+
+  for (k, at) in @bare_sections_beneath(from) {
+    if @load < cover_mass { break }
+    @pieces[k].sections[at].cover += cover_mass
+    @load -= cover_mass
+  }
 
   @bed.scatter(from.x, shovel.spread, @load)
   @load = 0
+}
+
+// Each is a piece's place in the list and a section's in the piece. The highest come first.
+fn Fire.bare_sections_beneath(self, from: Point) -> List<(Int, Int)> {
+  var found = List<(Int, Int)>()
+  for k, piece in @pieces {
+    for at, section in piece.sections {
+      middle = piece.middle_of(at)
+      is_beneath =
+        (middle.x - from.x).abs() <= shovel.spread and middle.y + section.knot().radius >= from.y
+      if is_beneath and not section.is_covered() { found.push((k, at)) }
+    }
+  }
+
+  found.sort_by(((k, at)) => @pieces[k].middle_of(at).y)
+  found
+}
+
+// Drops a section's cover into the bed.
+pub fn Fire.uncover(edit self, k: Int, at: Int) {
+  claim has_only_moved_ash(self, old self) and @load == old @load and @bucket == old @bucket
+
+  @bed.add(@pieces[k].middle_of(at).x, @pieces[k].sections[at].cover)
+  @pieces[k].sections[at].cover = 0
+}
+
+// The air is as it was, and each piece is where it was and as it was, but for its cover.
+pub spec fn has_only_moved_ash(fire: Fire, was: Fire) -> Bool {
+  identical(fire.air, was.air)
+    and fire.supplied == was.supplied
+    and fire.pieces.size == was.pieces.size
+    and every k, piece in was.pieces { is_same_but_for_cover(fire.pieces[k], piece) }
+}
+
+spec fn is_same_but_for_cover(piece: Piece, was: Piece) -> Bool {
+  identical(piece.pose, was.pose)
+    and piece.sections.size == was.sections.size
+    and every at, section in was.sections {
+      identical(piece.sections[at], Section { ..section, cover: piece.sections[at].cover })
+    }
 }

@@ -64,6 +64,8 @@ pub fn with_bed(grams: Int) -> Fire {
   Fire { bed, supplied: grams * 64_000_000 }
 }
 
+pub fn with_load(load: Load) -> Fire { Fire { load, supplied: load } }
+
 test "the shovel takes the ash at its blade, until it holds 30 g" {
   var fire = with_bed(2)
   fire.dig(point(20.5, 51.0))
@@ -81,7 +83,7 @@ test "the shovel takes nothing over the ash, on the hearthstone or beside the fi
 
 test "a tipped load lands evenly on a third of the grate's width, even beside a wall" {
   (x, first) = each((33.5, 25), (2.2, 1), (63.8, 48))
-  var fire = Fire { load: 17_000_000, supplied: 17_000_000 }
+  var fire = with_load(17_000_000)
   fire.tip(shovel.fall_from(point(x, 20.0)))
   expect fire.load == 0 and fire.bed.heaps[first..first + 17].all(heap => heap == 1_000_000)
 }

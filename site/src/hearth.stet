@@ -113,17 +113,43 @@ pub fn Hearth.grab(edit self, at: Point) {
   if nearest.gap_to(jaws) > 0.0 { return }
   local = nearest.disc_near(nearest.pose.to_local(at).x).center
   @hold = :tongs(Grip { id: nearest.id, local, goal: at, angle: nearest.pose.angle })
+  @shed_cover((piece, _) => piece.id == nearest.id)
 }
 
 // The jab itself knocks whatever it lands on.
 pub fn Hearth.thrust_poker(edit self, at: Point) {
   var bodies = @fire.bodies()
   for edit body in bodies {
-    if body.gap_to(Disc { center: at, radius: poker_radius }) < 0.5 { body.pose.jolt = 1.0 }
+    if is_poked(body, at) { body.pose.jolt = 1.0 }
   }
 
   @fire.follow(bodies)
   @hold = :poker(tip: Pose { at }, goal: at)
+  @shed_at_poker()
+}
+
+fn is_poked(body: Body, tip: Point) -> Bool {
+  body.gap_to(Disc { center: tip, radius: poker_radius }) < 0.5
+}
+
+fn Hearth.shed_at_poker(edit self) {
+  :poker(tip, _) = @hold else return
+  at = tip.at
+  @shed_cover((piece, _) => is_poked(piece.body(), at))
+}
+
+// Uncovers each section that's disturbed, given its piece and its middle.
+fn Hearth.shed_cover(edit self, is_disturbed: fn(Piece, Point) -> Bool) {
+  for k in 0..@fire.pieces.size {
+    for at in 0..@fire.pieces[k].sections.size {
+      mass = @fire.pieces[k].sections[at].cover
+      if mass == 0 { continue }
+      from = @fire.pieces[k].middle_of(at)
+      if not is_disturbed(@fire.pieces[k], from) { continue }
+      @spill(Spill { from, middle: from.x, reach: 2.0, to: firebox.floor, mass })
+      @fire.uncover(k, at)
+    }
+  }
 }
 
 // Drags the shovel along a line, half a cell at a time.
@@ -182,6 +208,7 @@ pub fn Hearth.step(edit self) {
 
   @steps += 1
   @settle()
+  @shed_at_poker()
   @breaks.clear()
   for edit spill in @spills { spill.seconds += step_seconds }
   @spills.retain(spill => spill.seconds < shovel.spill_seconds)
@@ -216,6 +243,8 @@ fn Hearth.tick(edit self) {
   @fire.air.stir(edit @draft, @seconds(), tick_seconds)
   @draft.obstruct(bodies, tick_seconds)
   @bellows.blow(edit @fire, edit @draft, tick_seconds)
+  blowing = copy @bellows
+  @shed_cover((_, middle) => blowing.is_blasting(middle))
   @draft.narrow_vents(@fire.bed.airway())
   @draft.balance()
 

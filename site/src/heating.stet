@@ -26,6 +26,9 @@ const warming = 0.45
 const cooling = 0.16
 const radiation = 130.0
 
+// Under a cover, charcoal burns at this share of its usual rate.
+const air_under_cover = 0.05
+
 // Where half of a section meets the air. `outward` points away from the wood.
 pub data Surface { at: Point, outward: Point, area: F64 }
 
@@ -85,8 +88,16 @@ fn around_lump(bend: F64, reach: F64, shift: F64, sign: F64, area: F64) -> Surfa
 pub data Weather { draft: read Draft, radiance: read Radiance, tick: Int, seconds: F64 }
 
 // What one half of a section is exposed to. `bulk` is how slow it is to warm, and `coat` is how
-// much of it is covered in ash.
-data Exposure { area: F64, bulk: F64, coat: F64, wind: F64, glow: F64, seconds: F64 }
+// much of it is coated in its own ash.
+data Exposure {
+  area: F64,
+  bulk: F64,
+  coat: F64,
+  is_covered: Bool,
+  wind: F64,
+  glow: F64,
+  seconds: F64,
+}
 
 fn Exposure.amount(self, rate: F64) -> Mass {
   (rate * @area * @seconds).to_int_clamped(0, 1_000_000_000)
@@ -132,6 +143,7 @@ fn exposure_of(section: Section, half: Fuel, surface: Surface, weather: Weather)
     area: surface.area,
     bulk: 0.3 + section.thickness(half) * 1.3,
     coat: section.ash_coat(half),
+    is_covered: section.is_covered(),
     wind: weather.draft.velocity(cell_at(surface.at + surface.outward)).length(),
     glow: weather.radiance.seen_from(cell_at(surface.at + surface.outward * 2.0)),
     seconds: weather.seconds,
@@ -151,7 +163,11 @@ fn expose_half(edit half: Fuel, edit cell: Cell, exposure: Exposure) {
   claim can_burn or half.charcoal >= old half.charcoal
   claim half_obeys(half, old half, old cell) and cell.oxygen <= old cell.oxygen
   claim if cell.heat >= 340.0 { old cell.heat >= 340.0 or old half.heat >= 340.0 }
+  claim if exposure.is_covered {
+    cell.gas.fuel == old cell.gas.fuel and half.wood == old half.wood
+  }
 
+  if exposure.is_covered { return smolder(edit half, edit cell, exposure) }
   dried = half.dry(edit cell, exposure.amount(drying_rate * ramp(100.0, 240.0, half.heat)))
   charred = half.char(edit cell, exposure.amount(charring_rate * gassing(half)))
   burned = half.burn(edit cell, exposure.amount(burning_rate * eagerness(half, cell, exposure)))
@@ -161,6 +177,15 @@ fn expose_half(edit half: Fuel, edit cell: Cell, exposure: Exposure) {
   released = (gain - F64(dried) * drying_cost - F64(charred) * charring_cost) / exposure.area
   change = (released + exchange_heat(half.heat, edit cell, exposure)) / exposure.bulk
   half.heat += if change < 0.0 { change * (1.0 - banking(half)) } else { change }
+}
+
+// Under a cover, heat leaks in or out very slowly, and most slowly once it's dull. Bright embers
+// take about a quarter of an hour to fall to 300 degrees.
+fn smolder(edit half: Fuel, edit cell: Cell, exposure: Exposure) {
+  rate = burning_rate * eagerness(half, cell, exposure) * air_under_cover
+  _ = half.burn(edit cell, exposure.amount(rate))
+  difference = cell.heat - half.heat
+  half.heat += difference * (0.0002 + difference.abs() * 0.0000023) * exposure.seconds
 }
 
 // Warms or cools the air that touches a surface, and returns the heat that the surface takes in.
@@ -209,7 +234,8 @@ pub fn most_burned(cut: Cut, section: Section, seconds: F64) -> Mass {
   )
 }
 
-// Heat creeps along the grain, and more slowly through from one side to the other.
+// Heat creeps along the grain, and more slowly through from one side to the other. It doesn't
+// cross the edge of a cover, or a bare end would drain the embers under it.
 pub fn conduct(edit sections: [Section], seconds: F64) {
   claim sections.sum(Section.mass) == old sections.sum(Section.mass)
   claim every at, was in old sections { burning_rules.has_same_matter(sections[at], was) }
@@ -220,7 +246,7 @@ pub fn conduct(edit sections: [Section], seconds: F64) {
     through = (section.lower.heat - section.upper.heat) * seconds * 1.6 / (1.0 + depth * depth)
     section.upper.heat += through
     section.lower.heat -= through
-    if at == 0 { continue }
+    if at == 0 or sections[at - 1].is_covered() != sections[at].is_covered() { continue }
     above = (sections[at - 1].upper.heat - sections[at].upper.heat) * seconds * 0.25
     below = (sections[at - 1].lower.heat - sections[at].lower.heat) * seconds * 0.25
     warm(edit sections[at], above, below)

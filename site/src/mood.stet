@@ -14,6 +14,7 @@ pub table Mood | words: Str {
   burning      | "It's burning gently."
   blazing      | "It's blazing."
   choked       | "The grate is choked with ash. Shovel some out."
+  banked       | "The embers are banked. Uncover them to wake the fire."
   spent        | "It has burned down to ash."
 }
 
@@ -23,9 +24,18 @@ const crumbs = 20_000_000
 // As a rule of thumb, it takes this much hot charcoal to light new wood.
 const enough_embers = 50_000_000
 
-// Whether at least 50 g of charcoal is hot enough to burn.
+// Whether at least 50 g of bare charcoal is hot enough to burn.
 pub spec fn has_enough_embers(fire: Fire) -> Bool {
-  fire.pieces.sum(piece => piece.sections.sum(embers_in)) >= 50_000_000
+  fire.pieces.sum(piece => {
+    piece.sections.sum(section => if section.cover == 0 { embers_in(section) } else { 0 })
+  }) >= 50_000_000
+}
+
+// The same, for covered charcoal.
+pub spec fn has_banked_embers(fire: Fire) -> Bool {
+  fire.pieces.sum(piece => {
+    piece.sections.sum(section => if section.cover > 0 { embers_in(section) } else { 0 })
+  }) >= 50_000_000
 }
 
 spec fn embers_in(section: Section) -> Int {
@@ -33,11 +43,18 @@ spec fn embers_in(section: Section) -> Int {
     + (if section.lower.heat >= 300.0 { section.lower.charcoal } else { 0 })
 }
 
-// The mass of the charcoal that's at least this hot.
-fn charcoal_at(fire: Fire, heat: F64) -> Int {
-  fire.pieces.sum(piece => {
-    piece.sections.sum(section => section.upper.charcoal_at(heat) + section.lower.charcoal_at(heat))
-  })
+// The mass of the bare charcoal that's at least this hot, or else of the covered charcoal.
+fn charcoal_at(fire: Fire, heat: F64, is_covered: Bool = false) -> Int {
+  fire.pieces.sum(piece => piece.sections.sum(section => {
+    hot = section.upper.charcoal_at(heat) + section.lower.charcoal_at(heat)
+    if section.is_covered() == is_covered { hot } else { 0 }
+  }))
+}
+
+pub fn is_banked(fire: Fire) -> Bool {
+  claim result == has_banked_embers(fire)
+
+  charcoal_at(fire, glowing_heat, is_covered: true) >= enough_embers
 }
 
 pub fn could_light_wood(fire: Fire) -> Bool {
@@ -46,16 +63,17 @@ pub fn could_light_wood(fire: Fire) -> Bool {
   charcoal_at(fire, glowing_heat) >= enough_embers
 }
 
-// Whether it still could after three more seconds. In that time banked embers cool by a degree or
+// Whether it still could after three more seconds. In that time dull embers cool by a degree or
 // two, and many small coals lose far more than a few large ones.
 pub fn has_embers_to_spare(fire: Fire) -> Bool {
   heat = glowing_heat + 5.0
   charcoal_at(fire, heat) >= enough_embers + max(charcoal_at_risk(fire, heat), 10_000_000)
 }
 
-// How much of the charcoal that's at least this hot could burn away in three seconds.
+// How much of the bare charcoal that's at least this hot could burn away in three seconds.
 fn charcoal_at_risk(fire: Fire, heat: F64) -> Int {
   fire.pieces.sum(piece => piece.sections.sum(section => {
+    if section.is_covered() { return 0 }
     most = heating.most_burned(piece.cut, section, 3.0)
     min(section.upper.charcoal_at(heat), most) + min(section.lower.charcoal_at(heat), most)
   }))
@@ -72,13 +90,21 @@ pub spec fn has_clear_flames(fire: Fire) -> Bool { fire.air.flames.sum() > 30.0 
 // Flames flicker, so a mood is easier to keep than to enter. `was` is the last one. `fanned`
 // is the most flame that the bellows have raised lately, which counts as if it were still there.
 // `line` is the mood that's being shown, and `is_open` is whether the damper is fully open.
-pub fn Mood.of(fire: Fire, was: Mood = :cold, fanned: F64 = 0.0, line: Mood? = none, is_open: Bool = false) -> Mood {
+pub fn Mood.of(
+  fire: Fire,
+  was: Mood = :cold,
+  fanned: F64 = 0.0,
+  line: Mood? = none,
+  is_open: Bool = false,
+) -> Mood {
   claim if result == :glowing { has_enough_embers(fire) }
   claim if result == :dying { not has_enough_embers(fire) }
   claim if result == :cold { has_fresh_air(fire) }
   claim if result == :smothered { not has_fresh_air(fire) }
   claim if has_clear_flames(fire) { result is :burning | :blazing | :choked | :empty }
   claim (result == :empty) == (fire.supplied == 0)
+  claim if result == :banked { has_banked_embers(fire) }
+  claim if has_banked_embers(fire) { result is not :dying | :smothered | :cold | :spent }
   claim if result == :choked { fire.bed.is_choking }
   claim if fire.bed.is_choking {
     result is not :burning | :blazing and not (result == :smothered and is_open)
@@ -107,9 +133,13 @@ fn ignoring_bed(fire: Fire, was: Mood, fanned: F64, line: Mood?) -> Mood {
   if is_stale and flames > most_flickers { return :burning }
 
   least_flames = if was is :burning | :choked { 5.0 } else { 15.0 }
-  if is_alight and is_stale and fanned <= least_flames { return :smothered }
+  if is_alight and is_stale and fanned <= least_flames {
+    return if is_banked(fire) { :banked } else { :smothered }
+  }
+
   if flames > least_flames { return :burning }
   if could_light_wood(fire) { return :glowing }
+  if is_banked(fire) { return :banked }
   if is_alight { return :dying }
   if fire.pieces.sum(piece => piece.sections.sum(Section.sound)) < crumbs { return :spent }
 

@@ -2,8 +2,9 @@
 // module has the rule for where it can break.
 import math { pi }
 import ./body { Body, Knot, Pose }
+import ./firebox { Point, mix, point }
 import ./fuel { Fuel }
-import ./gas { Mass }
+import ./gas { Mass, room_heat }
 
 pub const section_length = 2.0
 
@@ -21,8 +22,11 @@ pub type Cut = log | stick | round
 pub type Side = upper | lower
 
 // `laid` is the mass of the wood in it when it was new, and `radius` is how thick it was then.
-// `bend` is how far its middle is from the piece's axis.
-pub data Section { upper: Fuel, lower: Fuel, laid: Mass, radius: F64, bend: F64 }
+// `bend` is how far its middle is from the piece's axis. `cover` is the tipped ash that lies on it.
+pub data Section { upper: Fuel, lower: Fuel, laid: Mass, radius: F64, bend: F64, cover: Mass = 0 }
+
+// It takes this much ash to cover a section, which can hold no more.
+pub const cover_mass = 1_000_000
 
 pub fn Section.new(cut: Cut, radius: F64, bend: F64, dampness: F64) -> Section {
   claim result.is_new()
@@ -36,10 +40,17 @@ pub fn Section.new(cut: Cut, radius: F64, bend: F64, dampness: F64) -> Section {
 // All of its dry wood is there, and none has charred or burned.
 pub spec fn Section.is_new(self) -> Bool {
   @laid == @upper.wood + @lower.wood
-    and @upper.charcoal + @lower.charcoal + @upper.ash + @lower.ash == 0
+    and @upper.charcoal + @lower.charcoal + @upper.ash + @lower.ash + @cover == 0
 }
 
-pub fn Section.mass(self) -> Int { @upper.mass() + @lower.mass() }
+pub fn Section.mass(self) -> Int { @upper.mass() + @lower.mass() + @cover }
+
+pub fn Section.is_covered(self) -> Bool { @cover > 0 }
+
+// How hot one of its halves is on the outside, where a cover keeps most of the heat from showing.
+pub fn Section.outer_heat(self, half: Fuel) -> F64 {
+  if @is_covered() { mix(room_heat, half.heat, 0.3) } else { half.heat }
+}
 
 pub fn Section.sound(self) -> Int { @upper.sound() + @lower.sound() }
 
@@ -68,7 +79,7 @@ pub fn Section.thickness(self, half: Fuel) -> F64 {
   @radius * bulk * 2.0 / F64(@laid)
 }
 
-fn Section.knot(self) -> Knot {
+pub fn Section.knot(self) -> Knot {
   (above, below) = (@thickness(@upper), @thickness(@lower))
   Knot { offset: @bend + (below - above) / 2.0, radius: max((above + below) / 2.0, 0.3) }
 }
@@ -89,6 +100,8 @@ pub fn Piece.new(id: Int, cut: Cut, take sections: List<Section>, pose: Pose) ->
 
 pub spec fn Piece.mass(self) -> Int { @sections.sum(Section.mass) }
 
+pub spec fn Piece.cover(self) -> Int { @sections.sum(section => section.cover) }
+
 pub spec fn Piece.sound(self) -> Int { @sections.sum(Section.sound) }
 
 // Whether there's nothing left of it but ash.
@@ -97,7 +110,7 @@ pub fn Piece.is_spent(self) -> Bool {
     section.left() + section.upper.water + section.lower.water == 0
   }
 
-  @sections.all(section => section.mass() == section.upper.ash + section.lower.ash)
+  @sections.all(section => section.mass() == section.upper.ash + section.lower.ash + section.cover)
 }
 
 pub fn Piece.length(self) -> F64 {
@@ -116,6 +129,11 @@ pub fn Piece.body(self) -> Body {
 // How far along the axis the middle of a section is.
 pub fn Piece.along(self, section: Int) -> F64 {
   (F64(section) + 0.5 - F64(@sections.size) / 2.0) * section_length
+}
+
+// Where the middle of a section is in the firebox.
+pub fn Piece.middle_of(self, at: Int) -> Point {
+  @pose.to_world(point(@along(at), @sections[at].knot().offset))
 }
 
 // The thinnest of the weak sections that can't bear their load, if there are any.

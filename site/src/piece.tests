@@ -1,4 +1,3 @@
-import ./firebox { Point, point }
 import ./gas { Cell }
 import ./woodpile
 

@@ -1,9 +1,12 @@
 // Tending a fire with the shovel. Times are from opening the page.
-import ./fire { with_bed }
-import ./hand { Gesture, Hand }
-import ./hearth { Hearth, corner, over, stacked_over, steps_a_second }
+import random
+import ./body { Pose }
+import ./fire { with_bed, with_load }
+import ./hand { Gesture, Hand, Tool }
+import ./hearth { Hearth, corner, flames_in, over, run_for, stacked_over, steps_a_second }
+import ./piece { Piece }
 import ./tally { Grams, Tally }
-import ./world { World, blazing, click, gentle, line_of, smothered, take_up, watch }
+import ./world { World, blazing, click, gentle, line_of, promise, smothered, take_up, watch }
 
 const gram = 1_000_000
 
@@ -209,4 +212,174 @@ test "a choked fire is only smothered while the damper is shut, however deep the
   pass(edit world, 2)
   lines = watch(edit world, 900)
   expect not lines.has(smothered) and lines.last() == burned_down
+}
+
+// ## Banking
+
+const banked = "The embers are banked. Uncover them to wake the fire."
+
+// Tips a load over each third of the grate, from 5:00 to 5:15.
+fn banked_fire() -> World {
+  var world = opened_for(300)
+  for x in [16.5, 33.0, 49.5] {
+    pass(edit world, 3)
+    scoop(edit world)
+    let_go_at(edit world, point(x, 30.0))
+    world.advance(56)
+  }
+
+  world
+}
+
+fn hottest_charcoal(world: World) -> F64 {
+  halves = world.hearth.fire.pieces
+    .flat_map(piece => piece.sections)
+    .flat_map(section => [section.upper, section.lower])
+  halves.filter(half => half.charcoal > 0).map(half => half.heat).max() else 0.0
+}
+
+test "banked embers keep until 12:00 wherever the damper is, and are cold by 25:00" {
+  set_time_limit(10m)
+  var world = banked_fire()
+  pass(edit world, 10)
+  expect watch(edit world, 5) == [banked]
+  world.set_damper(each(1.0, 0.0))
+  charcoal = Grams.of(world.hearth.fire).charcoal
+  expect watch(edit world, 390) == [banked] and flames_in(world.hearth) == 0.0
+  expect 100 <= Grams.of(world.hearth.fire).charcoal < charcoal
+  expect world.hearth.fire.pieces.all(is_covered)
+
+  expect not watch(edit world, 780).has(promise)
+  expect hottest_charcoal(world) < 300.0 and line_of(world) != banked
+}
+
+test "the bellows wake embers that were banked at 5:00, and at 12:00 they light kindling" {
+  set_time_limit(10m)
+  var world = banked_fire()
+  pass(edit world, 405)
+
+  // The nozzle may be over the embers, among them or under the bars.
+  for y in [39.0, 44.0, 49.0] {
+    var woken = copy world
+    take_up(edit woken, :bellows, 12.0, y)
+    woken.make(:press)
+    for x in 0..10 {
+      woken.make(:move(point(12.0 + F64(x) * 4.6, y)))
+      pass(edit woken, 1)
+    }
+
+    woken.make(:release)
+    pass(edit woken, 5)
+    expect line_of(woken) == promise
+    for x in [22.0, 33.0, 44.0] {
+      take_up(edit woken, :kindling, x, 40.0)
+      click(edit woken)
+    }
+
+    expect watch(edit woken, 30).any(line => line == gentle or line == blazing)
+  }
+}
+
+fn is_covered(piece: Piece) -> Bool { piece.sections.all(section => section.is_covered()) }
+
+fn is_bare(piece: Piece) -> Bool { piece.sections.all(section => not section.is_covered()) }
+
+fn piece_near(world: World, x: F64, y: F64) -> Piece {
+  world.hearth.fire.pieces.min_by(piece => (piece.pose.at - point(x, y)).length())
+    else panic("there are embers")
+}
+
+test "a jab or a lift uncovers that piece, which burns again, and the others keep their covers" {
+  set_time_limit(5m)
+  var start = banked_fire()
+  pass(edit start, 45)
+  for (tool, x, above) in [(Tool.poker, 26.0, 2.0), (Tool.tongs, 46.0, 0.0)] {
+    var world = copy start
+    was = piece_near(start, x, 42.0)
+
+    // A jab at its middle would touch the coals under it too.
+    take_up(edit world, tool, was.pose.at.x, was.pose.at.y - above)
+    world.make(:press)
+    expect bed_of(world) == bed_of(start) + was.sections.size * gram
+    if tool == :tongs { world.make(:move(point(x, 25.0))) } else { world.make(:release) }
+    pass(edit world, 2)
+    for piece in world.hearth.fire.pieces {
+      if piece.id == was.id {
+        expect is_bare(piece) and piece.sections[0].outer_heat(piece.sections[0].lower) > 500.0
+      } else if start.hearth.fire.pieces.any(other => other.id == piece.id) {
+        expect is_covered(piece)
+      }
+    }
+  }
+}
+
+fn covers_on(piece: Piece) -> Text {
+  piece.sections.map(section => "{section.cover / gram}").join("")
+}
+
+test "a load covers the parts beneath it with a gram each, and the rest joins the bed" {
+  (from, covers, bed) = each(
+    (point(33.0, 20.0), "000001111111100000", 22),
+    (point(2.2, 20.0), "100000000000000000", 29),
+    (point(33.0, 48.0), "000000000000000000", 30),
+  )
+  var fire = with_load(30 * gram)
+  fire.lay(:log, Pose { at: point(33.0, 41.0) })
+  var hearth = over(fire)
+  hearth.tip_shovel(from)
+  expect covers_on(hearth.fire.pieces[0]) == covers and hearth.fire.bed.heaps.sum() == bed * gram
+}
+
+test "a small load covers the highest parts, and under a gram covers nothing" {
+  var fire = with_load(8 * gram + 999_999)
+  for y in [41.0, 30.0] { fire.lay(:log, Pose { at: point(33.0, y) }) }
+  fire.tip(point(33.0, 20.0))
+  expect fire.pieces.map(covers_on) == ["000000000000000000", "000001111111100000"]
+  expect fire.bed.heaps.sum() == 999_999
+}
+
+test "a match can't light covered kindling, though it lights bare" {
+  grams = each(0, 30)
+  var hearth = over(with_load(grams * gram))
+  expect hearth.lay(:kindling, Pose { at: point(33.0, 44.0) })
+  hearth.tip_shovel(point(33.0, 20.0))
+  hearth.strike_match(point(33.0, 44.5))
+  run_for(edit hearth, 5)
+  expect (flames_in(hearth) > 0.0) == (grams == 0)
+}
+
+test "a coal that drops into the bed stays bare, however deep that is" {
+  set_time_limit(5m)
+  var hearth = stacked_over(with_bed(3))
+  hearth.strike_match(corner)
+  run_for(edit hearth, 100)
+  expect hearth.fire.pieces.any(piece => piece.pose.at.y > 47.0) and hearth.fire.pieces.all(is_bare)
+}
+
+test "whatever the hand does to a banked fire, the ledger adds up and no cover is promised" {
+  set_time_limit(10m)
+  start = banked_fire()
+  for seed in 0..12 {
+    var world = copy start, rng = random.new(seed)
+    for _ in 0..15 {
+      world.make(:choose(if rng.below(2) == 0 { :shovel } else { Tool.all[rng.below(8)] }))
+      for k in 0..4 {
+        world.make(:move(point(rng.float() * 80.0 - 7.0, 60.0 - rng.float().powi(2) * 60.0)))
+        if k == 0 { world.make(:press) }
+        world.advance(rng.below(20))
+      }
+
+      world.make(if rng.below(5) == 0 { :leave } else { :release })
+      world.advance(0)
+      fire = world.hearth.fire
+      sections = fire.pieces.flat_map(piece => piece.sections)
+      expect Tally.of(fire).total() == fire.supplied and fire.load == 0
+      expect sections.all(section => section.cover == 0 or section.cover == gram)
+      expect sections.all(section => 15.0 < section.upper.heat < 1500.0)
+      bare = sections.filter(section => section.cover == 0)
+      if line_of(world) == promise {
+        expect bare.sum(section => section.upper.charcoal + section.lower.charcoal) >= 50 * gram
+      }
+    }
+  }
 }

@@ -42,7 +42,8 @@ fn Sparks.crackle(edit self, piece: Piece, hearth: Hearth) {
   k = (@chance() * F64(piece.sections.size)).to_int_clamped(0, piece.sections.size - 1)
   section = piece.sections[k]
   at = piece.pose.to_world(point(piece.along(k), section.bend))
-  glow = ramp(420.0, 750.0, max(section.upper.heat, section.lower.heat))
+  glow =
+    ramp(420.0, 750.0, max(section.outer_heat(section.upper), section.outer_heat(section.lower)))
   gust = hearth.bellows.blast() * ramp(16.0, 6.0, (at - hearth.bellows.at).length())
   bulk = F64(piece.sections.size) * section.thickness(section.upper)
   if @chance() < glow * bulk * (0.0005 + gust * 0.02 + piece.pose.jolt * 0.06) {

@@ -25,7 +25,9 @@ spec fn all_ash(fire: Fire) -> Int {
   fire.bed.heaps.sum()
     + fire.load
     + fire.bucket
-    + fire.pieces.sum(piece => piece.sections.sum(section => section.upper.ash + section.lower.ash))
+    + fire.pieces.sum(
+      piece => piece.sections.sum(section => section.upper.ash + section.lower.ash + section.cover)
+    )
 }
 
 spec fn all_gas(fire: Fire) -> Int {
@@ -54,7 +56,7 @@ fn wood_in(section: Section) -> Int {
 
 fn charcoal_in(section: Section) -> Int { section.upper.charcoal + section.lower.charcoal }
 
-fn ash_in(section: Section) -> Int { section.upper.ash + section.lower.ash }
+fn ash_in(section: Section) -> Int { section.upper.ash + section.lower.ash + section.cover }
 
 // A tally as it's shown, with the mass of all the wood that was laid. `bucket` is part of `ash`.
 pub data Grams { wood: Int, charcoal: Int, ash: Int, bucket: Int, gas: Int, laid: Int }
