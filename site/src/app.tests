@@ -871,3 +871,48 @@ test "the picture has the shovel's load, its dent, ash falling, and the bucket f
   glance(tab)
   expect is_ash(color_of(tab, bucket_x, 50.15)) and not is_ash(color_of(tab, 10.0, 19.0))
 }
+
+// Drags the shovel along the bed, and tips it from above a place on the grate.
+fn tip_a_load(tab: BrowserTab, x: F64) {
+  point_to(tab, 4.0, 52.0)
+  tab.pointer_down()
+  point_to(tab, 57.0, 52.0)
+  point_to(tab, x, 25.0)
+  tab.pointer_up()
+}
+
+fn is_dull_glow(color: TestColor) -> Bool { 70 < color.r < 220 and color.r > color.g * 2 }
+
+// How many pixels have a kind of color, in three lines across the embers on the right.
+fn count_on_embers(tab: BrowserTab, is_wanted: fn(TestColor) -> Bool) -> Int {
+  var count = 0
+  for y in [41.5, 42.3, 43.1] {
+    for k in 0..56 {
+      if is_wanted(color_of(tab, 40.0 + F64(k) / 7.0, y)) { count += 1 }
+    }
+  }
+
+  count
+}
+
+test "banked embers are a gray heap with a dull glow, and aren't promised even with no GPU" {
+  set_time_limit(20m)
+  tab = open_fireplace()
+  wait(300s)
+  look(tab)
+  expect line_of(tab) == "The embers are glowing. They'd light new wood."
+  expect count_on_embers(tab, is_gray) < 20
+
+  tab.lose_gpu()
+  wait(200ms)
+  tab.press("8")
+  for x in [16.5, 33.0, 49.5] { tip_a_load(tab, x) }
+  wait(200ms)
+  expect line_of(tab) == "The embers are banked. Uncover them to wake the fire."
+
+  point_to(tab, 10.0, 15.0)
+  wait(10s)
+  look(tab)
+  expect count_on_embers(tab, is_gray) > 100 and count_on_embers(tab, is_dull_glow) > 2
+  expect count_on_embers(tab, is_flame) == 0
+}

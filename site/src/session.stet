@@ -96,8 +96,14 @@ task play {
     last_frame = now
 
     // These needn't wait for a GPU, and a refusal has to be told at once.
+    has_requests = not @requests.is_empty()
     for request in replace(edit @requests, []) { carry_out(request, edit world) }
-    if @has_gpu != true { continue }
+    if @has_gpu != true {
+      // No time passes, but a promise can't stay up over embers that have just been covered.
+      if has_requests { advance(edit world, 0) }
+      continue
+    }
+
     if painters_gpu != @gpus_found {
       painter = Painter()
       painters_gpu = @gpus_found
@@ -108,7 +114,6 @@ task play {
     unspent -= F64(steps) * step_seconds
     advance(edit world, steps)
 
-    @line = world.caption.line
     if now >= next_reading {
       @reading = reading_of(world)
       next_reading = now + ms_between_readings
@@ -124,6 +129,7 @@ fn advance(edit world: World, steps: Int) {
 
   thrown_before = world.sparks.thrown
   world.advance(steps)
+  @line = world.caption.line
   if @has_sound and @speaker is some(playing) {
     flames = world.hearth.fire.air.flames.sum()
     playing.play(flames, world.hearth.bellows.blast(), world.sparks.thrown - thrown_before)

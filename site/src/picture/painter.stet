@@ -6,6 +6,7 @@ import shading { Camera2d, Quad, Rgba, Vec2, black, transparent }
 import ../hearth { Hearth }
 import ../world { World }
 import ./bucket
+import ./covers
 import ./currents
 import ./dust
 import ./flames
@@ -82,6 +83,7 @@ fn draw_firebox(edit pass: g.RenderPass, stage: Stage, hearth: Hearth, detail: g
     at => flames.light_of(detail.sample(at / grid_size).r).opaque(),
   )
   timber.draw(edit pass, stage, hearth.fire.pieces, 1)
+  covers.draw(edit pass, stage, hearth.fire.pieces)
   paint(
     edit pass,
     flames.quad,

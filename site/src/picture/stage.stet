@@ -38,7 +38,7 @@ fn lamps_of(hearth: Hearth) -> List<Lamp> {
     for at, section in piece.sections {
       cell = firebox.cell_at(piece.pose.to_world(firebox.point(piece.along(at), 0.0)))
       for half in [section.upper, section.lower] {
-        glow = max(glow_of(half.heat) - glow_of(280.0), 0.0)
+        glow = max(glow_of(section.outer_heat(half)) - glow_of(280.0), 0.0)
         lamps[lamp_for(cell)].embers += F32(glow * 1.5 * min(section.thickness(half) + 0.2, 1.5))
       }
     }

@@ -23,7 +23,7 @@ fn Skin.of(section: Section, half: Fuel, side: F64) -> Skin {
     edge: F32(section.bend + side * max(section.thickness(half), 0.2)),
     charred: F32(1.0 - F64(half.wood) * 2.0 / F64(section.laid)),
     ash: F32(section.ash_coat(half)),
-    heat: F32(half.heat),
+    heat: F32(section.outer_heat(half)),
   }
 }
 
