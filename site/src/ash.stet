@@ -21,7 +21,7 @@ const choking_mass = 250_000_000
 const cleared_mass = 200_000_000
 
 // However deep it gets, it lets this share of the air through, which is enough to burn down on.
-const narrowest = 0.05
+const narrowest = 0.22
 
 // `cuts` is how much steeper each heap's sides can stand, for having been dug.
 pub type Bed {
@@ -89,7 +89,7 @@ fn Bed.excess(self) -> F64 {
   F64(max(@total - harmless_mass, 0)) / F64(choking_mass - harmless_mass)
 }
 
-// The share of the vents that it leaves open. The fire hardly feels it until that's under a fifth.
+// The share of the way for the air that it leaves open. At 250 g it's like a damper at 70%.
 pub fn Bed.airway(self) -> F64 { mix(1.0, narrowest, 1.0 - (-4.0 * @excess().powi(2)).exp()) }
 
 // A bed that's in the way is piled up toward the bars.

@@ -28,7 +28,7 @@ fn bed_of(grams: Int) -> Bed {
 test "a bed holds back more air as it grows past 150 g, but never all, and stays under the bars" {
   expect bed_of(0).airway() == 1.0 and bed_of(150).airway() == 1.0
   for grams in 151..350 { expect bed_of(grams).airway() < bed_of(grams - 1).airway() }
-  expect bed_of(1_000_000).airway() > 0.04 and bed_of(1_000_000).depth(20) < 7.0
+  expect bed_of(1_000_000).airway() > 0.2 and bed_of(1_000_000).depth(20) < 7.0
 }
 
 test "a bed chokes the grate from 250 g until it's under 200 g" {

@@ -45,15 +45,14 @@ pub fn Draft.new() -> Draft {
 // The damper works both the flue and the vents, from shut at 0.0 to open at 1.0.
 pub fn Draft.set_damper(edit self, opening: F64) {
   @damper = opening
-  for x in flue_from..flue_to { @open_down[index(x, 1)] = @openness() }
-  @narrow_vents(1.0)
+  @narrow(1.0)
 }
 
-fn Draft.openness(self) -> F64 { @damper.powi(4) * 0.9 }
-
-// Leaves the vents this share of the opening that the damper gives them.
-pub fn Draft.narrow_vents(edit self, share: F64) {
-  openness = @openness() * share
+// Leaves this share of the opening that the damper gives. If only the vents were narrowed, air
+// would come down the flue instead.
+pub fn Draft.narrow(edit self, share: F64) {
+  openness = @damper.powi(4) * 0.9 * share
+  for x in flue_from..flue_to { @open_down[index(x, 1)] = openness }
   for y in rows - 1 - vent_rows..rows - 1 {
     @open_across[index(1, y)] = openness
     @open_across[index(columns - 1, y)] = openness

@@ -245,7 +245,7 @@ fn Hearth.tick(edit self) {
   @bellows.blow(edit @fire, edit @draft, tick_seconds)
   blowing = copy @bellows
   @shed_cover((_, middle) => blowing.is_blasting(middle))
-  @draft.narrow_vents(@fire.bed.airway())
+  @draft.narrow(@fire.bed.airway())
   @draft.balance()
 
   @fire.burn(@draft, @steps / 2, tick_seconds)
