@@ -38,6 +38,12 @@ pub fn Caption.follow(edit self, hearth: Hearth, steps: Size) {
   claim @line is not none
   claim if @line == Mood.glowing { has_enough_embers(hearth.fire) }
   claim if @line == Mood.banked and was != Mood.banked { mood.has_banked_embers(hearth.fire) }
+  claim if @line != was and hearth.fire.bed.is_choking {
+    @line is not some(:burning | :blazing)
+      and not (@line == Mood.smothered and hearth.draft.damper == 1.0)
+  }
+
+  claim if @line == Mood.choked and was != Mood.choked { hearth.fire.bed.is_choking }
   claim @line == was or was is none or has_been_read or has_first_wood or is_false_promise
   claim @steps_up == (if @line == was { old @steps_up + steps } else { 0 })
   claim if was is none or was == Mood.empty or is_overdue { @is_up_to_date(was) }

@@ -10,7 +10,7 @@ import ./gas { Mass }
 import ./heating { Weather }
 import ./piece { Piece, Section, Side, cover_mass }
 import ./radiance { Radiance }
-import ./shovel { Load, blade_columns, full_load }
+import ./shovel { blade_columns, full_load }
 import ./woodpile { Wood }
 
 // `load` is the ash on the shovel, and `supplied` is the mass of all the wood that has been put in.
@@ -18,16 +18,20 @@ pub type Fire {
   pub readonly pieces: List<Piece> = [],
   pub readonly air: Air = Air(),
   pub readonly bed: Bed = Bed(),
-  pub readonly load: Load = 0,
+  pub readonly load: Mass = 0,
   pub readonly bucket: Mass = 0,
   pub readonly supplied: Mass = 0,
   pub readonly next_id: Int = 1,
 }
   // No mass is ever lost or made.
   claim @supplied == @pieces.sum(Piece.mass) + @air.mass() + @bed.mass() + @load + @bucket
+  // The shovel never holds over 30 g.
   claim @load <= 30_000_000
 
 pub fn Fire.new() -> Fire { Fire {} }
+
+// All the tipped ash that's lying on the wood.
+pub spec fn Fire.cover(self) -> Int { @pieces.sum(Piece.cover) }
 
 pub fn Fire.lay(edit self, wood: Wood, pose: Pose) {
   claim @pieces.size == old @pieces.size + 1
@@ -47,6 +51,7 @@ pub fn Fire.follow(edit self, bodies: [Body]) {
   // However hard it's handled, moving wood neither breaks nor burns it.
   claim @pieces.size == old @pieces.size
   claim every k, piece in old @pieces { identical(@pieces[k].sections, piece.sections) }
+  claim @cover() == old @cover()
 
   for at in 0..@pieces.size { @pieces[at].pose = bodies[at].pose }
 }
@@ -67,6 +72,7 @@ pub fn Fire.burn(edit self, draft: Draft, tick: Int, seconds: F64) {
   // Burning thins the pieces, but never parts them.
   claim @pieces.size == pieces.size
   claim every k, piece in pieces { @pieces[k].sections.size == piece.sections.size }
+  claim @cover() == old @cover()
 
   // Neither charcoal nor gas burns without both heat and oxygen, and nothing else makes smoke.
   claim every k, piece in pieces { piece_obeys(@pieces[k], piece, cells, tick) }
@@ -129,6 +135,7 @@ pub fn Fire.break_weak_pieces(edit self) -> List<Point> {
   claim every k, piece in old @pieces { is_left_part(@pieces[k], piece) }
   claim @pieces.size == old @pieces.size + result.size
   claim result.size == (old @pieces).count(gives_way)
+  claim @cover() == old @cover()
 
   var breaks = List<Point>()
   for k in 0..@pieces.size {
@@ -161,6 +168,7 @@ pub fn Fire.drop_spent_coals(edit self) {
   // No wood or charcoal is turned to ash without being burned.
   claim @pieces.sum(Piece.sound) == old @pieces.sum(Piece.sound)
   claim identical(@air, old @air) and @supplied == old @supplied
+  claim @cover() <= old @cover()
 
   for at in reverse 0..@pieces.size {
     if not @pieces[at].is_spent() { continue }
@@ -195,6 +203,7 @@ pub fn Fire.fill_bucket(edit self) {
 // sections beneath, and the rest joins the bed.
 pub fn Fire.tip(edit self, from: Point) {
   claim has_only_moved_ash(self, old self) and @load == 0 and @bucket == old @bucket
+  claim @cover() + @bed.mass() == old @cover() + old @bed.mass() + old @load
 
   for (k, at) in @bare_sections_beneath(from) {
     if @load < cover_mass { break }
@@ -225,6 +234,7 @@ fn Fire.bare_sections_beneath(self, from: Point) -> List<(Int, Int)> {
 // Drops a section's cover into the bed.
 pub fn Fire.uncover(edit self, k: Int, at: Int) {
   claim has_only_moved_ash(self, old self) and @load == old @load and @bucket == old @bucket
+  claim @pieces[k].sections[at].cover == 0 and @cover() <= old @cover()
 
   @bed.add(@pieces[k].middle_of(at).x, @pieces[k].sections[at].cover)
   @pieces[k].sections[at].cover = 0

@@ -64,7 +64,7 @@ pub fn with_bed(grams: Int) -> Fire {
   Fire { bed, supplied: grams * 64_000_000 }
 }
 
-pub fn with_load(load: Load) -> Fire { Fire { load, supplied: load } }
+pub fn with_load(load: Mass) -> Fire { Fire { load, supplied: load } }
 
 test "the shovel takes the ash at its blade, until it holds 30 g" {
   var fire = with_bed(2)

@@ -1,5 +1,6 @@
 // The hand that tends the fire. It turns presses and drags into what each tool does.
 import ./body { Pose }
+import ./fire
 import ./firebox { Point, point }
 import ./hearth { Hearth, highest_reach }
 import ./piece { Piece }
@@ -53,6 +54,10 @@ pub fn Hand.make(edit self, gesture: Gesture, edit hearth: Hearth) {
       + (if has_shovel and gesture == :release and is_at_bucket { old hearth.fire.load } else { 0 })
   claim if has_shovel and @pressed_at is none { hearth.fire.load == 0 }
   claim has_shovel or hearth.fire.load == old hearth.fire.load
+
+  // The shovel only moves ash, and no other tool covers anything.
+  claim if old @tool == :shovel { fire.has_only_moved_ash(hearth.fire, old hearth.fire) }
+  claim has_shovel or hearth.fire.cover() <= old hearth.fire.cover()
 
   match gesture {
     :choose(tool) => {

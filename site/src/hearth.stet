@@ -140,6 +140,8 @@ fn Hearth.shed_at_poker(edit self) {
 
 // Uncovers each section that's disturbed, given its piece and its middle.
 fn Hearth.shed_cover(edit self, is_disturbed: fn(Piece, Point) -> Bool) {
+  claim @fire.cover() <= old @fire.cover()
+
   for k in 0..@fire.pieces.size {
     for at in 0..@fire.pieces[k].sections.size {
       mass = @fire.pieces[k].sections[at].cover
@@ -205,6 +207,7 @@ pub fn Hearth.held_point(self) -> Point? {
 pub fn Hearth.step(edit self) {
   claim @steps == old @steps + 1 and @fire.supplied == old @fire.supplied
   claim @fire.load == old @fire.load and @fire.bucket == old @fire.bucket
+  claim @fire.cover() <= old @fire.cover()
 
   @steps += 1
   @settle()
@@ -235,6 +238,8 @@ fn Hearth.settle(edit self) {
 }
 
 fn Hearth.tick(edit self) {
+  claim @fire.cover() <= old @fire.cover()
+
   bodies = @fire.bodies()
   if edit @lit_match is some(lit) { lit.burn(edit @fire, bodies, tick_seconds) }
   if @lit_match is some(lit) and lit.seconds_left <= 0.0 { @lit_match = none }

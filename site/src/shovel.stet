@@ -4,8 +4,6 @@ import ./firebox { Point, point }
 
 pub const full_load = 30_000_000
 
-pub type Load = Int where 0 <= it <= full_load
-
 // The blade takes ash from this many columns on each side of its middle, and from this far below.
 pub const blade_columns = 2
 const blade_depth = 2.0
