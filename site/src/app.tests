@@ -786,10 +786,12 @@ fn expect_bucket_and_tools_in_view(tab: BrowserTab) {
 test "the bucket and the eight tools have nothing over them, in windows of many shapes" {
   set_time_limit(5m)
   tab = open_fireplace()
+  wait(100ms)
+
+  // The layout needs no frames, and the first at each size would be slow.
   for width in [320, 375, 480, 540, 600, 700, 840, 1100, 1920] {
     for height in [320, 400, 500, 560, 600, 640, 700, 840, 1080] {
       tab.resize(width, height)
-      wait(70ms)
       expect_bucket_and_tools_in_view(tab)
     }
   }
