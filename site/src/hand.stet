@@ -52,7 +52,7 @@ pub fn Hand.make(edit self, gesture: Gesture, edit hearth: Hearth) {
   claim hearth.fire.bucket
     == old hearth.fire.bucket
       + (if has_shovel and gesture == :release and is_at_bucket { old hearth.fire.load } else { 0 })
-  claim if has_shovel and @pressed_at is none { hearth.fire.load == 0 }
+  claim if has_shovel and gesture is :release | :leave | :choose(_) { hearth.fire.load == 0 }
   claim has_shovel or hearth.fire.load == old hearth.fire.load
 
   // The shovel only moves ash, and no other tool covers anything.
