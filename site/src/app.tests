@@ -236,6 +236,20 @@ test "a line stays up for three seconds by the clock, though the fire catches so
   expect 30 <= lit - cold <= 32
 }
 
+test "the page doesn't say that a fire is dying as it's lit from under the bars" {
+  set_time_limit(3m)
+  tab = open_fireplace()
+  wait(100ms)
+  tab.click("New fire")
+  wait(5s)
+  var lines: List<Text> = [line_of(tab)]
+  point_to(tab, 23.5, 46.5)
+  tab.pointer_down()
+  read_for(tab, 7s, edit lines)
+  expect lines[0] == "The wood is cold. Put a match to the kindling."
+  expect changes_in(lines).map(at => lines[at]) == ["It's burning gently."]
+}
+
 test "Sweep, the first wood and New fire change the line at once" {
   set_time_limit(3m)
   tab = open_fireplace()

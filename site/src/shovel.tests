@@ -133,7 +133,7 @@ test "the shovel passes in front of the wood, and moves none of it" {
 
 // ## A choked grate
 
-const choked = "The grate is choked with ash. Shovel some out."
+pub const choked = "The grate is choked with ash. Shovel some out."
 const burned_down = "It has burned down to ash."
 
 // Lets a second pass, with a log laid at 3:20 and every 100 seconds after.

@@ -4,7 +4,8 @@ import ./firebox { point }
 import ./hearth { flames_in }
 
 pub const promise = "The embers are glowing. They'd light new wood."
-const warning = "The last embers are dying. New wood may need a match."
+pub const warning = "The last embers are dying. New wood may need a match."
+pub const cold = "The wood is cold. Put a match to the kindling."
 pub const gentle = "It's burning gently."
 pub const blazing = "It's blazing."
 pub const smothered = "It's smothered. Work the bellows, or open the damper."
@@ -278,7 +279,7 @@ test "a fire that's catching isn't said to be dying" {
   _ = watch(edit world, 4)
   take_up(edit world, :matches, corner.x, corner.y)
   click(edit world)
-  expect watch(edit world, 7) == ["The wood is cold. Put a match to the kindling.", gentle]
+  expect watch(edit world, 7) == [cold, gentle]
 }
 
 test "a fire that's been smothered until it's cold needs air before it needs a match" {
@@ -292,7 +293,7 @@ test "a fire that's been smothered until it's cold needs air before it needs a m
   expect line_of(world) == smothered
 
   world.set_damper(1.0)
-  expect watch(edit world, 30) == [smothered, "The wood is cold. Put a match to the kindling."]
+  expect watch(edit world, 30) == [smothered, cold]
   click(edit world)
   expect watch(edit world, 10).has(gentle)
 }

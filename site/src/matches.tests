@@ -1,0 +1,89 @@
+// What the line under the title says as wood is lit with a match.
+import ./fire { with_bed }
+import ./hand { Tool }
+import ./hearth { Hearth, flames_in, stacked_over, steps_a_second }
+import ./mood
+import ./shovel { bed_of, choked, opened_for }
+import ./world { World, click, cold, gentle, line_of, promise, take_up, warning, watch }
+
+const under_bars = 46.5
+const left_of_kindling = 23.5
+
+// The wood in this hearth has had five seconds to settle.
+fn settled(take hearth: Hearth) -> World {
+  var world = World()
+  world.start_over(hearth)
+  _ = watch(edit world, 5)
+  world
+}
+
+// The same, for one piece on the middle of a swept grate.
+fn settled_piece(wood: Tool) -> World {
+  var world = settled(Hearth())
+  take_up(edit world, wood, 33.0, 44.0)
+  click(edit world)
+  _ = watch(edit world, 5)
+  world
+}
+
+fn hold_match(edit world: World, x: F64, y: F64) {
+  take_up(edit world, :matches, x, y)
+  world.make(:press)
+}
+
+test "a new fire that's lit from under the bars goes straight from cold to burning gently" {
+  var world = settled(Hearth.laid())
+  hold_match(edit world, left_of_kindling, under_bars)
+  expect watch(edit world, 7) == [cold, gentle]
+}
+
+test "a new fire isn't called dying, wherever around its kindling a match is held or dropped" {
+  set_time_limit(5m)
+  start = settled(Hearth.laid())
+  (y, is_held) = (each(41.0, 44.5, under_bars), each(true, false))
+  for place in 0..12 {
+    var world = copy start
+    hold_match(edit world, firebox.mix(18.3, 47.7, F64(place) / 11.0), y)
+    if not is_held { world.make(:release) }
+    expect not watch(edit world, 12).has(warning)
+  }
+}
+
+test "a stick goes straight from cold to burning gently, and is dying once its flames have gone" {
+  set_time_limit(2m)
+  var world = settled_piece(:kindling)
+  hold_match(edit world, 33.0, under_bars)
+  expect watch(edit world, 6) == [cold, gentle]
+  expect watch(edit world, 41) == [gentle]
+  expect watch(edit world, 5) == [gentle, warning]
+}
+
+test "a log that doesn't catch stays cold" {
+  set_time_limit(2m)
+  var world = settled_piece(:log)
+  hold_match(edit world, 16.0, under_bars)
+  expect watch(edit world, 8) == [cold] and world.hearth.lit_match is none
+  expect watch(edit world, 60) == [cold] and flames_in(world.hearth) == 0.0
+}
+
+test "a fire that's lit over a deep bed goes straight from cold to choked" {
+  var world = settled(stacked_over(with_bed(4)))
+  expect bed_of(world) >= 250_000_000
+  hold_match(edit world, each(21.0, left_of_kindling), under_bars)
+  expect watch(edit world, 12) == [cold, choked]
+}
+
+test "a lit match doesn't keep up the promise, or put off saying that real embers are dying" {
+  set_time_limit(5m)
+  var world = opened_for(375)
+  expect line_of(world) == promise
+  for step in 0..30 * steps_a_second {
+    if step % (5 * steps_a_second) == 0 { hold_match(edit world, 8.0, 10.0) }
+    world.advance(1)
+    expect world.hearth.lit_match is not none
+    expect line_of(world)
+      == (if mood.could_light_wood(world.hearth.fire) { promise } else { warning })
+  }
+
+  expect line_of(world) == warning
+}
