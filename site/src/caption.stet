@@ -49,6 +49,12 @@ pub fn Caption.follow(edit self, hearth: Hearth, steps: Size) {
   claim if was is none or was == Mood.empty or is_overdue { @is_up_to_date(was) }
   claim @is_up_to_date(was) or @steps_behind == old @steps_behind + steps
 
+  // Cold doesn't turn to dying while a match burns, or for five seconds after.
+  claim if was == Mood.cold and @line == Mood.dying {
+    hearth.lit_match is none
+      and (if hearth.steps_since_match is some(since) { since > 5 * steps_a_second })
+  }
+
   // Over clear flames, "smothered" never goes up. If it's up already, its time is running out.
   claim if @line == Mood.smothered and has_clear_flames(hearth.fire) {
     was == Mood.smothered and not is_overdue and @steps_behind == old @steps_behind + steps

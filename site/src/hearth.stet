@@ -28,11 +28,13 @@ const poker_id = 0
 // `tip` is where the poker has got to, on its way to `goal`.
 pub type Hold = nothing | tongs(Grip) | poker(tip: Pose, goal: Point)
 
-// `breaks` is where wood broke in the last step.
+// `breaks` is where wood broke in the last step. `steps_since_match` is how long ago the last match
+// went out. It's 0 while one burns, and none until one is struck.
 pub type Hearth {
   pub readonly fire: Fire = Fire(),
   pub readonly draft: Draft = Draft(),
   pub readonly lit_match: Match? = none,
+  pub readonly steps_since_match: Int? = none,
   pub readonly breaks: List<Point> = [],
   pub readonly spills: List<Spill> = [],
   pub readonly hold: Hold = :nothing,
@@ -40,6 +42,7 @@ pub type Hearth {
   pub readonly steps: Int = 0,
   stack: Stack = Stack(),
 }
+  claim @lit_match is none or @steps_since_match == 0
 
 pub fn Hearth.new() -> Hearth { Hearth {} }
 
@@ -100,6 +103,7 @@ pub fn Hearth.room_for(self, wood: Wood, pose: Pose) -> Piece? {
 
 pub fn Hearth.strike_match(edit self, at: Point, is_held: Bool = false) {
   @lit_match = Match { at, is_held }
+  @steps_since_match = 0
 }
 
 // From shut at 0.0 to open at 1.0.
@@ -208,8 +212,14 @@ pub fn Hearth.step(edit self) {
   claim @steps == old @steps + 1 and @fire.supplied == old @fire.supplied
   claim @fire.load == old @fire.load and @fire.bucket == old @fire.bucket
   claim @fire.cover() <= old @fire.cover()
+  claim if old @steps_since_match is some(since) and old @lit_match is none {
+    @steps_since_match == since + 1
+  } else {
+    @steps_since_match == old @steps_since_match
+  }
 
   @steps += 1
+  if @lit_match is none { @steps_since_match = @steps_since_match.map(since => since + 1) }
   @settle()
   @shed_at_poker()
   @breaks.clear()

@@ -1,4 +1,5 @@
 // What the line under the title says as wood is lit with a match.
+import random
 import ./fire { with_bed }
 import ./hand { Tool }
 import ./hearth { Hearth, flames_in, stacked_over, steps_a_second }
@@ -86,4 +87,32 @@ test "a lit match doesn't keep up the promise, or put off saying that real ember
   }
 
   expect line_of(world) == warning
+}
+
+test "however matches are put to any wood, cold doesn't turn to dying within five seconds of one" {
+  set_time_limit(5m)
+  starts = [
+    settled(Hearth.laid()), settled_piece(:kindling), settled_piece(:log), settled_piece(:round),
+  ]
+  for seed in 0..24 {
+    var world = copy starts[seed % 4], rng = random.new(seed), last_seen_alight = 0
+    for _ in 0..3 {
+      pieces = world.hearth.fire.pieces
+      piece = pieces[rng.below(pieces.size)]
+      near = piece.middle_of(rng.below(piece.sections.size))
+      hold_match(edit world, near.x + rng.float() * 6.0 - 3.0, near.y + rng.float() * 8.0 - 2.0)
+      for _ in 0..rng.below(400) {
+        if rng.below(200) == 0 {
+          world.make(if rng.below(2) == 0 { :release } else { :leave })
+        }
+
+        if world.hearth.lit_match is not none { last_seen_alight = world.hearth.steps }
+        was_cold = line_of(world) == cold
+        world.advance(rng.below(5))
+        if was_cold and line_of(world) == warning {
+          expect world.hearth.steps - last_seen_alight > 5 * steps_a_second
+        }
+      }
+    }
+  }
 }

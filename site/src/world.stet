@@ -24,10 +24,16 @@ pub fn World.new() -> World {
 
 pub fn World.make(edit self, gesture: Gesture) {
   spec lays_wood = gesture == :release and old @hand.tool is :log | :round | :kindling
+  spec strikes_match = gesture == :press and old @hand.tool == :matches and old @hand.at is not none
 
   claim identical(@caption, old @caption) and @hearth.steps == old @hearth.steps
   claim lays_wood or @hearth.fire.supplied == old @hearth.fire.supplied
   claim @hearth.fire.bucket >= old @hearth.fire.bucket
+  claim if strikes_match {
+    @hearth.steps_since_match == 0
+  } else {
+    @hearth.steps_since_match == old @hearth.steps_since_match
+  }
 
   @hand.make(gesture, edit @hearth)
 }
@@ -63,6 +69,13 @@ pub fn World.advance(edit self, steps: Size) {
     and @hearth.fire.bucket == old @hearth.fire.bucket
   claim if @caption.line == Mood.glowing { has_enough_embers(@hearth.fire) }
 
+  // Cold doesn't turn to dying within five seconds of a match, even one that no frame saw alight.
+  claim if was == Mood.cold and @caption.line == Mood.dying {
+    @hearth.lit_match is none
+      and (if @hearth.steps_since_match is some(since) { since > 5 * steps_a_second })
+      and (if old @hearth.lit_match is not none { steps > 5 * steps_a_second })
+  }
+
   // A line is kept for over three seconds of the hearth's own time.
   claim @caption.line is not none
   claim @caption.line == was
@@ -72,7 +85,14 @@ pub fn World.advance(edit self, steps: Size) {
     or (was == Mood.glowing and not has_enough_embers(@hearth.fire))
   claim @caption.steps_up == (if @caption.line == was { steps_up } else { 0 })
 
-  for _ in 0..steps { @step() }
+  for step in 0..steps {
+    invariant if old @hearth.lit_match is not none {
+      @hearth.steps_since_match is some(since) and since <= step
+    }
+
+    @step()
+  }
+
   @caption.follow(@hearth, steps)
 }
 
