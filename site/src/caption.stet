@@ -12,18 +12,25 @@ const steps_to_be_sure = steps_a_second
 // Flames die down between puffs, so they're remembered for as long as slow pumping takes.
 const steps_between_puffs = 2 * steps_a_second
 
+// Wood that a match has heated looks like dying embers, until it catches or cools.
+const steps_to_catch = 5 * steps_a_second
+
 // The flames at one of the hearth's steps, while the bellows were at work.
 data Flare { step: Int, flames: F64 }
 
-// `line` is what's shown, `steps_up` is how long it has been, and `steps_behind` is how long
-// another has been wanted. A new caption has no line, so its first one goes up at once.
+// `line` is what's shown, and `steps_up` is how long it has been. `due` is the same line, except
+// while "dying" is waiting on a match. `steps_behind` is how long a line other than `due` has been
+// wanted, so that wait doesn't count toward a line for a flicker. A new caption has no line, so its
+// first one goes up at once.
 pub type Caption {
   pub readonly line: Mood? = none,
   pub readonly steps_up: Int = 0,
+  due: Mood? = none,
   steps_behind: Int = 0,
   mood: Mood = :cold,
   flares: List<Flare> = [],
 }
+  claim @due == @line or (@line == Mood.cold and @due == Mood.dying and @steps_up >= steps_to_read)
 
 pub fn Caption.new() -> Caption { Caption {} }
 
@@ -46,8 +53,8 @@ pub fn Caption.follow(edit self, hearth: Hearth, steps: Size) {
   claim if @line == Mood.choked and was != Mood.choked { hearth.fire.bed.is_choking }
   claim @line == was or was is none or has_been_read or has_first_wood or is_false_promise
   claim @steps_up == (if @line == was { old @steps_up + steps } else { 0 })
-  claim if was is none or was == Mood.empty or is_overdue { @is_up_to_date(was) }
-  claim @is_up_to_date(was) or @steps_behind == old @steps_behind + steps
+  claim if was is none or was == Mood.empty or is_overdue { @is_up_to_date(was, hearth) }
+  claim @is_up_to_date(was, hearth) or @steps_behind == old @steps_behind + steps
 
   // Cold doesn't turn to dying while a match burns, or for five seconds after.
   claim if was == Mood.cold and @line == Mood.dying {
@@ -63,17 +70,29 @@ pub fn Caption.follow(edit self, hearth: Hearth, steps: Size) {
   @steps_up += steps
   @judge(hearth)
   wanted = @wanted(hearth.fire)
-  @steps_behind = if @line == wanted { 0 } else { @steps_behind + steps }
-  if @line != wanted and @may_change(hearth.fire) {
+  @steps_behind = if @due == wanted { 0 } else { @steps_behind + steps }
+  if @due != wanted and not @may_change(hearth.fire) { return }
+  @due = wanted
+  @steps_behind = 0
+
+  is_too_soon = @line == Mood.cold and wanted == :dying and may_be_catching(hearth)
+  if @line != wanted and not is_too_soon {
     @line = wanted
     @steps_up = 0
-    @steps_behind = 0
   }
 }
 
-// The line is the mood's, unless a new promise is being held back.
-spec fn Caption.is_up_to_date(self, was: Mood?) -> Bool {
-  @line == @mood or (@mood == :glowing and was != Mood.glowing and @line is some(:dying | :banked))
+// The line is the mood's, unless a new promise is being held back, or "dying" waits on a match.
+spec fn Caption.is_up_to_date(self, was: Mood?, hearth: Hearth) -> Bool {
+  is_waiting = was == Mood.cold and @line == was
+    and hearth.steps_since_match is some(since) and since <= 5 * steps_a_second
+  @line == @mood
+    or (@mood == :glowing and was != Mood.glowing and @line is some(:dying | :banked))
+    or (is_waiting and @mood is :dying | :glowing)
+}
+
+fn may_be_catching(hearth: Hearth) -> Bool {
+  hearth.steps_since_match is some(since) and since <= steps_to_catch
 }
 
 fn Caption.judge(edit self, hearth: Hearth) {

@@ -33,6 +33,11 @@ pub fn overreach(piece: Piece) -> F64 {
 
 pub fn over(take fire: Fire) -> Hearth { Hearth { fire } }
 
+// The same fire, as if its last match had gone out this long ago, or none had been struck.
+pub fn after_match(hearth: Hearth, steps_since_match: Int?) -> Hearth {
+  Hearth { ..hearth, lit_match: none, steps_since_match }
+}
+
 pub fn stacked_over(take fire: Fire) -> Hearth {
   var hearth = over(fire)
   for (wood, x, y, angle) in good_stack {

@@ -2,7 +2,7 @@
 import random
 import ./fire { with_bed }
 import ./hand { Tool }
-import ./hearth { Hearth, flames_in, stacked_over, steps_a_second }
+import ./hearth { Hearth, after_match, flames_in, stacked_over, steps_a_second }
 import ./mood
 import ./shovel { bed_of, choked, opened_for }
 import ./world { World, click, cold, gentle, line_of, promise, take_up, warning, watch }
@@ -89,6 +89,50 @@ test "a lit match doesn't keep up the promise, or put off saying that real ember
   expect line_of(world) == warning
 }
 
+test "each match starts the wait again, and wood that's still hot after it is called dying" {
+  set_time_limit(2m)
+  var world = settled_piece(:log)
+  for _ in 0..3 {
+    hold_match(edit world, 15.0, under_bars)
+    expect watch(edit world, 7) == [cold]
+  }
+
+  while world.hearth.lit_match is not none { world.advance(1) }
+  expect watch(edit world, 5) == [cold]
+  world.advance(1)
+  expect line_of(world) == warning
+}
+
+test "flames get their line no later than they would with no wait for the match" {
+  set_time_limit(2m)
+  start = settled(Hearth.laid())
+  for x in 21..=40 {
+    var world = copy start, unaware = copy start.caption
+    hold_match(edit world, F64(x), under_bars)
+    for _ in 0..8 * steps_a_second {
+      world.advance(1)
+      if line_of(world) != cold { break }
+      unaware.follow(after_match(world.hearth, none), 1)
+      expect unaware.line is some(:cold | :dying)
+    }
+
+    expect line_of(world) == gentle
+  }
+}
+
+test "kindling that only flickers under a dropped match stays cold" {
+  var world = settled(Hearth.laid()), most_flames = 0.0
+  take_up(edit world, :matches, 28.5, under_bars)
+  click(edit world)
+  for _ in 0..15 * steps_a_second {
+    world.advance(1)
+    most_flames = max(most_flames, flames_in(world.hearth))
+    expect line_of(world) == cold
+  }
+
+  expect most_flames > 15.0
+}
+
 test "however matches are put to any wood, cold doesn't turn to dying within five seconds of one" {
   set_time_limit(5m)
   starts = [
@@ -109,8 +153,8 @@ test "however matches are put to any wood, cold doesn't turn to dying within fiv
         if world.hearth.lit_match is not none { last_seen_alight = world.hearth.steps }
         was_cold = line_of(world) == cold
         world.advance(rng.below(5))
-        if was_cold and line_of(world) == warning {
-          expect world.hearth.steps - last_seen_alight > 5 * steps_a_second
+        if was_cold and world.hearth.steps - last_seen_alight <= 5 * steps_a_second {
+          expect line_of(world) != warning
         }
       }
     }
