@@ -84,8 +84,10 @@ pub fn Caption.follow(edit self, hearth: Hearth, steps: Size) {
 
 // The line is the mood's, unless a new promise is being held back, or "dying" waits on a match.
 spec fn Caption.is_up_to_date(self, was: Mood?, hearth: Hearth) -> Bool {
-  is_waiting = was == Mood.cold and @line == was
-    and hearth.steps_since_match is some(since) and since <= 5 * steps_a_second
+  is_waiting = was == Mood.cold
+    and @line == was
+    and hearth.steps_since_match is some(since)
+    and since <= 5 * steps_a_second
   @line == @mood
     or (@mood == :glowing and was != Mood.glowing and @line is some(:dying | :banked))
     or (is_waiting and @mood is :dying | :glowing)

@@ -219,7 +219,10 @@ pub fn Hearth.step(edit self) {
   }
 
   @steps += 1
-  if @lit_match is none { @steps_since_match = @steps_since_match.map(since => since + 1) }
+  if @lit_match is none {
+    @steps_since_match = @steps_since_match.map(since => since + 1)
+  }
+
   @settle()
   @shed_at_poker()
   @breaks.clear()
