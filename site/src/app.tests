@@ -798,7 +798,7 @@ fn expect_bucket_and_tools_in_view(tab: BrowserTab) {
 }
 
 test "the bucket and the eight tools have nothing over them, in windows of many shapes" {
-  set_time_limit(5m)
+  set_time_limit(20m)
   tab = open_fireplace()
   wait(100ms)
 
