@@ -13,7 +13,8 @@ import ./radiance { Radiance }
 import ./shovel { blade_columns, full_load }
 import ./woodpile { Wood }
 
-// `load` is the ash on the shovel, and `supplied` is the mass of all the wood that has been put in.
+// `load` is the ash on the shovel. `supplied` is the mass of all the wood that has been put in,
+// less what has been taken out again.
 pub type Fire {
   pub readonly pieces: List<Piece> = [],
   pub readonly air: Air = Air(),
@@ -33,15 +34,22 @@ pub fn Fire.new() -> Fire { Fire {} }
 // All the tipped ash that's lying on the wood.
 pub spec fn Fire.cover(self) -> Int { @pieces.sum(Piece.cover) }
 
-pub fn Fire.lay(edit self, wood: Wood, pose: Pose) {
+pub fn Fire.lay(edit self, wood: Wood, pose: Pose, laid_at: Int? = none) {
   claim @pieces.size == old @pieces.size + 1
     and identical(@pieces[..@pieces.size - 1], old @pieces[..])
   claim every section in @pieces[@pieces.size - 1].sections { section.is_new() }
 
-  piece = woodpile.fetch(wood, @next_id, pose)
+  piece = woodpile.fetch(wood, @next_id, pose, laid_at: laid_at)
   @supplied += piece.sections.sum(Section.mass)
   @pieces.push(piece)
   @next_id += 1
+}
+
+// Takes out what's left of a piece. The gas and ash that it has lost stay, and so does its cover.
+pub fn Fire.take_out(edit self, k: Int) {
+  for at in 0..@pieces[k].sections.size { @uncover(k, at) }
+  piece = @pieces.remove(k)
+  @supplied -= piece.sections.sum(Section.mass)
 }
 
 pub fn Fire.bodies(self) -> List<Body> { @pieces.map(Piece.body) }

@@ -73,7 +73,7 @@ pub fn Hand.make(edit self, gesture: Gesture, edit hearth: Hearth) {
     :press => @press(edit hearth)
     :release => {
       if @pressed_at is not none and @laying() is some((wood, pose)) {
-        @refusals = if hearth.lay(wood, pose) { 0 } else { @refusals + 1 }
+        @refusals = if hearth.lay(wood, pose, is_by_hand: true) { 0 } else { @refusals + 1 }
       }
 
       if @shoveling_at() is some(at) and shovel.is_over_bucket(at) { hearth.fill_bucket(at) }

@@ -20,6 +20,8 @@ pub const tick_seconds = 2.0 * step_seconds
 // No tool goes above this, and nor does the middle of new wood.
 pub const highest_reach = 6.0
 
+const steps_to_take_back = 30 * steps_a_second
+
 const poker_radius = 1.1
 
 // No piece of wood has this id.
@@ -75,10 +77,11 @@ pub fn Hearth.laid() -> Hearth {
 
 pub fn Hearth.seconds(self) -> F64 { F64(@steps) * step_seconds }
 
-// Lays new wood as near to a pose as it fits, and returns false if there's no room.
-pub fn Hearth.lay(edit self, wood: Wood, pose: Pose) -> Bool {
+// Lays new wood as near to a pose as it fits, and returns false if there's no room. Only
+// wood that's laid by hand can be taken back.
+pub fn Hearth.lay(edit self, wood: Wood, pose: Pose, is_by_hand: Bool = false) -> Bool {
   fitted = @room_for(wood, pose) else return false
-  @fire.lay(wood, fitted.pose)
+  @fire.lay(wood, fitted.pose, laid_at: if is_by_hand { @steps } else { none })
   true
 }
 
@@ -97,6 +100,22 @@ pub fn Hearth.room_for(self, wood: Wood, pose: Pose) -> Piece? {
   }
 
   none
+}
+
+// ## Taking wood back
+
+// Where the piece that would be taken is in the fire's list, which is in the order of laying.
+pub fn Hearth.next_to_take_back(self) -> Int? {
+  @fire.pieces.find_last_where(
+    piece => piece.laid_at is some(step) and @steps - step <= steps_to_take_back
+  )
+}
+
+pub fn Hearth.take_back(edit self) {
+  k = @next_to_take_back() else return
+  if @hold is :tongs(grip) and grip.id == @fire.pieces[k].id { @hold = :nothing }
+  for at in 0..@fire.pieces[k].sections.size { @spill_cover(k, at) }
+  @fire.take_out(k)
 }
 
 // ## Tools
@@ -148,14 +167,18 @@ fn Hearth.shed_cover(edit self, is_disturbed: fn(Piece, Point) -> Bool) {
 
   for k in 0..@fire.pieces.size {
     for at in 0..@fire.pieces[k].sections.size {
-      mass = @fire.pieces[k].sections[at].cover
-      if mass == 0 { continue }
-      from = @fire.pieces[k].middle_of(at)
-      if not is_disturbed(@fire.pieces[k], from) { continue }
-      @spill(Spill { from, middle: from.x, reach: 2.0, to: firebox.floor, mass })
+      if @fire.pieces[k].sections[at].cover == 0 { continue }
+      if not is_disturbed(@fire.pieces[k], @fire.pieces[k].middle_of(at)) { continue }
+      @spill_cover(k, at)
       @fire.uncover(k, at)
     }
   }
+}
+
+// Shows a section's cover falling.
+fn Hearth.spill_cover(edit self, k: Int, at: Int) {
+  (from, mass) = (@fire.pieces[k].middle_of(at), @fire.pieces[k].sections[at].cover)
+  @spill(Spill { from, middle: from.x, reach: 2.0, to: firebox.floor, mass })
 }
 
 // Drags the shovel along a line, half a cell at a time.

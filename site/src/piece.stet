@@ -85,17 +85,25 @@ pub fn Section.knot(self) -> Knot {
 }
 
 // `grain` picks the pattern on its surface, and is measured along it so that a break doesn't move
-// the pattern.
+// the pattern. `laid_at` is the step at which the hand laid it. It's none for a stack that came
+// ready laid, and for each part of a piece that has broken.
 pub type Piece {
   pub readonly id: Int,
   pub readonly cut: Cut,
   pub readonly grain: F64,
+  pub readonly laid_at: Int?,
   pub sections: List<Section> where it.size > 0,
   pub pose: Pose,
 }
 
-pub fn Piece.new(id: Int, cut: Cut, take sections: List<Section>, pose: Pose) -> Piece {
-  Piece { id, cut, grain: F64(id % 23) * 61.0, sections, pose }
+pub fn Piece.new(
+  id: Int,
+  cut: Cut,
+  take sections: List<Section>,
+  pose: Pose,
+  laid_at: Int?,
+) -> Piece {
+  Piece { id, cut, grain: F64(id % 23) * 61.0, laid_at, sections, pose }
 }
 
 pub spec fn Piece.mass(self) -> Int { @sections.sum(Section.mass) }
@@ -214,6 +222,7 @@ fn Piece.part(self, from: Int, to: Int, id: Int) -> Piece {
     id,
     cut: @cut,
     grain: @grain + F64(from) * section_length,
+    laid_at: none,
     sections: @sections[from..to],
     pose: Pose { ..@pose, at: @pose.at + arm, velocity: @pose.velocity_at(arm), jolt: 0.0 },
   }

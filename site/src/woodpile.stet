@@ -12,7 +12,7 @@ pub table Wood | cut: Cut | sections: Int | radius: F64 | dampness: F64 {
 }
 
 // A new piece, whose id decides its shape.
-pub fn fetch(wood: Wood, id: Int, pose: Pose) -> Piece {
+pub fn fetch(wood: Wood, id: Int, pose: Pose, laid_at: Int? = none) -> Piece {
   girth = 0.88 + F64(shading.random(id)) * 0.24
   (shape, crookedness) = (F64(id % 1000) * 7.3, if wood == :round { 0.0 } else { 0.55 })
   sections = List.filled_by(wood.sections, k => {
@@ -21,5 +21,5 @@ pub fn fetch(wood: Wood, id: Int, pose: Pose) -> Piece {
     Section(wood.cut, wood.radius * girth * (1.0 + lumps), bend, wood.dampness)
   })
 
-  Piece(id, wood.cut, sections, pose)
+  Piece(id, wood.cut, sections, pose, laid_at)
 }

@@ -45,6 +45,8 @@ pub fn World.set_damper(edit self, opening: F64) {
   @hearth.set_damper(opening)
 }
 
+pub fn World.take_back(edit self) { @hearth.take_back() }
+
 // Replaces the fire, along with what was being said about it. The tools stay where they are.
 pub fn World.start_over(edit self, take hearth: Hearth) {
   claim @caption.line is none and @hearth.steps == hearth.steps
