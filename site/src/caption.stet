@@ -39,7 +39,7 @@ pub fn Caption.follow(edit self, hearth: Hearth, steps: Size) {
   spec was = old @line
   spec has_been_read = old @steps_up + steps > 3 * steps_a_second
   spec is_overdue = has_been_read and old @steps_behind + steps >= steps_a_second
-  spec has_first_wood = was == Mood.empty and hearth.fire.supplied > 0
+  spec has_first_wood = was == Mood.empty and not mood.has_only_gas(hearth.fire)
   spec is_false_promise = was == Mood.glowing and not has_enough_embers(hearth.fire)
 
   claim @line is not none

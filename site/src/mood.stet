@@ -20,9 +20,19 @@ pub table Mood | words: Str {
 
 // Less than this, in micrograms, is only crumbs.
 const crumbs = 20_000_000
+const trace_of_ash = 1_000_000
 
 // As a rule of thumb, it takes this much hot charcoal to light new wood.
 const enough_embers = 50_000_000
+
+// Apart from gas, there's under a gram. Any piece that burns down leaves more ash than that.
+pub spec fn has_only_gas(fire: Fire) -> Bool { fire.supplied - fire.air.mass() < 1_000_000 }
+
+// Wood that's taken back can leave gas behind, and a trace of ash.
+fn is_empty(fire: Fire) -> Bool {
+  on_grate = fire.pieces.sum(piece => piece.sections.sum(Section.mass))
+  on_grate + fire.bed.heaps.sum() + fire.load + fire.bucket < trace_of_ash
+}
 
 // Whether at least 50 g of bare charcoal is hot enough to burn.
 pub spec fn has_enough_embers(fire: Fire) -> Bool {
@@ -102,7 +112,7 @@ pub fn Mood.of(
   claim if result == :cold { has_fresh_air(fire) }
   claim if result == :smothered { not has_fresh_air(fire) }
   claim if has_clear_flames(fire) { result is :burning | :blazing | :choked | :empty }
-  claim (result == :empty) == (fire.supplied == 0)
+  claim (result == :empty) == has_only_gas(fire)
   claim if result == :banked { has_banked_embers(fire) }
   claim if has_banked_embers(fire) { result is not :dying | :smothered | :cold | :spent }
   claim if result == :choked { fire.bed.is_choking }
@@ -116,7 +126,7 @@ pub fn Mood.of(
 }
 
 fn ignoring_bed(fire: Fire, was: Mood, fanned: F64, line: Mood?) -> Mood {
-  if fire.supplied == 0 { return :empty }
+  if is_empty(fire) { return :empty }
 
   // With max, the prover would have to know that `fanned` isn't a NaN.
   present = fire.air.flames.sum()

@@ -6,9 +6,10 @@ import ./hearth { Hearth, steps_a_second }
 import ./piece { Piece, Section }
 import ./shovel { bed_of, let_go_at, opened_for, pass, scoop }
 import ./tally { Grams, Tally }
-import ./world { World, click, line_of, take_up }
+import ./world { World, click, cold, line_of, take_up, watch }
 
 const empty = "The grate is empty. Lay some kindling, with logs over it."
+const spent = "It has burned down to ash."
 
 fn swept() -> World {
   var world = World()
@@ -197,6 +198,35 @@ test "a stick that has broken is passed over, for the round that was laid before
   expect before.has(stick) and before.has(round)
   expect ids_in(world) == before.filter(id => id != round)
   expect_nothing_to_take(edit world)
+}
+
+fn lit_piece(wood: Tool) -> World {
+  var world = swept()
+  lay(edit world, wood)
+  take_up(edit world, :matches, 33.0, 44.5)
+  click(edit world)
+  world
+}
+
+test "the grate is empty once its only piece is taken back, though that was scorched or alight" {
+  var world = lit_piece(each(:log, :kindling))
+  pass(edit world, each(5, 25))
+  was = Text(line_of(world))
+  world.take_back()
+  expect watch(edit world, 5) == [was, empty] and Grams.of(world.hearth.fire).gas > 0
+
+  lay(edit world, :round, x: 47.7)
+  expect line_of(world) == cold
+}
+
+test "the ash of one stick has still burned down, after a log is laid on it and taken back" {
+  set_time_limit(3m)
+  var world = lit_piece(:kindling)
+  pass(edit world, 200)
+  expect line_of(world) == spent
+  lay(edit world, :log)
+  world.take_back()
+  expect watch(edit world, 5) == [cold, spent]
 }
 
 // What a person would remember of a piece that they laid.

@@ -63,7 +63,6 @@ pub fn World.start_over(edit self, take hearth: Hearth) {
 pub fn World.advance(edit self, steps: Size) {
   spec was = old @caption.line
   spec steps_up = old @caption.steps_up + steps
-  spec has_first_wood = was == Mood.empty and old @hearth.fire.supplied > 0
 
   claim @hearth.steps == old @hearth.steps + steps
   claim @hearth.fire.supplied == old @hearth.fire.supplied
@@ -83,7 +82,7 @@ pub fn World.advance(edit self, steps: Size) {
   claim @caption.line == was
     or was is none
     or steps_up > 3 * steps_a_second
-    or has_first_wood
+    or (was == Mood.empty and not mood.has_only_gas(@hearth.fire))
     or (was == Mood.glowing and not has_enough_embers(@hearth.fire))
   claim @caption.steps_up == (if @caption.line == was { steps_up } else { 0 })
 
