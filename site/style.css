@@ -1,7 +1,7 @@
 @import "stet/look";
 @palette { color: #e8863a; gray: warm }
 
-:root { --font-size: 14px; --font-heading: Georgia, "Times New Roman", serif; --panel: rgb(14 10 8 / 0.72); --button: 3.9rem; }
+:root { --font-size: 14px; --font-heading: Georgia, "Times New Roman", serif; --panel: rgb(14 10 8 / 0.72); --button: 3.9rem; --damper: 5.8rem; }
 html, body { margin: 0; height: 100%; overflow: hidden; background: black; }
 main { color: #efe2d2; }
 canvas { position: fixed; inset: 0; width: 100%; height: 100%; touch-action: none; cursor: crosshair; }
@@ -34,14 +34,20 @@ footer { inset: auto 0.4rem 0.6rem; display: grid; justify-items: center; gap: 0
 .hint { max-width: min(72vh, 74vw); margin: 0; text-align: center; }
 .bar { display: flex; flex-wrap: wrap; justify-content: center; gap: 0.35rem 0.6rem; }
 .group { display: flex; padding: 0.2rem; border-radius: 0.75rem; background: var(--panel); pointer-events: auto; }
-.group button, .group label { display: flex; flex-direction: column; align-items: center; justify-content: space-between; gap: 0.1rem; height: auto; min-width: var(--button); margin: 0; padding: 0.35rem 0.4rem 0.2rem; font-size: 0.75rem; font-weight: normal; line-height: 1.4; color: inherit; }
+.group button, .group label { display: flex; flex-direction: column; align-items: center; justify-content: space-between; gap: 0.1rem; height: auto; margin: 0; padding: 0.35rem 0.4rem 0.2rem; font-size: 0.75rem; font-weight: normal; line-height: 1.4; color: inherit; }
 .group svg { width: 1.25rem; height: 1.25rem; }
-.group input { width: 5rem; height: 1.25rem; min-height: 0; margin: 0; }
+.group input { width: 100%; height: 1.25rem; min-height: 0; margin: 0; }
 .group button[aria-pressed="true"] { color: #ffb765; background: rgb(232 134 58 / 0.2); }
 
-/* The eight tools share the width of seven other buttons, and the longer names take more of it. */
+/* The eight tools share the width of seven buttons, and the other five that of four. The longer names take more of it. */
 .tools { box-sizing: content-box; width: calc(7 * var(--button)); }
-.group.tools button { flex: auto; width: auto; min-width: 0; padding-inline: 0; }
+.others { box-sizing: content-box; width: calc(var(--damper) + 4 * var(--button)); }
+.group.tools button { flex: auto; min-width: 0; padding-inline: 0; }
+.group.others button { flex: auto; min-width: 0; padding-inline: 0.1rem; }
+.others label { flex-shrink: 100; width: var(--damper); min-width: 3.8rem; }
+
+/* A wide window has room for all five at full size, without a second row. */
+@media (min-width: 56rem) { .others { width: calc(var(--damper) + 5 * var(--button)); } }
 
 /* A tooltip opens just where the hint is, and mustn't cover a refusal. */
 main:has(.refusal) .floating-panel { visibility: hidden; }
@@ -53,9 +59,10 @@ main:has(.refusal) .floating-panel { visibility: hidden; }
   aside { top: 1.1rem; right: 1rem; }
 }
 
+/* In a narrow one the other controls have a row to themselves, as wide as the tools'. */
 @media (max-width: 30rem) {
   :root { --button: 13vw; }
-  .group button { width: 13vw; padding-inline: 0; }
+  .others { width: calc(7 * var(--button)); }
 }
 
 /* In a small one, the tools have to fit on the hearthstone in one row. In a small square one, their names would push them up over the bucket. */

@@ -74,6 +74,12 @@ fn steer(event: KeyEvent) {
   if event.key == " " and not event.repeat { session.make(:press) }
 }
 
+// A key that's held down takes just one piece.
+fn take_back(event: KeyEvent) {
+  event.prevent_default()
+  if not event.repeat { session.take_back() }
+}
+
 view Page() {
   var listener = shortcuts.Listener()
 
@@ -81,6 +87,7 @@ view Page() {
     class="dark"
     on.keydown={
       if @listener.press(event, controls.commands) is some(tool) { session.make(:choose(tool)) }
+      if shortcuts.keys_of(event) == "backspace" { take_back(event) }
     }
   >
     <canvas

@@ -777,7 +777,7 @@ fn pixel_of(tab: BrowserTab, x: F64, y: F64) -> (F64, F64) {
   (picture.width / 2.0 + (x - 33.0) * cell, picture.height * 0.53 + (y - 33.0) * cell)
 }
 
-fn expect_bucket_and_tools_in_view(tab: BrowserTab) {
+fn expect_bucket_and_controls_in_view(tab: BrowserTab) {
   ((left, top), (right, bottom)) = (pixel_of(tab, 59.5, 47.3), pixel_of(tab, 67.5, 57.0))
   window = tab.bounding_box(css("canvas"))
   expect right <= window.width and bottom <= window.height
@@ -791,13 +791,19 @@ fn expect_bucket_and_tools_in_view(tab: BrowserTab) {
 
   tools = tab.bounding_boxes(css(".tools button"))
   expect tools.size == 8 and not tab.overflows_horizontally(css(".tools"))
-  for box in tools {
+  others = tab.bounding_boxes(css(".others > *"))
+  expect not tab.overflows_horizontally(css(".others"))
+  for box in tools + others {
     expect box.x >= 0.0 and box.x + box.width <= window.width and box.width >= 20.0
     expect box.y + box.height <= window.height and not words.any(other => other.overlaps(box))
   }
+
+  // A slip from Take back mustn't hit New fire or Sweep.
+  [take_back, _, _, _, new_fire, sweep] = others else panic("six other controls")
+  expect min(new_fire.x, sweep.x) - (take_back.x + take_back.width) > 100.0
 }
 
-test "the bucket and the eight tools have nothing over them, in windows of many shapes" {
+test "the bucket, the eight tools and the other controls have nothing over them, in windows of many shapes" {
   set_time_limit(20m)
   tab = open_fireplace()
   wait(100ms)
@@ -806,7 +812,7 @@ test "the bucket and the eight tools have nothing over them, in windows of many 
   for width in [320, 375, 480, 540, 600, 700, 840, 1100, 1920] {
     for height in [320, 400, 500, 560, 600, 640, 700, 840, 1080] {
       tab.resize(width, height)
-      expect_bucket_and_tools_in_view(tab)
+      expect_bucket_and_controls_in_view(tab)
     }
   }
 }
@@ -835,7 +841,7 @@ fn shovel_by_keys_and_finger(width: Int, height: Int) {
   tab.finger_up()
   wait(400ms)
   expect ledger_of(tab) == [0, 0, 123, 60, 4870, 4993]
-  expect_bucket_and_tools_in_view(tab)
+  expect_bucket_and_controls_in_view(tab)
 }
 
 // These are three tests so that their nine minutes can pass side by side.
@@ -931,4 +937,138 @@ test "banked embers are a gray heap with a dull glow, and aren't promised even w
   look(tab)
   expect count_on_embers(tab, is_gray) > 100 and count_on_embers(tab, is_dull_glow) > 2
   expect count_on_embers(tab, is_flame) == 0
+}
+
+// ## Taking wood back
+
+fn lay_wood(tab: BrowserTab, tool: Str) {
+  tab.click(tool)
+  click_at(tab, 33.0, 12.0)
+  wait(3s)
+}
+
+fn open_swept() -> BrowserTab {
+  tab = open_fireplace()
+  wait(200ms)
+  tab.click("Sweep")
+  tab
+}
+
+test "Take back removes a round, a stick and a log in turn, and is then dimmed" {
+  set_time_limit(5m)
+  tab = open_swept()
+  for tool in ["Log", "Kindling", "Round"] { lay_wood(tab, tool) }
+  expect ledger_of(tab) == [2074, 0, 0, 0, 2074]
+  for grams in [1783, 1635, 0] {
+    expect not tab.is_disabled("Take back")
+    tab.click("Take back")
+    wait(1s)
+    expect ledger_of(tab) == [grams, 0, 0, 0, grams]
+  }
+
+  expect tab.is_disabled("Take back") and tab.attribute("Round", "aria-pressed") == "true"
+  wait(4s)
+  expect line_of(tab) == "The grate is empty. Lay some kindling, with logs over it."
+}
+
+test "Backspace takes a log off a New fire, but none of that stack, nor a log from before it" {
+  set_time_limit(5m)
+  tab = open_fireplace()
+  wait(200ms)
+  expect tab.is_disabled("Take back")
+  if each(false, true) {
+    tab.click("Sweep")
+    lay_wood(tab, "Log")
+  }
+
+  tab.click("New fire")
+  wait(200ms)
+  expect tab.is_disabled("Take back")
+  tab.press("backspace")
+  wait(400ms)
+  expect ledger_of(tab) == [4993, 0, 0, 0, 4993]
+
+  lay_wood(tab, "Log")
+  expect laid_in(tab) == 6956
+  press_times(tab, "backspace", 2)
+  wait(400ms)
+  expect ledger_of(tab) == [4993, 0, 0, 0, 4993] and tab.attribute("Log", "aria-pressed") == "true"
+}
+
+test "Take back is dimmed once a log has had its 30 seconds" {
+  set_time_limit(5m)
+  tab = open_swept()
+  lay_wood(tab, "Log")
+  wait(17s)
+  lay_wood(tab, "Kindling")
+  wait(12s)
+  tab.click("Take back")
+  wait(400ms)
+  expect ledger_of(tab) == [1635, 0, 0, 0, 1635] and tab.is_disabled("Take back")
+}
+
+test "Backspace takes a log out of the tongs, and out of the picture" {
+  set_time_limit(5m)
+  tab = open_swept()
+  lay_wood(tab, "Log")
+  tab.click("Tongs")
+  point_to(tab, 33.0, 41.5)
+  tab.pointer_down()
+  point_to(tab, 33.0, 20.0)
+  wait(1s)
+  glance(tab)
+  with_log = color_of(tab, 22.0, 20.0)
+  tab.press("backspace")
+  glance(tab)
+  expect difference(color_of(tab, 22.0, 20.0), with_log) > 25
+
+  point_to(tab, 45.0, 35.0)
+  tab.pointer_up()
+  wait(400ms)
+  expect ledger_of(tab) == [0, 0, 0, 0, 0] and tab.attribute("Tongs", "aria-pressed") == "true"
+}
+
+test "Backspace takes one piece however long it's held, even one that no frame has shown" {
+  set_time_limit(5m)
+  tab = open_swept()
+  lay_wood(tab, "Log")
+  if each(false, true) { tab.lose_gpu() }
+  click_at(tab, 33.0, 12.0)
+  tab.key_down("backspace")
+  for _ in 0..3 { tab.key_repeat("backspace") }
+  tab.key_up("backspace")
+  wait(8s)
+  expect laid_in(tab) == 1635
+
+  tab.press_in("Damper", "backspace")
+  wait(400ms)
+  expect laid_in(tab) == 0
+}
+
+test "a finger can take back a log in any window, and lays no more even when that's dimmed" {
+  set_time_limit(10m)
+  tab = open_fireplace()
+  for (width, height) in [(1100, 700), (390, 800), (800, 360), (320, 320)] {
+    tab.resize(width, height)
+    wait(200ms)
+    expect_bucket_and_controls_in_view(tab)
+    for label in ["Sweep", "Log"] { tab.tap(label) }
+    (x, y) = pixel_of(tab, 33.0, 35.0)
+    tab.finger_down(css("canvas"), x, y)
+    tab.finger_up()
+    wait(400ms)
+    expect laid_in(tab) == 1635
+
+    tab.tap("Take back")
+    wait(400ms)
+    expect laid_in(tab) == 0 and tab.is_disabled("Take back")
+    tab.finger_down(css(".others"), 15.0, 15.0)
+    tab.finger_up()
+    wait(400ms)
+    expect laid_in(tab) == 0
+  }
+
+  // The button had the focus when it was dimmed.
+  tab.press("1")
+  expect tab.attribute("Poker", "aria-pressed") == "true"
 }

@@ -64,7 +64,17 @@ pub view Controls() {
           </button>
         }
       </div>
-      <div class="group">
+      <div class="group others">
+        // The damper keeps this away from New fire and Sweep, which a slip would hit.
+        <button
+          class="ghost"
+          disabled={not session.can_take_back}
+          data-tip="Remove the piece that you laid last"
+          data-tip-keys="Backspace"
+          on.click={session.take_back()}
+        >
+          <Icon name={icons.undo_2}/>"Take back"
+        </button>
         <label data-tip="Slide it left to shut off the air">
           <input
             type="range"

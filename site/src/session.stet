@@ -11,7 +11,7 @@ import ./sound { Sound }
 import ./tally { Grams }
 import ./world { World }
 
-type Request = gesture(Gesture) | damper(F64) | lay_stack | sweep
+type Request = gesture(Gesture) | damper(F64) | take_back | lay_stack | sweep
 
 // What the ledger and the hint say about the world.
 pub data Reading { grams: Grams, finds_no_room: Bool }
@@ -22,6 +22,7 @@ const ms_between_readings = 250.0
 pub var has_gpu: Bool? = none
 pub var line: Mood? = none
 pub var reading: Reading? = none
+pub var can_take_back = false
 pub var tool = Tool.poker
 pub var damper_percent = 100
 pub var shows_air = false
@@ -56,6 +57,9 @@ pub fn set_damper(percent: Int) {
   @damper_percent = percent
   @requests.push(:damper(F64(percent) / 100.0))
 }
+
+// The wood may have been laid since the last frame, so this doesn't go by `can_take_back`.
+pub fn take_back() { @requests.push(:take_back) }
 
 // A new hearth has its damper open, and the match is the next thing that's wanted.
 pub fn lay_stack() { start_over(:lay_stack, :matches) }
@@ -130,6 +134,7 @@ fn advance(edit world: World, steps: Int) {
   thrown_before = world.sparks.thrown
   world.advance(steps)
   @line = world.caption.line
+  @can_take_back = world.hearth.next_to_take_back() is not none
   if @has_sound and @speaker is some(playing) {
     flames = world.hearth.fire.air.flames.sum()
     playing.play(flames, world.hearth.bellows.blast(), world.sparks.thrown - thrown_before)
@@ -140,6 +145,7 @@ fn carry_out(request: Request, edit world: World) {
   match request {
     :gesture(gesture) => obey(gesture, edit world)
     :damper(opening) => world.set_damper(opening)
+    :take_back => world.take_back()
     :lay_stack => replace_fire(edit world, Hearth.laid())
     :sweep => replace_fire(edit world, Hearth())
   }
