@@ -34,10 +34,23 @@ pub fn Fire.new() -> Fire { Fire {} }
 // All the tipped ash that's lying on the wood.
 pub spec fn Fire.cover(self) -> Int { @pieces.sum(Piece.cover) }
 
+// The pieces that the hand has laid are listed in the order that it laid them, up to the step
+// `now`.
+pub spec fn is_in_order(pieces: [Piece], now: Int) -> Bool {
+  every k, piece in pieces {
+    if piece.laid_at is some(step) {
+      step <= now and every earlier in 0..k {
+        if pieces[earlier].laid_at is some(before) { before <= step }
+      }
+    }
+  }
+}
+
 pub fn Fire.lay(edit self, wood: Wood, pose: Pose, laid_at: Int? = none) {
   claim @pieces.size == old @pieces.size + 1
     and identical(@pieces[..@pieces.size - 1], old @pieces[..])
   claim every section in @pieces[@pieces.size - 1].sections { section.is_new() }
+  claim @pieces[@pieces.size - 1].laid_at == laid_at
 
   piece = woodpile.fetch(wood, @next_id, pose, laid_at: laid_at)
   @supplied += piece.sections.sum(Section.mass)
@@ -47,9 +60,31 @@ pub fn Fire.lay(edit self, wood: Wood, pose: Pose, laid_at: Int? = none) {
 
 // Takes out what's left of a piece. The gas and ash that it has lost stay, and so does its cover.
 pub fn Fire.take_out(edit self, k: Int) {
-  for at in 0..@pieces[k].sections.size { @uncover(k, at) }
+  claim has_only_lost(self, old self, k)
+
+  for at in 0..@pieces[k].sections.size {
+    invariant @pieces.size == old @pieces.size
+    invariant every other, piece in old @pieces { other == k or identical(@pieces[other], piece) }
+    invariant @pieces[k].sections.size == (old @pieces)[k].sections.size
+    invariant @bed.mass() + @pieces[k].cover() == old @bed.mass() + (old @pieces)[k].cover()
+    invariant every done in 0..at { @pieces[k].sections[done].cover == 0 }
+
+    @uncover(k, at)
+  }
+
   piece = @pieces.remove(k)
   @supplied -= piece.sections.sum(Section.mass)
+}
+
+// One piece has gone, and its cover is in the bed. The other pieces and the air are as they were.
+pub spec fn has_only_lost(fire: Fire, was: Fire, k: Int) -> Bool {
+  0 <= k < was.pieces.size
+    and identical(fire.pieces[..], was.pieces[..k] + was.pieces[k + 1..])
+    and identical(fire.air, was.air)
+    and fire.load == was.load
+    and fire.bucket == was.bucket
+    and fire.bed.mass() == was.bed.mass() + was.pieces[k].cover()
+    and fire.supplied == was.supplied - (was.pieces[k].mass() - was.pieces[k].cover())
 }
 
 pub fn Fire.bodies(self) -> List<Body> { @pieces.map(Piece.body) }
@@ -80,6 +115,7 @@ pub fn Fire.burn(edit self, draft: Draft, tick: Int, seconds: F64) {
   // Burning thins the pieces, but never parts them.
   claim @pieces.size == pieces.size
   claim every k, piece in pieces { @pieces[k].sections.size == piece.sections.size }
+  claim every k, piece in pieces { @pieces[k].laid_at == piece.laid_at }
   claim @cover() == old @cover()
 
   // Neither charcoal nor gas burns without both heat and oxygen, and nothing else makes smoke.
@@ -143,6 +179,10 @@ pub fn Fire.break_weak_pieces(edit self) -> List<Point> {
   claim every k, piece in old @pieces { is_left_part(@pieces[k], piece) }
   claim @pieces.size == old @pieces.size + result.size
   claim result.size == (old @pieces).count(gives_way)
+  claim every k, piece in @pieces {
+    piece.laid_at is none or (k < old @pieces.size and identical(piece, (old @pieces)[k]))
+  }
+
   claim @cover() == old @cover()
 
   var breaks = List<Point>()
@@ -176,6 +216,10 @@ pub fn Fire.drop_spent_coals(edit self) {
   // No wood or charcoal is turned to ash without being burned.
   claim @pieces.sum(Piece.sound) == old @pieces.sum(Piece.sound)
   claim identical(@air, old @air) and @supplied == old @supplied
+  claim every now: Int {
+    if is_in_order(old @pieces, now) { is_in_order(@pieces, now) }
+  }
+
   claim @cover() <= old @cover()
 
   for at in reverse 0..@pieces.size {

@@ -47,6 +47,11 @@ pub fn Hand.make(edit self, gesture: Gesture, edit hearth: Hearth) {
     @refusals == (if @tool == old @tool { old @refusals } else { 0 })
   }
 
+  // Wood that's laid has its 30 seconds from now.
+  claim if hearth.fire.pieces.size > pieces_before {
+    hearth.fire.pieces[pieces_before].laid_at == hearth.steps
+  }
+
   // The bucket takes the whole of a load that's let go over it, and nothing else changes it. The
   // shovel is emptied however it's put down.
   claim hearth.fire.bucket

@@ -45,6 +45,7 @@ pub type Hearth {
   stack: Stack = Stack(),
 }
   claim @lit_match is none or @steps_since_match == 0
+  claim fire.is_in_order(@fire.pieces, @steps)
 
 pub fn Hearth.new() -> Hearth { Hearth {} }
 
@@ -66,6 +67,8 @@ const good_stack: List<(Wood, F64, F64, F64)> = [
 pub const corner = point(25.0, 44.0)
 
 pub fn Hearth.laid() -> Hearth {
+  claim every piece in result.fire.pieces { piece.laid_at is none }
+
   var hearth = Hearth()
   for (wood, x, y, angle) in good_stack {
     _ = hearth.lay(wood, Pose { at: point(x, y), angle })
@@ -104,14 +107,46 @@ pub fn Hearth.room_for(self, wood: Wood, pose: Pose) -> Piece? {
 
 // ## Taking wood back
 
-// Where the piece that would be taken is in the fire's list, which is in the order of laying.
+// The hand laid it within the last 30 seconds, and it hasn't broken.
+spec fn Hearth.could_take_back(self, piece: Piece) -> Bool {
+  piece.laid_at is some(step) and @steps - step <= 30 * 60
+}
+
+// Where the piece that would be taken is in the fire's list.
 pub fn Hearth.next_to_take_back(self) -> Int? {
+  claim (result is none) == (every piece in @fire.pieces { not @could_take_back(piece) })
+  claim if result is some(k) {
+    0 <= k < @fire.pieces.size
+      and @could_take_back(@fire.pieces[k])
+      and (every later in k + 1..@fire.pieces.size { not @could_take_back(@fire.pieces[later]) })
+      and every piece in @fire.pieces {
+        if piece.laid_at is some(step) and @fire.pieces[k].laid_at is some(latest) {
+          step <= latest
+        }
+      }
+  }
+
   @fire.pieces.find_last_where(
     piece => piece.laid_at is some(step) and @steps - step <= steps_to_take_back
   )
 }
 
 pub fn Hearth.take_back(edit self) {
+  spec was = old self
+
+  claim if was.next_to_take_back() is some(k) {
+    fire.has_only_lost(@fire, was.fire, k)
+      and if was.hold is :tongs(grip) and grip.id == was.fire.pieces[k].id {
+        @hold is :nothing
+      } else {
+        identical(@hold, was.hold)
+      }
+  } else {
+    identical(self, was)
+  }
+
+  claim identical(self, Hearth { ..was, fire: @fire, hold: @hold, spills: @spills })
+
   k = @next_to_take_back() else return
   if @hold is :tongs(grip) and grip.id == @fire.pieces[k].id { @hold = :nothing }
   for at in 0..@fire.pieces[k].sections.size { @spill_cover(k, at) }

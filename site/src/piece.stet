@@ -208,6 +208,7 @@ pub fn Piece.break_at(edit self, at: Int, id: Int) -> Piece {
   claim identical(@sections + result.sections, old @sections)
   claim @sections.size == at or @sections.size == at + 1
   claim @mass() + result.mass() == old @mass()
+  claim @laid_at is none and result.laid_at is none
 
   joint = if at < @sections.size / 2 { at + 1 } else { at }
   right = @part(joint, @sections.size, id)

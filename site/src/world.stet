@@ -45,7 +45,14 @@ pub fn World.set_damper(edit self, opening: F64) {
   @hearth.set_damper(opening)
 }
 
-pub fn World.take_back(edit self) { @hearth.take_back() }
+pub fn World.take_back(edit self) {
+  claim identical(self, World { ..old self, hearth: @hearth })
+  claim @hearth.steps == old @hearth.steps
+    and @hearth.steps_since_match == old @hearth.steps_since_match
+  claim @hearth.fire.supplied <= old @hearth.fire.supplied
+
+  @hearth.take_back()
+}
 
 // Replaces the fire, along with what was being said about it. The tools stay where they are.
 pub fn World.start_over(edit self, take hearth: Hearth) {
