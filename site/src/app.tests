@@ -1,12 +1,15 @@
-import test_tabs { BrowserTab, TestColor, becomes_true, css, open_blank_tab, open_tab, role, wait }
+import test_tabs {
+  BoundingBox, BrowserTab, TestColor, becomes_true, css, open_blank_tab, open_tab, role, wait,
+}
 
 with test_tabs
 
 // A window in which a cell is seven pixels. A GPU that's drawn in software is slow, so it only
 // draws when a test looks.
-fn open_fireplace() -> BrowserTab {
+fn open_fireplace(has_touch_screen: Bool = false) -> BrowserTab {
   tab = open_blank_tab()
   tab.add_gpu()
+  if has_touch_screen { tab.add_touch_screen() }
   tab.resize(700, 504)
   tab.set_gpu_drawing(false)
   tab.set_frame_rate(15)
@@ -1071,4 +1074,44 @@ test "a finger can take back a log in any window, and lays no more even when tha
   // The button had the focus when it was dimmed.
   tab.press("1")
   expect tab.attribute("Poker", "aria-pressed") == "true"
+}
+
+// ## Touch screens
+
+// The part of a window that shows the picture between two corners.
+fn box_of(window: BoundingBox, from: (F64, F64), to: (F64, F64)) -> BoundingBox {
+  cell = min(window.height / 72.0, window.width / 70.0)
+  BoundingBox {
+    x: window.width / 2.0 + (from.0 - 33.0) * cell,
+    y: window.height * 0.53 + (from.1 - 33.0) * cell,
+    width: (to.0 - from.0) * cell,
+    height: (to.1 - from.1) * cell,
+  }
+}
+
+fn bucket_in(window: BoundingBox) -> BoundingBox { box_of(window, (59.5, 47.3), (67.5, 57.0)) }
+
+// This takes in the horns, and the rail that the bars stand on.
+fn bars_in(window: BoundingBox) -> BoundingBox { box_of(window, (7.0, 38.4), (59.0, 47.1)) }
+
+test "on a touch screen the bucket and the bars are clear, and a finger lights the lowest stick" {
+  set_time_limit(10m)
+  tab = open_fireplace(has_touch_screen: true)
+  for (width, height) in [(800, 360), (568, 320), (480, 320), (320, 320), (390, 800)] {
+    tab.resize(width, height)
+    wait(200ms)
+    expect_bucket_and_controls_in_view(tab)
+    bars = bars_in(tab.bounding_box(css("canvas")))
+    expect not tab.bounding_boxes(css(".group")).any(group => group.overlaps(bars))
+
+    tab.tap("New fire")
+    (x, y) = pixel_of(tab, 24.5, 43.8)
+    tab.finger_down(css("canvas"), x, y)
+    wait(400ms)
+    expect line_of(tab) == "The wood is cold. Put a match to the kindling."
+    wait(4s)
+    tab.finger_up()
+    expect line_of(tab) == "It's burning gently."
+    expect tab.attribute("Match", "aria-pressed") == "true"
+  }
 }
