@@ -1,3 +1,4 @@
+import random
 import test_tabs {
   BoundingBox, BrowserTab, TestColor, becomes_true, css, open_blank_tab, open_tab, role, wait,
 }
@@ -773,24 +774,36 @@ test "the ledger has a line for the bucket once that has a gram, until the fire 
   expect ledger_of(tab)[2] == 0
 }
 
+// The part of a window that shows the picture between two corners.
+fn box_of(window: BoundingBox, from: (F64, F64), to: (F64, F64)) -> BoundingBox {
+  cell = min(window.height / 72.0, window.width / 70.0)
+  BoundingBox {
+    x: window.width / 2.0 + (from.0 - 33.0) * cell,
+    y: window.height * 0.53 + (from.1 - 33.0) * cell,
+    width: (to.0 - from.0) * cell,
+    height: (to.1 - from.1) * cell,
+  }
+}
+
+fn bucket_in(window: BoundingBox) -> BoundingBox { box_of(window, (59.5, 47.3), (67.5, 57.0)) }
+
+// This takes in the horns, and the rail that the bars stand on.
+fn bars_in(window: BoundingBox) -> BoundingBox { box_of(window, (7.0, 38.4), (59.0, 47.1)) }
+
 // Where a place in the picture is in the window, whatever its size.
 fn pixel_of(tab: BrowserTab, x: F64, y: F64) -> (F64, F64) {
-  picture = tab.bounding_box(css("canvas"))
-  cell = min(picture.height / 72.0, picture.width / 70.0)
-  (picture.width / 2.0 + (x - 33.0) * cell, picture.height * 0.53 + (y - 33.0) * cell)
+  place = box_of(tab.bounding_box(css("canvas")), (x, y), (x, y))
+  (place.x, place.y)
 }
 
 fn expect_bucket_and_controls_in_view(tab: BrowserTab) {
-  ((left, top), (right, bottom)) = (pixel_of(tab, 59.5, 47.3), pixel_of(tab, 67.5, 57.0))
   window = tab.bounding_box(css("canvas"))
-  expect right <= window.width and bottom <= window.height
-  words = tab.bounding_boxes(css("header, aside, .hint"))
-  for box in words + tab.bounding_boxes(css(".group")) {
-    expect box.x >= right
-      or box.x + box.width <= left
-      or box.y >= bottom
-      or box.y + box.height <= top
-  }
+  bucket = bucket_in(window)
+  expect bucket.x + bucket.width <= window.width and bucket.y + bucket.height <= window.height
+  (words, groups) =
+    (tab.bounding_boxes(css("header, aside, .hint")), tab.bounding_boxes(css(".group")))
+  expect not (words + groups).any(box => box.overlaps(bucket))
+  expect not groups.any(group => group.overlaps(bars_in(window)))
 
   tools = tab.bounding_boxes(css(".tools button"))
   expect tools.size == 8 and not tab.overflows_horizontally(css(".tools"))
@@ -1078,22 +1091,6 @@ test "a finger can take back a log in any window, and lays no more even when tha
 
 // ## Touch screens
 
-// The part of a window that shows the picture between two corners.
-fn box_of(window: BoundingBox, from: (F64, F64), to: (F64, F64)) -> BoundingBox {
-  cell = min(window.height / 72.0, window.width / 70.0)
-  BoundingBox {
-    x: window.width / 2.0 + (from.0 - 33.0) * cell,
-    y: window.height * 0.53 + (from.1 - 33.0) * cell,
-    width: (to.0 - from.0) * cell,
-    height: (to.1 - from.1) * cell,
-  }
-}
-
-fn bucket_in(window: BoundingBox) -> BoundingBox { box_of(window, (59.5, 47.3), (67.5, 57.0)) }
-
-// This takes in the horns, and the rail that the bars stand on.
-fn bars_in(window: BoundingBox) -> BoundingBox { box_of(window, (7.0, 38.4), (59.0, 47.1)) }
-
 test "on a touch screen the bucket and the bars are clear, and a finger lights the lowest stick" {
   set_time_limit(10m)
   tab = open_fireplace(has_touch_screen: true)
@@ -1101,8 +1098,6 @@ test "on a touch screen the bucket and the bars are clear, and a finger lights t
     tab.resize(width, height)
     wait(200ms)
     expect_bucket_and_controls_in_view(tab)
-    bars = bars_in(tab.bounding_box(css("canvas")))
-    expect not tab.bounding_boxes(css(".group")).any(group => group.overlaps(bars))
 
     tab.tap("New fire")
     (x, y) = pixel_of(tab, 24.5, 43.8)
@@ -1113,5 +1108,49 @@ test "on a touch screen the bucket and the bars are clear, and a finger lights t
     tab.finger_up()
     expect line_of(tab) == "It's burning gently."
     expect tab.attribute("Match", "aria-pressed") == "true"
+  }
+}
+
+// Resizes the window, and returns the boxes of the two groups of controls and all that's in them.
+fn controls_clear_of_the_fire(tab: BrowserTab, width: Int, height: Int) -> List<BoundingBox> {
+  tab.resize(width, height)
+  window = BoundingBox { x: 0.0, y: 0.0, width: F64(width), height: F64(height) }
+  controls = tab.bounding_boxes(css(".group, .group > *"))
+  in_the_way =
+    controls.count(box => box.overlaps(bucket_in(window)) or box.overlaps(bars_in(window)))
+  expect (width, height, in_the_way) == (width, height, 0)
+  for box in controls {
+    expect box.x >= 0.0 and box.x + box.width <= window.width
+    expect box.y >= 0.0 and box.y + box.height <= window.height
+  }
+
+  controls
+}
+
+// The controls have least room just where style.css gives them more, so these are on those edges.
+const tight_windows: List<(Int, Int)> = [
+  (320, 320), (320, 417), (320, 481), (327, 481), (328, 481), (352, 518), (359, 529), (368, 481),
+  (369, 481), (406, 417), (480, 417), (532, 320), (533, 320), (533, 417), (550, 481), (561, 320),
+  (561, 417), (587, 689), (608, 689), (609, 609), (833, 481), (896, 481),
+]
+
+test "in any window the controls are clear of the fire, and a finger's are as large as a mouse's" {
+  set_time_limit(20m)
+  (mouse, touch_screen) = (open_fireplace(), open_fireplace(has_touch_screen: true))
+  wait(100ms)
+
+  // Most of the drawn windows are small.
+  var rng = random.new(1), windows = tight_windows
+  for most in [100, 300, 700] {
+    for _ in 0..20 {
+      windows.push((320 + rng.below(most * 2), 320 + rng.below(most)))
+    }
+  }
+
+  for (width, height) in windows {
+    for_mouse = controls_clear_of_the_fire(mouse, width, height)
+    for k, box in controls_clear_of_the_fire(touch_screen, width, height) {
+      expect box.width >= for_mouse[k].width and box.height >= for_mouse[k].height
+    }
   }
 }
