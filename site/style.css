@@ -78,3 +78,14 @@ main:has(.refusal) .floating-panel { visibility: hidden; }
   :root { --button: 2.3rem; }
   .bar { justify-content: start; }
 }
+
+/* In a narrow one that's a little higher, two rows only just fit under the bucket. */
+@media (max-width: 23rem) and (30rem < height <= 33rem) {
+  footer { bottom: 0.2rem; }
+  .bar { row-gap: 0.1rem; }
+}
+
+/* The look makes buttons taller on a touch screen. Here that would push them up over the bucket or the bars, so they're as a mouse has them. */
+@media (max-height: 26rem), (max-width: 23rem) and (30rem < height <= 33rem) {
+  .group button { min-height: 2rem; }
+}

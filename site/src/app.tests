@@ -8,7 +8,7 @@ with test_tabs
 // A window in which a cell is seven pixels. A GPU that's drawn in software is slow, so it only
 // draws when a test looks.
 fn open_fireplace(has_touch_screen: Bool = false) -> BrowserTab {
-  tab = open_blank_tab()
+  tab = open_blank_tab(browser: if has_touch_screen { "phone" } else { "desktop" })
   tab.add_gpu()
   if has_touch_screen { tab.add_touch_screen() }
   tab.resize(700, 504)
@@ -1138,6 +1138,9 @@ test "in any window the controls are clear of the fire, and a finger's are as la
   set_time_limit(20m)
   (mouse, touch_screen) = (open_fireplace(), open_fireplace(has_touch_screen: true))
   wait(100ms)
+
+  // Where there's room, a finger still gets taller buttons.
+  expect touch_screen.bounding_box("Poker").height > mouse.bounding_box("Poker").height
 
   // Most of the drawn windows are small.
   var rng = random.new(1), windows = tight_windows
