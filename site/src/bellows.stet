@@ -43,6 +43,8 @@ pub fn Bellows.is_blasting(self, at: Point) -> Bool {
 }
 
 pub fn Bellows.blow(edit self, edit fire: Fire, edit draft: Draft, seconds: F64) {
+  claim fire.ash() == old fire.ash() and fire.wood() == old fire.wood()
+
   @stroke = min(@stroke + seconds / stroke_seconds, 1.0)
   @pump(@is_pumped)
   if @blast() == 0.0 { return }

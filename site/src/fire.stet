@@ -34,6 +34,11 @@ pub fn Fire.new() -> Fire { Fire {} }
 // All the tipped ash that's lying on the wood.
 pub spec fn Fire.cover(self) -> Int { @pieces.sum(Piece.cover) }
 
+// All the ash, wherever it is.
+pub spec fn Fire.ash(self) -> Int { @pieces.sum(Piece.ash) + @bed.mass() + @load + @bucket }
+
+pub spec fn Fire.wood(self) -> Int { @pieces.sum(Piece.wood) }
+
 // The pieces that the hand has laid are listed in the order that it laid them, up to the step
 // `now`.
 pub spec fn is_in_order(pieces: [Piece], now: Int) -> Bool {
@@ -51,6 +56,7 @@ pub fn Fire.lay(edit self, wood: Wood, pose: Pose, laid_at: Int? = none) {
     and identical(@pieces[..@pieces.size - 1], old @pieces[..])
   claim every section in @pieces[@pieces.size - 1].sections { section.is_new() }
   claim @pieces[@pieces.size - 1].laid_at == laid_at
+  claim @ash() == old @ash()
 
   piece = woodpile.fetch(wood, @next_id, pose, laid_at: laid_at)
   @supplied += piece.sections.sum(Section.mass)
@@ -95,6 +101,7 @@ pub fn Fire.follow(edit self, bodies: [Body]) {
   claim @pieces.size == old @pieces.size
   claim every k, piece in old @pieces { identical(@pieces[k].sections, piece.sections) }
   claim @cover() == old @cover()
+  claim @ash() == old @ash() and @wood() == old @wood()
 
   for at in 0..@pieces.size { @pieces[at].pose = bodies[at].pose }
 }
@@ -117,6 +124,7 @@ pub fn Fire.burn(edit self, draft: Draft, tick: Int, seconds: F64) {
   claim every k, piece in pieces { @pieces[k].sections.size == piece.sections.size }
   claim every k, piece in pieces { @pieces[k].laid_at == piece.laid_at }
   claim @cover() == old @cover()
+  claim @ash() >= old @ash() and @wood() <= old @wood()
 
   // Neither charcoal nor gas burns without both heat and oxygen, and nothing else makes smoke.
   claim every k, piece in pieces { piece_obeys(@pieces[k], piece, cells, tick) }
@@ -184,6 +192,7 @@ pub fn Fire.break_weak_pieces(edit self) -> List<Point> {
   }
 
   claim @cover() == old @cover()
+  claim @ash() == old @ash() and @wood() == old @wood()
 
   var breaks = List<Point>()
   for k in 0..@pieces.size {
@@ -221,6 +230,7 @@ pub fn Fire.drop_spent_coals(edit self) {
   }
 
   claim @cover() <= old @cover()
+  claim @ash() == old @ash() and @wood() == old @wood()
 
   for at in reverse 0..@pieces.size {
     if not @pieces[at].is_spent() { continue }
@@ -256,6 +266,7 @@ pub fn Fire.fill_bucket(edit self) {
 pub fn Fire.tip(edit self, from: Point) {
   claim has_only_moved_ash(self, old self) and @load == 0 and @bucket == old @bucket
   claim @cover() + @bed.mass() == old @cover() + old @bed.mass() + old @load
+  claim @ash() == old @ash() and @wood() == old @wood()
 
   for (k, at) in @bare_sections_beneath(from) {
     if @load < cover_mass { break }
@@ -287,6 +298,7 @@ fn Fire.bare_sections_beneath(self, from: Point) -> List<(Int, Int)> {
 pub fn Fire.uncover(edit self, k: Int, at: Int) {
   claim has_only_moved_ash(self, old self) and @load == old @load and @bucket == old @bucket
   claim @pieces[k].sections[at].cover == 0 and @cover() <= old @cover()
+  claim @ash() == old @ash() and @wood() == old @wood()
 
   @bed.add(@pieces[k].middle_of(at).x, @pieces[k].sections[at].cover)
   @pieces[k].sections[at].cover = 0

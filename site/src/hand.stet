@@ -39,6 +39,10 @@ pub fn Hand.make(edit self, gesture: Gesture, edit hearth: Hearth) {
   // No other tool brings any mass in, so none can hide in what was laid.
   claim lays_wood or hearth.fire.supplied == old hearth.fire.supplied
 
+  // No tool makes or loses any ash, and only laying changes the wood.
+  claim hearth.fire.ash() == old hearth.fire.ash()
+  claim lays_wood or hearth.fire.wood() == old hearth.fire.wood()
+
   // Wood that's let go is either laid or refused. Only laying, or another tool, ends the refusals.
   claim if lays_wood and old @pressed_at is not none {
     (hearth.fire.pieces.size == pieces_before + 1 and @refusals == 0)

@@ -199,6 +199,7 @@ fn Hearth.shed_at_poker(edit self) {
 // Uncovers each section that's disturbed, given its piece and its middle.
 fn Hearth.shed_cover(edit self, is_disturbed: fn(Piece, Point) -> Bool) {
   claim @fire.cover() <= old @fire.cover()
+  claim @fire.ash() == old @fire.ash() and @fire.wood() == old @fire.wood()
 
   for k in 0..@fire.pieces.size {
     for at in 0..@fire.pieces[k].sections.size {
@@ -270,6 +271,7 @@ pub fn Hearth.step(edit self) {
   claim @steps == old @steps + 1 and @fire.supplied == old @fire.supplied
   claim @fire.load == old @fire.load and @fire.bucket == old @fire.bucket
   claim @fire.cover() <= old @fire.cover()
+  claim @fire.ash() >= old @fire.ash() and @fire.wood() <= old @fire.wood()
   claim if old @steps_since_match is some(since) and old @lit_match is none {
     @steps_since_match == since + 1
   } else {
@@ -310,6 +312,7 @@ fn Hearth.settle(edit self) {
 
 fn Hearth.tick(edit self) {
   claim @fire.cover() <= old @fire.cover()
+  claim @fire.ash() >= old @fire.ash() and @fire.wood() <= old @fire.wood()
 
   bodies = @fire.bodies()
   if edit @lit_match is some(lit) { lit.burn(edit @fire, bodies, tick_seconds) }

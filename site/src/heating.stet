@@ -106,6 +106,8 @@ fn Exposure.amount(self, rate: F64) -> Mass {
 // Gives a piece one tick in the fire.
 pub fn expose(edit piece: Piece, edit air: Air, edit bed: Bed, weather: Weather) {
   claim piece.mass() + air.mass() + bed.mass() == old piece.mass() + old air.mass() + old bed.mass()
+  claim piece.ash() + bed.mass() >= old piece.ash() + old bed.mass()
+  claim piece.wood() <= old piece.wood()
   claim piece_obeys(piece, old piece, old air.cells, weather.tick)
   claim air_obeys(air.cells, old air.cells, old piece, weather.tick)
 
@@ -113,6 +115,8 @@ pub fn expose(edit piece: Piece, edit air: Air, edit bed: Bed, weather: Weather)
   for at in 0..piece.sections.size {
     invariant piece.mass() + air.mass() + bed.mass()
       == old piece.mass() + old air.mass() + old bed.mass()
+    invariant piece.ash() + bed.mass() >= old piece.ash() + old bed.mass()
+    invariant piece.wood() <= old piece.wood()
     invariant piece.sections.size == old piece.sections.size
     invariant every later in at..piece.sections.size {
       identical(piece.sections[later], (old piece.sections)[later])
@@ -161,6 +165,7 @@ fn expose_half(edit half: Fuel, edit cell: Cell, exposure: Exposure) {
   claim half.mass() + cell.mass() == old half.mass() + old cell.mass()
   claim can_burn or (half.ash == old half.ash and cell.gas.smoke == old cell.gas.smoke)
   claim can_burn or half.charcoal >= old half.charcoal
+  claim half.ash >= old half.ash and half.wood + half.water <= old half.wood + old half.water
   claim half_obeys(half, old half, old cell) and cell.oxygen <= old cell.oxygen
   claim if cell.heat >= 340.0 { old cell.heat >= 340.0 or old half.heat >= 340.0 }
   claim if exposure.is_covered {
@@ -238,6 +243,8 @@ pub fn most_burned(cut: Cut, section: Section, seconds: F64) -> Mass {
 // cross the edge of a cover, or a bare end would drain the embers under it.
 pub fn conduct(edit sections: [Section], seconds: F64) {
   claim sections.sum(Section.mass) == old sections.sum(Section.mass)
+  claim sections.sum(Section.ash) == old sections.sum(Section.ash)
+  claim sections.sum(Section.wood) == old sections.sum(Section.wood)
   claim every at, was in old sections { burning_rules.has_same_matter(sections[at], was) }
 
   for at in 0..sections.size {

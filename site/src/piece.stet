@@ -45,6 +45,10 @@ pub spec fn Section.is_new(self) -> Bool {
 
 pub fn Section.mass(self) -> Int { @upper.mass() + @lower.mass() + @cover }
 
+pub spec fn Section.ash(self) -> Int { @upper.ash + @lower.ash + @cover }
+
+pub spec fn Section.wood(self) -> Int { @upper.wood + @lower.wood + @upper.water + @lower.water }
+
 pub fn Section.is_covered(self) -> Bool { @cover > 0 }
 
 // How hot one of its halves is on the outside, where a cover keeps most of the heat from showing.
@@ -109,6 +113,12 @@ pub fn Piece.new(
 pub spec fn Piece.mass(self) -> Int { @sections.sum(Section.mass) }
 
 pub spec fn Piece.cover(self) -> Int { @sections.sum(section => section.cover) }
+
+// Its own ash, and its cover.
+pub spec fn Piece.ash(self) -> Int { @sections.sum(Section.ash) }
+
+// What hasn't charred, with the water that's in it.
+pub spec fn Piece.wood(self) -> Int { @sections.sum(Section.wood) }
 
 pub spec fn Piece.sound(self) -> Int { @sections.sum(Section.sound) }
 

@@ -8,26 +8,12 @@ pub data Tally { wood: Int = 0, charcoal: Int = 0, ash: Int = 0, gas: Int = 0 }
 
 pub fn Tally.total(self) -> Int { @wood + @charcoal + @ash + @gas }
 
-// What each name stands for. These share nothing with the code that adds up the figures.
-spec fn all_wood(fire: Fire) -> Int {
-  fire.pieces.sum(piece => piece.sections.sum(section => {
-    section.upper.wood + section.lower.wood + section.upper.water + section.lower.water
-  }))
-}
-
+// What each name stands for. These, Fire.wood and Fire.ash share nothing with the code that adds up
+// the figures.
 spec fn all_charcoal(fire: Fire) -> Int {
   fire.pieces.sum(piece => {
     piece.sections.sum(section => section.upper.charcoal + section.lower.charcoal)
   })
-}
-
-spec fn all_ash(fire: Fire) -> Int {
-  fire.bed.heaps.sum()
-    + fire.load
-    + fire.bucket
-    + fire.pieces.sum(
-      piece => piece.sections.sum(section => section.upper.ash + section.lower.ash + section.cover)
-    )
 }
 
 spec fn all_gas(fire: Fire) -> Int {
@@ -36,8 +22,8 @@ spec fn all_gas(fire: Fire) -> Int {
 
 pub fn Tally.of(fire: Fire) -> Tally {
   claim result.wood + result.charcoal + result.ash + result.gas == fire.supplied
-  claim result.wood == all_wood(fire) and result.charcoal == all_charcoal(fire)
-  claim result.ash == all_ash(fire) and result.gas == all_gas(fire)
+  claim result.wood == fire.wood() and result.charcoal == all_charcoal(fire)
+  claim result.ash == fire.ash() and result.gas == all_gas(fire)
 
   Tally {
     wood: fire.pieces.sum(piece => piece.sections.sum(wood_in)),
@@ -72,8 +58,8 @@ spec fn shows(grams: Int, micrograms: Int) -> Bool {
 pub fn Grams.of(fire: Fire) -> Grams {
   claim result.wood + result.charcoal + result.ash + result.gas == result.laid
   claim result.laid == fire.supplied / 1_000_000
-  claim shows(result.wood, all_wood(fire)) and shows(result.charcoal, all_charcoal(fire))
-  claim shows(result.ash, all_ash(fire)) and shows(result.gas, all_gas(fire))
+  claim shows(result.wood, fire.wood()) and shows(result.charcoal, all_charcoal(fire))
+  claim shows(result.ash, fire.ash()) and shows(result.gas, all_gas(fire))
   claim result.bucket == fire.bucket / 1_000_000 and result.bucket <= result.ash
 
   tally = Tally.of(fire)
@@ -88,4 +74,10 @@ pub fn Grams.of(fire: Fire) -> Grams {
     gas: tally.total() / gram - solid,
     laid: fire.supplied / gram,
   }
+}
+
+// The ledger's Ash and Wood only move the way that their masses do.
+pub proof fn follows_the_masses(was: Fire, now: Fire) {
+  claim if now.ash() >= was.ash() { Grams.of(now).ash >= Grams.of(was).ash }
+  claim if now.wood() <= was.wood() { Grams.of(now).wood <= Grams.of(was).wood }
 }

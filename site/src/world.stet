@@ -29,6 +29,8 @@ pub fn World.make(edit self, gesture: Gesture) {
   claim identical(@caption, old @caption) and @hearth.steps == old @hearth.steps
   claim lays_wood or @hearth.fire.supplied == old @hearth.fire.supplied
   claim @hearth.fire.bucket >= old @hearth.fire.bucket
+  claim @hearth.fire.ash() == old @hearth.fire.ash()
+  claim lays_wood or @hearth.fire.wood() == old @hearth.fire.wood()
   claim if strikes_match {
     @hearth.steps_since_match == 0
   } else {
@@ -50,6 +52,7 @@ pub fn World.take_back(edit self) {
   claim @hearth.steps == old @hearth.steps
     and @hearth.steps_since_match == old @hearth.steps_since_match
   claim @hearth.fire.supplied <= old @hearth.fire.supplied
+  claim @hearth.fire.wood() <= old @hearth.fire.wood()
 
   @hearth.take_back()
 }
@@ -75,6 +78,8 @@ pub fn World.advance(edit self, steps: Size) {
   claim @hearth.fire.supplied == old @hearth.fire.supplied
   claim @hearth.fire.load == old @hearth.fire.load
     and @hearth.fire.bucket == old @hearth.fire.bucket
+  claim @hearth.fire.ash() >= old @hearth.fire.ash()
+  claim @hearth.fire.wood() <= old @hearth.fire.wood()
   claim if @caption.line == Mood.glowing { has_enough_embers(@hearth.fire) }
 
   // Cold doesn't turn to dying within five seconds of a match, even one that no frame saw alight.
