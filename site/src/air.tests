@@ -39,3 +39,6 @@ test "a hot jet makes no flame in a shut firebox that has no oxygen" {
   air = with_jet(700.0, damper: 0.0, oxygen: 0)
   expect air.cells.all(cell => cell.gas.smoke == 0) and air.escaped == 0
 }
+
+// Fresh air, after this much gas has gone up the flue.
+pub fn with_escaped(escaped: Mass) -> Air { Air { escaped } }

@@ -114,6 +114,18 @@ test "the ledger names each form of the wood, and adds up" {
   }
 }
 
+test "the ledger's Ash doesn't flicker as the page opens" {
+  set_time_limit(3m)
+  tab = open_fireplace()
+  var ash = List<Int>()
+  for _ in 0..80 {
+    wait(250ms)
+    ash.push(ledger_of(tab)[2])
+  }
+
+  expect ash == ash.sorted() and ash.first() == 0 and ash.last() == 1
+}
+
 test "a fire can be swept out, and a new one built and lit" {
   set_time_limit(3m)
   tab = open_fireplace()

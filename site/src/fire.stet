@@ -26,6 +26,8 @@ pub type Fire {
 }
   // No mass is ever lost or made.
   claim @supplied == @pieces.sum(Piece.mass) + @air.mass() + @bed.mass() + @load + @bucket
+  // Burning leaves more gas than ash, so there's no ash without gas.
+  claim @ash() <= @air.mass()
   // The shovel never holds over 30 g.
   claim @load <= 30_000_000
 

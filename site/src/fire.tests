@@ -1,3 +1,4 @@
+import ./air { with_escaped }
 import ./body { Disc }
 import ./firebox { center_of, columns }
 import ./piece { burn_down }
@@ -57,14 +58,15 @@ test "a log that has oxygen on one side burns all along that side, and not on th
   }
 }
 
-// An empty grate over an even bed of ash, which is this many grams in each of its 64 columns.
+// An empty grate over an even bed of ash, which is this many grams in each of its 64 columns. There's
+// no ash without gas, so as much of that has gone up the flue.
 pub fn with_bed(grams: Int) -> Fire {
   var bed = Bed()
   for column in 1..columns - 1 { bed.add(F64(column), grams * 1_000_000) }
-  Fire { bed, supplied: grams * 64_000_000 }
+  Fire { bed, air: with_escaped(grams * 64_000_000), supplied: grams * 128_000_000 }
 }
 
-pub fn with_load(load: Mass) -> Fire { Fire { load, supplied: load } }
+pub fn with_load(load: Mass) -> Fire { Fire { load, air: with_escaped(load), supplied: load * 2 } }
 
 test "the shovel takes the ash at its blade, until it holds 30 g" {
   var fire = with_bed(2)

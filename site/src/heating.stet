@@ -107,6 +107,7 @@ fn Exposure.amount(self, rate: F64) -> Mass {
 pub fn expose(edit piece: Piece, edit air: Air, edit bed: Bed, weather: Weather) {
   claim piece.mass() + air.mass() + bed.mass() == old piece.mass() + old air.mass() + old bed.mass()
   claim piece.ash() + bed.mass() >= old piece.ash() + old bed.mass()
+  claim piece.ash() + bed.mass() - air.mass() <= old piece.ash() + old bed.mass() - old air.mass()
   claim piece.wood() <= old piece.wood()
   claim piece_obeys(piece, old piece, old air.cells, weather.tick)
   claim air_obeys(air.cells, old air.cells, old piece, weather.tick)
@@ -116,6 +117,8 @@ pub fn expose(edit piece: Piece, edit air: Air, edit bed: Bed, weather: Weather)
     invariant piece.mass() + air.mass() + bed.mass()
       == old piece.mass() + old air.mass() + old bed.mass()
     invariant piece.ash() + bed.mass() >= old piece.ash() + old bed.mass()
+    invariant piece.ash() + bed.mass() - air.mass()
+      <= old piece.ash() + old bed.mass() - old air.mass()
     invariant piece.wood() <= old piece.wood()
     invariant piece.sections.size == old piece.sections.size
     invariant every later in at..piece.sections.size {
@@ -166,6 +169,7 @@ fn expose_half(edit half: Fuel, edit cell: Cell, exposure: Exposure) {
   claim can_burn or (half.ash == old half.ash and cell.gas.smoke == old cell.gas.smoke)
   claim can_burn or half.charcoal >= old half.charcoal
   claim half.ash >= old half.ash and half.wood + half.water <= old half.wood + old half.water
+  claim half.ash - old half.ash <= cell.mass() - old cell.mass()
   claim half_obeys(half, old half, old cell) and cell.oxygen <= old cell.oxygen
   claim if cell.heat >= 340.0 { old cell.heat >= 340.0 or old half.heat >= 340.0 }
   claim if exposure.is_covered {

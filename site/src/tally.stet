@@ -54,24 +54,27 @@ spec fn shows(grams: Int, micrograms: Int) -> Bool {
   grams >= 0 and (grams * 1_000_000 - micrograms).abs() < 1_000_000
 }
 
-// It's the running totals that are rounded, so that the figures still add up.
+// Wood and Ash are each rounded down, so they never move against their masses. Charcoal takes up
+// the odd part of a gram of wood, and Gas all that's left, so that the figures still add up.
 pub fn Grams.of(fire: Fire) -> Grams {
   claim result.wood + result.charcoal + result.ash + result.gas == result.laid
   claim result.laid == fire.supplied / 1_000_000
   claim shows(result.wood, fire.wood()) and shows(result.charcoal, all_charcoal(fire))
-  claim shows(result.ash, fire.ash()) and shows(result.gas, all_gas(fire))
+  claim shows(result.ash, fire.ash())
+  claim result.gas >= 0 and -1_000_000 < result.gas * 1_000_000 - all_gas(fire) < 2_000_000
+  claim if all_gas(fire) == 0 { result.gas == 0 }
   claim result.bucket == fire.bucket / 1_000_000 and result.bucket <= result.ash
 
   tally = Tally.of(fire)
   wood = tally.wood / gram
   unburned = (tally.wood + tally.charcoal) / gram
-  solid = (tally.wood + tally.charcoal + tally.ash) / gram
+  ash = tally.ash / gram
   Grams {
     wood,
     charcoal: unburned - wood,
-    ash: solid - unburned,
+    ash,
     bucket: fire.bucket / gram,
-    gas: tally.total() / gram - solid,
+    gas: tally.total() / gram - unburned - ash,
     laid: fire.supplied / gram,
   }
 }
