@@ -219,7 +219,7 @@ test "a choked fire is only smothered while the damper is shut, however deep the
 const banked = "The embers are banked. Uncover them to wake the fire."
 
 // Tips a load over each third of the grate, from 5:00 to 5:15.
-fn banked_fire() -> World {
+pub fn banked_fire() -> World {
   var world = opened_for(300)
   for x in [16.5, 33.0, 49.5] {
     pass(edit world, 3)
@@ -280,7 +280,7 @@ test "the bellows wake embers that were banked at 5:00, and at 12:00 they light 
   }
 }
 
-fn is_covered(piece: Piece) -> Bool { piece.sections.all(section => section.is_covered()) }
+pub fn is_covered(piece: Piece) -> Bool { piece.sections.all(section => section.is_covered()) }
 
 fn is_bare(piece: Piece) -> Bool { piece.sections.all(section => not section.is_covered()) }
 

@@ -6,6 +6,7 @@ import ./hearth { flames_in }
 pub const promise = "The embers are glowing. They'd light new wood."
 pub const warning = "The last embers are dying. New wood may need a match."
 pub const cold = "The wood is cold. Put a match to the kindling."
+pub const no_kindling = "It's cold. Lay fresh kindling, and put a match to it."
 pub const gentle = "It's burning gently."
 pub const blazing = "It's blazing."
 pub const smothered = "It's smothered. Work the bellows, or open the damper."

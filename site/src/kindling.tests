@@ -1,0 +1,57 @@
+// Whether a cold fire asks for a match, or for kindling first. Times are from opening the page.
+import ./firebox { point }
+import ./hand { Tool }
+import ./hearth { Hearth }
+import ./shovel { banked_fire, is_covered, let_go_at, opened_for, pass, scoop }
+import ./tally { Grams }
+import ./world { World, click, cold, gentle, line_of, no_kindling, take_up, watch }
+
+fn click_with(edit world: World, tool: Tool, x: F64, y: F64) {
+  take_up(edit world, tool, x, y)
+  click(edit world)
+}
+
+test "embers that were banked and went cold ask for kindling, and a fresh stick then lights" {
+  set_time_limit(10m)
+  var world = banked_fire()
+  pass(edit world, 945)
+  expect Grams.of(world.hearth.fire).wood == 0 and line_of(world) == no_kindling
+
+  click_with(edit world, :kindling, 33.0, 44.0)
+  expect watch(edit world, 5) == [no_kindling, cold]
+  stick = world.hearth.fire.pieces.last() else panic("it was laid")
+  click_with(edit world, :matches, stick.pose.at.x, stick.pose.at.y + 1.5)
+  expect watch(edit world, 7) == [cold, gentle]
+}
+
+test "a stick that's all covered is no kindling, until the tongs have shaken it" {
+  set_time_limit(5m)
+  var world = opened_for(540)
+  click_with(edit world, :kindling, 33.0, 44.0)
+  pass(edit world, 5)
+  while not world.hearth.fire.pieces.all(is_covered) {
+    expect line_of(world) == cold
+    scoop(edit world)
+    let_go_at(edit world, point(33.0, 30.0))
+  }
+
+  expect watch(edit world, 5) == [cold, no_kindling]
+  stick = world.hearth.fire.pieces[0].pose.at
+  click_with(edit world, :tongs, stick.x, stick.y)
+  expect watch(edit world, 5) == [no_kindling, cold]
+}
+
+test "a lone log or round asks for kindling at once, and still does over a match" {
+  var world = World()
+  world.start_over(Hearth())
+  world.advance(1)
+  click_with(edit world, each(:log, :round), 33.0, 44.0)
+  world.advance(0)
+  expect watch(edit world, 1) == [no_kindling]
+  click_with(edit world, :matches, 33.0, 45.5)
+  expect watch(edit world, 12) == [no_kindling]
+
+  world.start_over(Hearth.laid())
+  world.advance(0)
+  expect line_of(world) == cold
+}
