@@ -50,6 +50,7 @@ pub fn Caption.follow(edit self, hearth: Hearth, steps: Size) {
       and not (@line == Mood.smothered and hearth.draft.damper == 1.0)
   }
 
+  claim if @line == Mood.cold and was != Mood.cold { mood.has_kindling(hearth.fire) }
   claim if @line == Mood.choked and was != Mood.choked { hearth.fire.bed.is_choking }
   claim @line == was or was is none or has_been_read or has_first_wood or is_false_promise
   claim @steps_up == (if @line == was { old @steps_up + steps } else { 0 })

@@ -58,8 +58,8 @@ test "a log that has oxygen on one side burns all along that side, and not on th
   }
 }
 
-// An empty grate over an even bed of ash, which is this many grams in each of its 64 columns. There's
-// no ash without gas, so as much of that has gone up the flue.
+// An empty grate over an even bed of ash, which is this many grams in each of its 64 columns.
+// There's no ash without gas, so as much of that has gone up the flue.
 pub fn with_bed(grams: Int) -> Fire {
   var bed = Bed()
   for column in 1..columns - 1 { bed.add(F64(column), grams * 1_000_000) }

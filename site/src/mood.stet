@@ -89,6 +89,13 @@ fn charcoal_at_risk(fire: Fire, heat: F64) -> Int {
   }))
 }
 
+// Whether the bare parts of the sticks have at least 20 g of wood.
+pub spec fn has_kindling(fire: Fire) -> Bool {
+  fire.pieces.sum(piece => piece.sections.sum(section => {
+    if piece.cut == :stick and section.cover == 0 { section.wood() } else { 0 }
+  })) >= 20_000_000
+}
+
 // The air has at least 30% of the oxygen that the room's would.
 spec fn has_fresh_air(fire: Fire) -> Bool {
   fire.air.cells.sum(cell => cell.oxygen) >= fire.air.cells.size * 7_800
@@ -109,7 +116,7 @@ pub fn Mood.of(
 ) -> Mood {
   claim if result == :glowing { has_enough_embers(fire) }
   claim if result == :dying { not has_enough_embers(fire) }
-  claim if result == :cold { has_fresh_air(fire) }
+  claim if result == :cold { has_fresh_air(fire) and has_kindling(fire) }
   claim if result == :smothered { not has_fresh_air(fire) }
   claim if has_clear_flames(fire) { result is :burning | :blazing | :choked | :empty }
   claim (result == :empty) == has_only_gas(fire)
