@@ -289,6 +289,18 @@ test "Sweep, the first wood and New fire change the line at once" {
   expect line_of(tab) == "The wood is cold. Put a match to the kindling."
 }
 
+test "a lone log asks for kindling at once, and a New fire for a match" {
+  set_time_limit(3m)
+  tab = open_swept()
+  tab.click("Log")
+  click_at(tab, 33.0, 42.0)
+  wait(200ms)
+  expect line_of(tab) == "It's cold. Lay fresh kindling, and put a match to it."
+  tab.click("New fire")
+  wait(200ms)
+  expect line_of(tab) == "The wood is cold. Put a match to the kindling."
+}
+
 test "the controls fit a phone" {
   set_time_limit(3m)
   tab = open_fireplace()

@@ -30,7 +30,9 @@ pub type Caption {
   mood: Mood = :cold,
   flares: List<Flare> = [],
 }
-  claim @due == @line or (@line == Mood.cold and @due == Mood.dying and @steps_up >= steps_to_read)
+  claim @due == @line or (is_cold(@line) and @due == Mood.dying and @steps_up >= steps_to_read)
+
+pub fn is_cold(line: Mood?) -> Bool { line is some(:cold | :no_kindling) }
 
 pub fn Caption.new() -> Caption { Caption {} }
 
@@ -50,7 +52,10 @@ pub fn Caption.follow(edit self, hearth: Hearth, steps: Size) {
       and not (@line == Mood.smothered and hearth.draft.damper == 1.0)
   }
 
-  claim if @line == Mood.cold and was != Mood.cold { mood.has_kindling(hearth.fire) }
+  claim if @line != was and is_cold(@line) {
+    mood.has_fresh_air(hearth.fire) and (@line == Mood.cold) == mood.has_kindling(hearth.fire)
+  }
+
   claim if @line == Mood.choked and was != Mood.choked { hearth.fire.bed.is_choking }
   claim @line == was or was is none or has_been_read or has_first_wood or is_false_promise
   claim @steps_up == (if @line == was { old @steps_up + steps } else { 0 })
@@ -58,7 +63,7 @@ pub fn Caption.follow(edit self, hearth: Hearth, steps: Size) {
   claim @is_up_to_date(was, hearth) or @steps_behind == old @steps_behind + steps
 
   // Cold doesn't turn to dying while a match burns, or for five seconds after.
-  claim if was == Mood.cold and @line == Mood.dying {
+  claim if is_cold(was) and @line == Mood.dying {
     hearth.lit_match is none
       and (if hearth.steps_since_match is some(since) { since > 5 * steps_a_second })
   }
@@ -70,13 +75,13 @@ pub fn Caption.follow(edit self, hearth: Hearth, steps: Size) {
 
   @steps_up += steps
   @judge(hearth)
-  wanted = @wanted(hearth.fire)
+  wanted = @wanted(hearth)
   @steps_behind = if @due == wanted { 0 } else { @steps_behind + steps }
   if @due != wanted and not @may_change(hearth.fire) { return }
   @due = wanted
   @steps_behind = 0
 
-  is_too_soon = @line == Mood.cold and wanted == :dying and may_be_catching(hearth)
+  is_too_soon = is_cold(@line) and wanted == :dying and may_be_catching(hearth)
   if @line != wanted and not is_too_soon {
     @line = wanted
     @steps_up = 0
@@ -85,8 +90,8 @@ pub fn Caption.follow(edit self, hearth: Hearth, steps: Size) {
 
 // The line is the mood's, unless a new promise is being held back, or "dying" waits on a match.
 spec fn Caption.is_up_to_date(self, was: Mood?, hearth: Hearth) -> Bool {
-  is_waiting = was == Mood.cold
-    and @line == was
+  is_waiting = is_cold(was)
+    and @line == mood.when_cold(hearth.fire)
     and hearth.steps_since_match is some(since)
     and since <= 5 * steps_a_second
   @line == @mood
@@ -111,8 +116,16 @@ fn Caption.judge(edit self, hearth: Hearth) {
   @mood = Mood.of(hearth.fire, was: was, fanned: fanned, line: @line, is_open: is_open)
 }
 
+// While "dying" waits on a match, the line that's up has to be the right one for a cold fire.
+fn Caption.wanted(self, hearth: Hearth) -> Mood {
+  told = @mood_to_tell(hearth.fire)
+  if told != :dying or not is_cold(@line) or not may_be_catching(hearth) { return told }
+  cold = mood.when_cold(hearth.fire)
+  if @line == cold { told } else { cold }
+}
+
 // A promise is only begun if it should stay true for long enough to be read.
-fn Caption.wanted(self, fire: Fire) -> Mood {
+fn Caption.mood_to_tell(self, fire: Fire) -> Mood {
   is_new_promise = @mood == :glowing and @line != Mood.glowing
   if not is_new_promise or mood.has_embers_to_spare(fire) { return @mood }
   if mood.is_banked(fire) { :banked } else { :dying }

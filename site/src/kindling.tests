@@ -1,7 +1,10 @@
 // Whether a cold fire asks for a match, or for kindling first. Times are from opening the page.
+import ./body { Pose }
+import ./fire { with_load }
 import ./firebox { point }
 import ./hand { Tool }
 import ./hearth { Hearth }
+import ./mood { Mood }
 import ./shovel { banked_fire, is_covered, let_go_at, opened_for, pass, scoop }
 import ./tally { Grams }
 import ./world { World, click, cold, gentle, line_of, no_kindling, take_up, watch }
@@ -54,4 +57,13 @@ test "a lone log or round asks for kindling at once, and still does over a match
   world.start_over(Hearth.laid())
   world.advance(0)
   expect line_of(world) == cold
+}
+
+// Each part of this stick has about 16 g of wood.
+test "two bare parts of a stick are enough for a match, and one isn't" {
+  (grams_tipped, expected) = each((6, Mood.cold), (7, Mood.no_kindling))
+  var fire = with_load(grams_tipped * 1_000_000)
+  fire.lay(:kindling, Pose { at: point(33.0, 44.0) })
+  fire.tip(point(33.0, 20.0))
+  expect Mood.of(fire) == expected
 }

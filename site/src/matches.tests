@@ -3,9 +3,11 @@ import random
 import ./fire { with_bed }
 import ./hand { Tool }
 import ./hearth { Hearth, after_match, flames_in, stacked_over, steps_a_second }
-import ./mood
+import ./mood { Mood }
 import ./shovel { bed_of, choked, opened_for }
-import ./world { World, click, cold, gentle, line_of, promise, take_up, warning, watch }
+import ./world {
+  World, click, cold, gentle, line_of, no_kindling, promise, take_up, warning, watch,
+}
 
 const under_bars = 46.5
 const left_of_kindling = 23.5
@@ -63,8 +65,8 @@ test "a log that doesn't catch stays cold" {
   set_time_limit(2m)
   var world = settled_piece(:log)
   hold_match(edit world, 16.0, under_bars)
-  expect watch(edit world, 8) == [cold] and world.hearth.lit_match is none
-  expect watch(edit world, 60) == [cold] and flames_in(world.hearth) == 0.0
+  expect watch(edit world, 8) == [no_kindling] and world.hearth.lit_match is none
+  expect watch(edit world, 60) == [no_kindling] and flames_in(world.hearth) == 0.0
 }
 
 test "a fire that's lit over a deep bed goes straight from cold to choked" {
@@ -94,13 +96,31 @@ test "each match starts the wait again, and wood that's still hot after it is ca
   var world = settled_piece(:log)
   for _ in 0..3 {
     hold_match(edit world, 15.0, under_bars)
-    expect watch(edit world, 7) == [cold]
+    expect watch(edit world, 7) == [no_kindling]
   }
 
   while world.hearth.lit_match is not none { world.advance(1) }
-  expect watch(edit world, 5) == [cold]
+  expect watch(edit world, 5) == [no_kindling]
   world.advance(1)
   expect line_of(world) == warning
+}
+
+test "while the line waits on a match, it follows the kindling that's laid or taken back" {
+  set_time_limit(2m)
+  var world = settled_piece(:log)
+  for _ in 0..3 {
+    hold_match(edit world, 15.0, under_bars)
+    _ = watch(edit world, 7)
+  }
+
+  hold_match(edit world, 15.0, under_bars)
+  take_up(edit world, :kindling, 45.0, 30.0)
+  click(edit world)
+  expect watch(edit world, 2) == [no_kindling, cold]
+  world.take_back()
+  expect watch(edit world, 1) == [cold]
+  expect watch(edit world, 2) == [cold, no_kindling]
+  expect Mood.of(world.hearth.fire) == :dying
 }
 
 test "flames get their line no later than they would with no wait for the match" {
@@ -151,7 +171,7 @@ test "however matches are put to any wood, cold doesn't turn to dying within fiv
         }
 
         if world.hearth.lit_match is not none { last_seen_alight = world.hearth.steps }
-        was_cold = line_of(world) == cold
+        was_cold = line_of(world) == cold or line_of(world) == no_kindling
         world.advance(rng.below(5))
         if was_cold and world.hearth.steps - last_seen_alight <= 5 * steps_a_second {
           expect line_of(world) != warning

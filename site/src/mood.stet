@@ -4,10 +4,12 @@ import ./fuel { glowing_heat }
 import ./gas { fresh_oxygen }
 import ./heating
 import ./piece { Section }
+import ./tally
 
 pub table Mood | words: Str {
   empty        | "The grate is empty. Lay some kindling, with logs over it."
   cold         | "The wood is cold. Put a match to the kindling."
+  no_kindling  | "It's cold. Lay fresh kindling, and put a match to it."
   smothered    | "It's smothered. Work the bellows, or open the damper."
   glowing      | "The embers are glowing. They'd light new wood."
   dying        | "The last embers are dying. New wood may need a match."
@@ -24,6 +26,9 @@ const trace_of_ash = 1_000_000
 
 // As a rule of thumb, it takes this much hot charcoal to light new wood.
 const enough_embers = 50_000_000
+
+// As another, a match needs this much wood in bare kindling.
+const enough_kindling = 20_000_000
 
 // Apart from gas, there's under a gram. Any piece that burns down leaves more ash than that.
 pub spec fn has_only_gas(fire: Fire) -> Bool { fire.supplied - fire.air.mass() < 1_000_000 }
@@ -96,8 +101,19 @@ pub spec fn has_kindling(fire: Fire) -> Bool {
   })) >= 20_000_000
 }
 
+// Which of the two lines for cold suits the fire.
+pub fn when_cold(fire: Fire) -> Mood {
+  claim result == (if has_kindling(fire) { Mood.cold } else { Mood.no_kindling })
+
+  kindling = fire.pieces.sum(piece => piece.sections.sum(section => {
+    if piece.cut == :stick and not section.is_covered() { tally.wood_in(section) } else { 0 }
+  }))
+
+  if kindling >= enough_kindling { :cold } else { :no_kindling }
+}
+
 // The air has at least 30% of the oxygen that the room's would.
-spec fn has_fresh_air(fire: Fire) -> Bool {
+pub spec fn has_fresh_air(fire: Fire) -> Bool {
   fire.air.cells.sum(cell => cell.oxygen) >= fire.air.cells.size * 7_800
 }
 
@@ -117,11 +133,16 @@ pub fn Mood.of(
   claim if result == :glowing { has_enough_embers(fire) }
   claim if result == :dying { not has_enough_embers(fire) }
   claim if result == :cold { has_fresh_air(fire) and has_kindling(fire) }
+  claim if result == :no_kindling { has_fresh_air(fire) and not has_kindling(fire) }
+  claim if result is :glowing | :dying { has_fresh_air(fire) }
   claim if result == :smothered { not has_fresh_air(fire) }
   claim if has_clear_flames(fire) { result is :burning | :blazing | :choked | :empty }
   claim (result == :empty) == has_only_gas(fire)
   claim if result == :banked { has_banked_embers(fire) }
-  claim if has_banked_embers(fire) { result is not :dying | :smothered | :cold | :spent }
+  claim if has_banked_embers(fire) {
+    result is not :dying | :smothered | :cold | :no_kindling | :spent
+  }
+
   claim if result == :choked { fire.bed.is_choking }
   claim if fire.bed.is_choking {
     result is not :burning | :blazing and not (result == :smothered and is_open)
@@ -141,7 +162,9 @@ fn ignoring_bed(fire: Fire, was: Mood, fanned: F64, line: Mood?) -> Mood {
   if flames > (if was == :blazing { 280.0 } else { 400.0 }) { return :blazing }
   is_stale = fire.air.cells.sum(cell => cell.oxygen) < fire.air.cells.size * fresh_oxygen * 30 / 100
   is_alight = fire.pieces.any(piece => {
-    piece.sections.any(section => max(section.upper.heat, section.lower.heat) >= glowing_heat)
+    piece.sections.any(
+      section => section.upper.heat >= glowing_heat or section.lower.heat >= glowing_heat
+    )
   })
 
   // In stale air, flames swing widely from moment to moment. So this limit goes by the line, and
@@ -150,7 +173,8 @@ fn ignoring_bed(fire: Fire, was: Mood, fanned: F64, line: Mood?) -> Mood {
   if is_stale and flames > most_flickers { return :burning }
 
   least_flames = if was is :burning | :choked { 5.0 } else { 15.0 }
-  if is_alight and is_stale and fanned <= least_flames {
+  if is_alight and is_stale {
+    if fanned > least_flames { return :burning }
     return if is_banked(fire) { :banked } else { :smothered }
   }
 
@@ -161,5 +185,5 @@ fn ignoring_bed(fire: Fire, was: Mood, fanned: F64, line: Mood?) -> Mood {
   if fire.pieces.sum(piece => piece.sections.sum(Section.sound)) < crumbs { return :spent }
 
   // A match would go out in stale air.
-  if is_stale { :smothered } else { :cold }
+  if is_stale { :smothered } else { when_cold(fire) }
 }

@@ -6,7 +6,7 @@ import ./hearth { Hearth, steps_a_second }
 import ./piece { Piece, Section }
 import ./shovel { bed_of, let_go_at, opened_for, pass, scoop }
 import ./tally { Grams, Tally }
-import ./world { World, click, cold, line_of, take_up, watch }
+import ./world { World, click, line_of, no_kindling, take_up, watch }
 
 const empty = "The grate is empty. Lay some kindling, with logs over it."
 const spent = "It has burned down to ash."
@@ -216,7 +216,7 @@ test "the grate is empty once its only piece is taken back, though that was scor
   expect watch(edit world, 5) == [was, empty] and Grams.of(world.hearth.fire).gas > 0
 
   lay(edit world, :round, x: 47.7)
-  expect line_of(world) == cold
+  expect line_of(world) == no_kindling
 }
 
 test "the ash of one stick has still burned down, after a log is laid on it and taken back" {
@@ -226,7 +226,7 @@ test "the ash of one stick has still burned down, after a log is laid on it and 
   expect line_of(world) == spent
   lay(edit world, :log)
   world.take_back()
-  expect watch(edit world, 5) == [cold, spent]
+  expect watch(edit world, 5) == [no_kindling, spent]
 }
 
 // What a person would remember of a piece that they laid.

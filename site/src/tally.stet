@@ -36,7 +36,7 @@ pub fn Tally.of(fire: Fire) -> Tally {
   }
 }
 
-fn wood_in(section: Section) -> Int {
+pub fn wood_in(section: Section) -> Int {
   section.upper.wood + section.upper.water + section.lower.wood + section.lower.water
 }
 
