@@ -6,7 +6,7 @@ import ./hearth { Hearth, after_match, flames_in, stacked_over, steps_a_second }
 import ./mood { Mood }
 import ./shovel { bed_of, choked, opened_for }
 import ./world {
-  World, click, cold, gentle, line_of, no_kindling, promise, take_up, warning, watch,
+  World, click, cold, gentle, line_of, no_kindling, promise, spent, take_up, warning, watch,
 }
 
 const under_bars = 46.5
@@ -179,4 +179,25 @@ test "however matches are put to any wood, cold doesn't turn to dying within fiv
       }
     }
   }
+}
+
+// One stick has been lit on a swept grate, and left.
+fn burned_down_stick() -> World {
+  var world = settled_piece(:kindling)
+  hold_match(edit world, 33.0, under_bars)
+  world.make(:release)
+  _ = watch(edit world, 200)
+  world
+}
+
+test "a stick that's laid on a match in a burned-down grate isn't called dying as it catches" {
+  set_time_limit(5m)
+  var world = if each(true, false) { opened_for(540) } else { burned_down_stick() }
+  take_up(edit world, :matches, 33.0, 44.0)
+  click(edit world)
+  expect watch(edit world, 1) == [spent]
+  take_up(edit world, :kindling, 33.0, 44.0)
+  click(edit world)
+  expect watch(edit world, 6) == [spent, cold, gentle]
+  expect watch(edit world, 6) == [gentle]
 }

@@ -7,6 +7,7 @@ pub const promise = "The embers are glowing. They'd light new wood."
 pub const warning = "The last embers are dying. New wood may need a match."
 pub const cold = "The wood is cold. Put a match to the kindling."
 pub const no_kindling = "It's cold. Lay fresh kindling, and put a match to it."
+pub const spent = "It has burned down to ash."
 pub const gentle = "It's burning gently."
 pub const blazing = "It's blazing."
 pub const smothered = "It's smothered. Work the bellows, or open the damper."
@@ -49,7 +50,7 @@ test "embers are promised to light new wood at 6:00, and are dying at 7:00 and 8
   _ = watch(edit fed, 6)
   expect line_of(fed) == gentle
 
-  for expected in [warning, warning, "It has burned down to ash."] {
+  for expected in [warning, warning, spent] {
     _ = watch(edit world, 60)
     expect line_of(world) == expected
   }
