@@ -32,7 +32,9 @@ pub type Caption {
 }
   claim @due == @line or (is_cold(@line) and @due == Mood.dying and @steps_up >= steps_to_read)
 
-pub fn is_cold(line: Mood?) -> Bool { line is some(:cold | :no_kindling) }
+fn is_cold(line: Mood?) -> Bool { line is some(:cold | :no_kindling) }
+
+pub spec fn is_out(line: Mood?) -> Bool { line is some(:cold | :no_kindling | :spent) }
 
 pub fn Caption.new() -> Caption { Caption {} }
 
@@ -62,8 +64,8 @@ pub fn Caption.follow(edit self, hearth: Hearth, steps: Size) {
   claim if was is none or was == Mood.empty or is_overdue { @is_up_to_date(was, hearth) }
   claim @is_up_to_date(was, hearth) or @steps_behind == old @steps_behind + steps
 
-  // Cold doesn't turn to dying while a match burns, or for five seconds after.
-  claim if is_cold(was) and @line == Mood.dying {
+  // A fire that's out doesn't turn to dying while a match burns, or for five seconds after.
+  claim if is_out(was) and @line == Mood.dying {
     hearth.lit_match is none
       and (if hearth.steps_since_match is some(since) { since > 5 * steps_a_second })
   }

@@ -1,5 +1,5 @@
 // Everything that the page shows: the fire, the hand that tends it, the sparks and the caption.
-import ./caption { Caption, is_cold }
+import ./caption { Caption, is_out }
 import ./hand { Gesture, Hand }
 import ./hearth { Hearth, corner, steps_a_second }
 import ./mood { Mood, has_enough_embers }
@@ -82,8 +82,9 @@ pub fn World.advance(edit self, steps: Size) {
   claim @hearth.fire.wood() <= old @hearth.fire.wood()
   claim if @caption.line == Mood.glowing { has_enough_embers(@hearth.fire) }
 
-  // Cold doesn't turn to dying within five seconds of a match, even one that no frame saw alight.
-  claim if is_cold(was) and @caption.line == Mood.dying {
+  // A fire that's out doesn't turn to dying within five seconds of a match, even one that no frame
+  // saw alight.
+  claim if is_out(was) and @caption.line == Mood.dying {
     @hearth.lit_match is none
       and (if @hearth.steps_since_match is some(since) { since > 5 * steps_a_second })
       and (if old @hearth.lit_match is not none { steps > 5 * steps_a_second })
