@@ -54,7 +54,7 @@ pub fn Caption.follow(edit self, hearth: Hearth, steps: Size) {
       and not (@line == Mood.smothered and hearth.draft.damper == 1.0)
   }
 
-  claim if @line != was and is_cold(@line) {
+  claim if @line != was and @line is some(:cold | :no_kindling) {
     mood.has_fresh_air(hearth.fire) and (@line == Mood.cold) == mood.has_kindling(hearth.fire)
   }
 
@@ -92,7 +92,7 @@ pub fn Caption.follow(edit self, hearth: Hearth, steps: Size) {
 
 // The line is the mood's, unless a new promise is being held back, or "dying" waits on a match.
 spec fn Caption.is_up_to_date(self, was: Mood?, hearth: Hearth) -> Bool {
-  is_waiting = is_cold(was)
+  is_waiting = is_out(was)
     and @line == mood.when_cold(hearth.fire)
     and hearth.steps_since_match is some(since)
     and since <= 5 * steps_a_second
@@ -118,10 +118,11 @@ fn Caption.judge(edit self, hearth: Hearth) {
   @mood = Mood.of(hearth.fire, was: was, fanned: fanned, line: @line, is_open: is_open)
 }
 
-// While "dying" waits on a match, the line that's up has to be the right one for a cold fire.
+// "Dying" waits on a match under the cold line that suits the fire, so that has to go up first.
 fn Caption.wanted(self, hearth: Hearth) -> Mood {
   told = @mood_to_tell(hearth.fire)
-  if told != :dying or not is_cold(@line) or not may_be_catching(hearth) { return told }
+  was_out = is_cold(@line) or @line == Mood.spent
+  if told != :dying or not was_out or not may_be_catching(hearth) { return told }
   cold = mood.when_cold(hearth.fire)
   if @line == cold { told } else { cold }
 }

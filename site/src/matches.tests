@@ -184,7 +184,7 @@ test "however matches are put to any wood, cold doesn't turn to dying within fiv
 // One stick has been lit on a swept grate, and left.
 fn burned_down_stick() -> World {
   var world = settled_piece(:kindling)
-  hold_match(edit world, 33.0, under_bars)
+  hold_match(edit world, 33.0, 44.5)
   world.make(:release)
   _ = watch(edit world, 200)
   world
