@@ -280,6 +280,17 @@ test "the bellows wake embers that were banked at 5:00, and at 12:00 they light 
   }
 }
 
+test "the line doesn't swing between glowing and banked over damped embers that are part covered" {
+  set_time_limit(10m)
+  var world = opened_for(260)
+  world.set_damper(0.35)
+  take_up(edit world, :shovel, 2.0, 51.5)
+  world.make(:press)
+  world.make(:move(point(62.0, 51.5)))
+  let_go_at(edit world, point(16.5, 20.0))
+  expect watch(edit world, 360) == [gentle, promise, banked]
+}
+
 pub fn is_covered(piece: Piece) -> Bool { piece.sections.all(section => section.is_covered()) }
 
 fn is_bare(piece: Piece) -> Bool { piece.sections.all(section => not section.is_covered()) }

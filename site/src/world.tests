@@ -95,6 +95,32 @@ test "a fire that's burning gently in stale air is smothered once the damper is 
   expect watch(edit world, 20) == [gentle, smothered]
 }
 
+test "embers that are damped to 35% at 3:20 stay glowing once they've stopped being smothered" {
+  set_time_limit(10m)
+  var world = damped(35, at: 200)
+  expect not watch(edit world, 80).has(smothered)
+  expect watch(edit world, 6).last() == smothered
+  expect watch(edit world, 312) == [smothered]
+  expect watch(edit world, 6) == [smothered, promise]
+  expect watch(edit world, 356) == [promise]
+}
+
+test "embers that are damped to 35% at 4:20 glow from 4:40 to 11:00" {
+  set_time_limit(10m)
+  var world = damped(35, at: 260)
+  expect watch(edit world, 23) == [gentle, promise]
+  expect watch(edit world, 377) == [promise]
+}
+
+test "glowing embers are smothered by a shut damper, and glow again when it's opened" {
+  set_time_limit(5m)
+  var world = damped(0, at: 280)
+  expect watch(edit world, 50) == [gentle, promise, smothered]
+  expect watch(edit world, 150) == [smothered]
+  world.set_damper(1.0)
+  expect watch(edit world, 5) == [smothered, promise]
+}
+
 // Lets a second pass, and returns how much flame there was in it.
 fn mean_flames(edit world: World) -> F64 {
   var sum = 0.0
