@@ -70,6 +70,13 @@ pub fn Caption.follow(edit self, hearth: Hearth, steps: Size) {
       and (if hearth.steps_since_match is some(since) { since > 5 * steps_a_second })
   }
 
+  // A promise goes up in air that has 30% of the room's oxygen, and isn't stifled until that's
+  // under 27%. So air that wanders about either limit can't swing the line.
+  claim if @line == Mood.glowing and was != Mood.glowing { mood.has_fresh_air(hearth.fire) }
+  claim if was == Mood.glowing and mood.has_air_to_glow(hearth.fire) {
+    @line != Mood.smothered and not (@line == Mood.banked and has_enough_embers(hearth.fire))
+  }
+
   // Over clear flames, "smothered" never goes up. If it's up already, its time is running out.
   claim if @line == Mood.smothered and has_clear_flames(hearth.fire) {
     was == Mood.smothered and not is_overdue and @steps_behind == old @steps_behind + steps

@@ -117,6 +117,11 @@ pub spec fn has_fresh_air(fire: Fire) -> Bool {
   fire.air.cells.sum(cell => cell.oxygen) >= fire.air.cells.size * 7_800
 }
 
+// It has at least 27%.
+pub spec fn has_air_to_glow(fire: Fire) -> Bool {
+  fire.air.cells.sum(cell => cell.oxygen) >= fire.air.cells.size * 7_020
+}
+
 // There's more flame than flickers ever come to.
 pub spec fn has_clear_flames(fire: Fire) -> Bool { fire.air.flames.sum() > 30.0 }
 
