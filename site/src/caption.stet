@@ -71,7 +71,7 @@ pub fn Caption.follow(edit self, hearth: Hearth, steps: Size) {
   }
 
   // A promise goes up in air that has 30% of the room's oxygen, and isn't stifled until that's
-  // under 27%. So air that wanders about either limit can't swing the line.
+  // under 27%. So air that wanders about one limit can't swing the line.
   claim if @line == Mood.glowing and was != Mood.glowing { mood.has_fresh_air(hearth.fire) }
   claim if was == Mood.glowing and mood.has_air_to_glow(hearth.fire) {
     @line != Mood.smothered and not (@line == Mood.banked and has_enough_embers(hearth.fire))

@@ -68,6 +68,12 @@ pub fn with_bed(grams: Int) -> Fire {
 
 pub fn with_load(load: Mass) -> Fire { Fire { load, air: with_escaped(load), supplied: load * 2 } }
 
+// The same fire, with this percentage of the room's oxygen in every cell.
+pub fn in_air_of(percent: Int, take fire: Fire) -> Fire {
+  for edit cell in fire.air.cells { cell.oxygen = gas.fresh_oxygen * percent / 100 }
+  fire
+}
+
 test "the shovel takes the ash at its blade, until it holds 30 g" {
   var fire = with_bed(2)
   fire.dig(point(20.5, 51.0))

@@ -139,7 +139,14 @@ pub fn Mood.of(
   claim if result == :dying { not has_enough_embers(fire) }
   claim if result == :cold { has_fresh_air(fire) and has_kindling(fire) }
   claim if result == :no_kindling { has_fresh_air(fire) and not has_kindling(fire) }
-  claim if result is :glowing | :dying { has_fresh_air(fire) }
+  claim if result is :glowing | :dying {
+    has_fresh_air(fire) or (line == Mood.glowing and has_air_to_glow(fire))
+  }
+
+  claim if line == Mood.glowing and has_air_to_glow(fire) {
+    result != :smothered and not (result == :banked and has_enough_embers(fire))
+  }
+
   claim if result == :smothered { not has_fresh_air(fire) }
   claim if has_clear_flames(fire) { result is :burning | :blazing | :choked | :empty }
   claim (result == :empty) == has_only_gas(fire)
@@ -165,7 +172,7 @@ fn ignoring_bed(fire: Fire, was: Mood, fanned: F64, line: Mood?) -> Mood {
   present = fire.air.flames.sum()
   flames = if fanned > present { fanned } else { present }
   if flames > (if was == :blazing { 280.0 } else { 400.0 }) { return :blazing }
-  is_stale = fire.air.cells.sum(cell => cell.oxygen) < fire.air.cells.size * fresh_oxygen * 30 / 100
+  is_stale = has_air_under(fire, 30)
   is_alight = fire.pieces.any(piece => {
     piece.sections.any(
       section => section.upper.heat >= glowing_heat or section.lower.heat >= glowing_heat
@@ -177,18 +184,28 @@ fn ignoring_bed(fire: Fire, was: Mood, fanned: F64, line: Mood?) -> Mood {
   most_flickers = if line is some(:burning | :blazing | :choked) { 10.0 } else { 30.0 }
   if is_stale and flames > most_flickers { return :burning }
 
+  // The air wanders about its limit, so a promise that's up outlasts that by a little.
+  is_stifled = if line == Mood.glowing { has_air_under(fire, 27) } else { is_stale }
   least_flames = if was is :burning | :choked { 5.0 } else { 15.0 }
   if is_alight and is_stale {
     if fanned > least_flames { return :burning }
-    return if is_banked(fire) { :banked } else { :smothered }
+    if is_stifled {
+      return if is_banked(fire) { :banked } else { :smothered }
+    }
+  } else if flames > least_flames {
+    return :burning
   }
 
-  if flames > least_flames { return :burning }
   if could_light_wood(fire) { return :glowing }
   if is_banked(fire) { return :banked }
   if is_alight { return :dying }
   if fire.pieces.sum(piece => piece.sections.sum(Section.sound)) < crumbs { return :spent }
 
-  // A match would go out in stale air.
-  if is_stale { :smothered } else { when_cold(fire) }
+  // A match would go out in stale air. Embers can also vanish from under a promise, by Take back.
+  if is_stifled { :smothered } else if is_stale { :dying } else { when_cold(fire) }
+}
+
+// Whether the air has under this percentage of the room's oxygen, on average.
+fn has_air_under(fire: Fire, percent: Int) -> Bool {
+  fire.air.cells.sum(cell => cell.oxygen) < fire.air.cells.size * fresh_oxygen * percent / 100
 }

@@ -1,9 +1,10 @@
 // Tending a fire with the shovel. Times are from opening the page.
 import random
 import ./body { Pose }
-import ./fire { with_bed, with_load }
+import ./fire { in_air_of, with_bed, with_load }
 import ./hand { Gesture, Hand, Tool }
 import ./hearth { Hearth, corner, flames_in, over, run_for, stacked_over, steps_a_second }
+import ./mood { Mood }
 import ./piece { Piece }
 import ./tally { Grams, Tally }
 import ./world { World, blazing, click, gentle, line_of, promise, smothered, take_up, watch }
@@ -212,6 +213,18 @@ test "a choked fire is only smothered while the damper is shut, however deep the
   pass(edit world, 2)
   lines = watch(edit world, 900)
   expect not lines.has(smothered) and lines.last() == burned_down
+}
+
+test "glowing embers over a choked grate keep their line until the air is under 27%" {
+  set_time_limit(5m)
+  var hearth = stacked_over(with_bed(4))
+  hearth.strike_match(corner)
+  while Mood.of(hearth.fire) != :glowing { run_for(edit hearth, 5) }
+  for (percent, expected) in [(29, Mood.glowing), (27, Mood.glowing), (26, Mood.choked)] {
+    fire = in_air_of(percent, hearth.fire)
+    expect Mood.of(fire, was: :glowing, line: :glowing, is_open: true) == expected
+    expect Mood.of(fire, was: :choked, line: :dying, is_open: true) == :choked
+  }
 }
 
 // ## Banking
