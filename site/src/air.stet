@@ -102,7 +102,7 @@ pub fn Air.freshen(edit self, at: CellIndex, share: F64) {
   @escaped += cell.gas.take_share(share * 0.5).mass()
 }
 
-spec fn could_flame(cell: Cell) -> Bool {
+spec fn is_ready_to_burn(cell: Cell) -> Bool {
   cell.gas.fuel > 0 and cell.oxygen > 0 and cell.heat >= 340.0
 }
 
@@ -110,11 +110,12 @@ spec fn could_flame(cell: Cell) -> Bool {
 pub fn Air.burn(edit self, seconds: F64) {
   claim @mass() == old @mass()
   claim every at in 0..cell_count {
-    could_flame((old @cells)[at]) or (@flames[at] == 0.0 and @cells[at].gas == (old @cells)[at].gas)
+    is_ready_to_burn((old @cells)[at])
+      or (@flames[at] == 0.0 and @cells[at].gas == (old @cells)[at].gas)
   }
 
   claim @cells.sum(smoke_in) == old @cells.sum(smoke_in)
-    or any at in 0..cell_count { could_flame((old @cells)[at]) }
+    or any at in 0..cell_count { is_ready_to_burn((old @cells)[at]) }
 
   for at in 0..cell_count {
     edit cell = @cells[at]

@@ -67,13 +67,13 @@ pub spec fn half_obeys(half: Fuel, was: Fuel, cell: Cell) -> Bool {
   has_dried_first(half, was) and (could_burn(was, cell) or not has_burned(half, was))
 }
 
-// A break is judged against `laid`, so that has to stay as it is. No draft moves a cover, and the
-// wood under one gives off no fuel gas.
+// A break is judged against `dry_wood_when_new`, so that has to stay as it is. No draft moves a
+// cover, and the wood under one gives off no fuel gas.
 pub spec fn section_obeys(section: Section, was: Piece, at: Int, cells: Cells, tick: Int) -> Bool {
   require 0 <= at < was.sections.size
 
   before = was.sections[at]
-  section.laid == before.laid
+  section.dry_wood_when_new == before.dry_wood_when_new
     and section.cover == before.cover
     and (before.cover == 0
       or (section.upper.wood == before.upper.wood and section.lower.wood == before.lower.wood))
@@ -88,7 +88,7 @@ pub spec fn piece_obeys(piece: Piece, was: Piece, cells: Cells, tick: Int) -> Bo
 
 // Only its heat may have changed.
 pub spec fn has_same_matter(section: Section, was: Section) -> Bool {
-  section.laid == was.laid
+  section.dry_wood_when_new == was.dry_wood_when_new
     and section.cover == was.cover
     and masses_of(section.upper) == masses_of(was.upper)
     and masses_of(section.lower) == masses_of(was.lower)

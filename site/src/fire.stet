@@ -13,8 +13,8 @@ import ./radiance { Radiance }
 import ./shovel { blade_columns, full_load }
 import ./woodpile { Wood }
 
-// `load` is the ash on the shovel. `supplied` is the mass of all the wood that has been put in,
-// less what has been taken out again.
+// `load` is the ash on the shovel. `supplied` is the ledger's Laid: the mass of all the wood that
+// has been put in, with its water, less what has been taken out again.
 pub type Fire {
   pub readonly pieces: List<Piece> = [],
   pub readonly air: Air = Air(),
@@ -25,7 +25,8 @@ pub type Fire {
   pub readonly next_id: Int = 1,
 }
   // No mass is ever lost or made.
-  claim @supplied == @pieces.sum(Piece.mass) + @air.mass() + @bed.mass() + @load + @bucket
+  claim @supplied
+    == @pieces.sum(Piece.mass_with_cover) + @air.mass() + @bed.mass() + @load + @bucket
   // Burning leaves more gas than ash, so there's no ash without gas.
   claim @ash() <= @air.mass()
   // The shovel never holds over 30 g.
@@ -61,7 +62,7 @@ pub fn Fire.lay(edit self, wood: Wood, pose: Pose, laid_at: Int? = none) {
   claim @ash() == old @ash()
 
   piece = woodpile.fetch(wood, @next_id, pose, laid_at: laid_at)
-  @supplied += piece.sections.sum(Section.mass)
+  @supplied += piece.sections.sum(Section.mass_with_cover)
   @pieces.push(piece)
   @next_id += 1
 }
@@ -81,7 +82,7 @@ pub fn Fire.take_out(edit self, k: Int) {
   }
 
   piece = @pieces.remove(k)
-  @supplied -= piece.sections.sum(Section.mass)
+  @supplied -= piece.sections.sum(Section.mass_with_cover)
 }
 
 // One piece has gone, and its cover is in the bed. The other pieces and the air are as they were.
@@ -92,7 +93,7 @@ pub spec fn has_only_lost(fire: Fire, was: Fire, k: Int) -> Bool {
     and fire.load == was.load
     and fire.bucket == was.bucket
     and fire.bed.mass() == was.bed.mass() + was.pieces[k].cover()
-    and fire.supplied == was.supplied - (was.pieces[k].mass() - was.pieces[k].cover())
+    and fire.supplied == was.supplied - (was.pieces[k].mass_with_cover() - was.pieces[k].cover())
 }
 
 pub fn Fire.bodies(self) -> List<Body> { @pieces.map(Piece.body) }
@@ -237,7 +238,7 @@ pub fn Fire.drop_spent_coals(edit self) {
   for at in reverse 0..@pieces.size {
     if not @pieces[at].is_spent() { continue }
     spent = @pieces.remove(at)
-    @bed.add(spent.pose.at.x, spent.sections.sum(Section.mass))
+    @bed.add(spent.pose.at.x, spent.sections.sum(Section.mass_with_cover))
   }
 }
 

@@ -10,7 +10,7 @@ fn charred(wood: Wood, angle: F64) -> Fire {
   var fire = Fire()
   fire.lay(wood, Pose { at: point(33.0, 27.0), angle })
   for edit section in fire.pieces[0].sections { burn_down(edit section, 0.0) }
-  fire.supplied = fire.pieces[0].sections.sum(Section.mass)
+  fire.supplied = fire.pieces[0].sections.sum(Section.mass_with_cover)
   fire
 }
 

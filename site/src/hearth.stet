@@ -219,8 +219,8 @@ fn Hearth.spill_cover(edit self, k: Int, at: Int) {
 
 // Drags the shovel along a line, half a cell at a time.
 pub fn Hearth.dig(edit self, from: Point, to: Point) {
-  steps = ((to - from).length() * 2.0).to_int_clamped(0, 10_000) + 1
-  for step in 0..=steps { @fire.dig(from + (to - from) * (F64(step) / F64(steps))) }
+  nudges = ((to - from).length() * 2.0).to_int_clamped(0, 10_000) + 1
+  for nudge in 0..=nudges { @fire.dig(from + (to - from) * (F64(nudge) / F64(nudges))) }
 }
 
 pub fn Hearth.fill_bucket(edit self, from: Point) {

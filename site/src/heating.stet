@@ -105,7 +105,8 @@ fn Exposure.amount(self, rate: F64) -> Mass {
 
 // Gives a piece one tick in the fire.
 pub fn expose(edit piece: Piece, edit air: Air, edit bed: Bed, weather: Weather) {
-  claim piece.mass() + air.mass() + bed.mass() == old piece.mass() + old air.mass() + old bed.mass()
+  claim piece.mass_with_cover() + air.mass() + bed.mass()
+    == old piece.mass_with_cover() + old air.mass() + old bed.mass()
   claim piece.ash() + bed.mass() >= old piece.ash() + old bed.mass()
   claim piece.ash() + bed.mass() - air.mass() <= old piece.ash() + old bed.mass() - old air.mass()
   claim piece.wood() <= old piece.wood()
@@ -114,8 +115,8 @@ pub fn expose(edit piece: Piece, edit air: Air, edit bed: Bed, weather: Weather)
 
   axis = piece.pose.axis()
   for at in 0..piece.sections.size {
-    invariant piece.mass() + air.mass() + bed.mass()
-      == old piece.mass() + old air.mass() + old bed.mass()
+    invariant piece.mass_with_cover() + air.mass() + bed.mass()
+      == old piece.mass_with_cover() + old air.mass() + old bed.mass()
     invariant piece.ash() + bed.mass() >= old piece.ash() + old bed.mass()
     invariant piece.ash() + bed.mass() - air.mass()
       <= old piece.ash() + old bed.mass() - old air.mass()
@@ -185,7 +186,7 @@ fn expose_half(edit half: Fuel, edit cell: Cell, exposure: Exposure) {
   gain = F64(burned) * burning_gain * ramp(1100.0, 500.0, half.heat)
   released = (gain - F64(dried) * drying_cost - F64(charred) * charring_cost) / exposure.area
   change = (released + exchange_heat(half.heat, edit cell, exposure)) / exposure.bulk
-  half.heat += if change < 0.0 { change * (1.0 - banking(half)) } else { change }
+  half.heat += if change < 0.0 { change * (1.0 - heat_kept_by_crust(half)) } else { change }
 }
 
 // Under a cover, heat leaks in or out very slowly, and most slowly once it's dull. Bright embers
@@ -217,7 +218,7 @@ fn crust(half: Fuel) -> F64 {
 }
 
 // As an ember dulls, its crust holds in most of the heat. So a smothered fire lingers for minutes.
-fn banking(half: Fuel) -> F64 {
+fn heat_kept_by_crust(half: Fuel) -> F64 {
   ramp(0.2, 0.6, crust(half)) * ramp(500.0, 400.0, half.heat) * ramp(260.0, 300.0, half.heat) * 0.94
 }
 
@@ -246,7 +247,7 @@ pub fn most_burned(cut: Cut, section: Section, seconds: F64) -> Mass {
 // Heat creeps along the grain, and more slowly through from one side to the other. It doesn't
 // cross the edge of a cover, or a bare end would drain the embers under it.
 pub fn conduct(edit sections: [Section], seconds: F64) {
-  claim sections.sum(Section.mass) == old sections.sum(Section.mass)
+  claim sections.sum(Section.mass_with_cover) == old sections.sum(Section.mass_with_cover)
   claim sections.sum(Section.ash) == old sections.sum(Section.ash)
   claim sections.sum(Section.wood) == old sections.sum(Section.wood)
   claim every at, was in old sections { burning_rules.has_same_matter(sections[at], was) }

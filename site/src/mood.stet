@@ -22,7 +22,9 @@ pub table Mood | words: Str {
 
 // Less than this, in micrograms, is only crumbs.
 const crumbs = 20_000_000
-const trace_of_ash = 1_000_000
+
+// A grate with less wood, charcoal and ash than this, all told, is empty.
+const trace_of_solids = 1_000_000
 
 // As a rule of thumb, it takes this much hot charcoal to light new wood.
 const enough_embers = 50_000_000
@@ -35,8 +37,8 @@ pub spec fn has_only_gas(fire: Fire) -> Bool { fire.supplied - fire.air.mass() <
 
 // Wood that's taken back can leave gas behind, and a trace of ash.
 fn is_empty(fire: Fire) -> Bool {
-  on_grate = fire.pieces.sum(piece => piece.sections.sum(Section.mass))
-  on_grate + fire.bed.heaps.sum() + fire.load + fire.bucket < trace_of_ash
+  in_pieces = fire.pieces.sum(piece => piece.sections.sum(Section.mass_with_cover))
+  in_pieces + fire.bed.heaps.sum() + fire.load + fire.bucket < trace_of_solids
 }
 
 // Whether at least 50 g of bare charcoal is hot enough to burn.

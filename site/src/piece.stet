@@ -21,9 +21,16 @@ pub type Cut = log | stick | round
 // A section's two halves burn separately, so a log chars first on the side that faces the fire.
 pub type Side = upper | lower
 
-// `laid` is the mass of the wood in it when it was new, and `radius` is how thick it was then.
-// `bend` is how far its middle is from the piece's axis. `cover` is the tipped ash that lies on it.
-pub data Section { upper: Fuel, lower: Fuel, laid: Mass, radius: F64, bend: F64, cover: Mass = 0 }
+// `radius` is how thick it was when it was new, and `bend` is how far its middle is from the
+// piece's axis. `cover` is the tipped ash that lies on it.
+pub data Section {
+  upper: Fuel,
+  lower: Fuel,
+  dry_wood_when_new: Mass,
+  radius: F64,
+  bend: F64,
+  cover: Mass = 0,
+}
 
 // It takes this much ash to cover a section, which can hold no more.
 pub const cover_mass = 1_000_000
@@ -34,16 +41,16 @@ pub fn Section.new(cut: Cut, radius: F64, bend: F64, dampness: F64) -> Section {
   half_area = if cut == :round { pi * radius * radius / 2.0 } else { radius * section_length }
   wood = (half_area * density).to_int_clamped(1, 1_000_000_000)
   half = Fuel(wood, gas.share_of(wood, dampness))
-  Section { upper: half, lower: half, laid: wood * 2, radius, bend }
+  Section { upper: half, lower: half, dry_wood_when_new: wood * 2, radius, bend }
 }
 
 // All of its dry wood is there, and none has charred or burned.
 pub spec fn Section.is_new(self) -> Bool {
-  @laid == @upper.wood + @lower.wood
+  @dry_wood_when_new == @upper.wood + @lower.wood
     and @upper.charcoal + @lower.charcoal + @upper.ash + @lower.ash + @cover == 0
 }
 
-pub fn Section.mass(self) -> Int { @upper.mass() + @lower.mass() + @cover }
+pub fn Section.mass_with_cover(self) -> Int { @upper.mass() + @lower.mass() + @cover }
 
 pub spec fn Section.ash(self) -> Int { @upper.ash + @lower.ash + @cover }
 
@@ -63,7 +70,7 @@ pub fn Section.half(self, side: Side) -> read Fuel {
 }
 
 // The rule for `is_weak`, spelled out so that a slip in the code can't change the claims too.
-pub spec fn Section.has_too_little(self) -> Bool { @left() * 4 < @laid }
+pub spec fn Section.has_too_little(self) -> Bool { @left() * 4 < @dry_wood_when_new }
 
 spec fn Section.left(self) -> Int {
   @upper.wood + @upper.charcoal + @lower.wood + @lower.charcoal
@@ -71,16 +78,16 @@ spec fn Section.left(self) -> Int {
 
 // How much of one of its halves is covered in ash, from 0.0 to 1.0.
 pub fn Section.ash_coat(self, half: Fuel) -> F64 {
-  F64(half.ash) / (F64(half.ash) + F64(@laid) * 0.002)
+  F64(half.ash) / (F64(half.ash) + F64(@dry_wood_when_new) * 0.002)
 }
 
 // Too little is left when it's under a quarter of what there was. Nothing else ever breaks.
-pub fn Section.is_weak(self) -> Bool { @sound() * 4 < @laid }
+pub fn Section.is_weak(self) -> Bool { @sound() * 4 < @dry_wood_when_new }
 
 // How far one of its halves reaches from its middle.
 pub fn Section.thickness(self, half: Fuel) -> F64 {
   bulk = F64(half.wood) + F64(half.charcoal) * charcoal_bulk + F64(half.ash) * ash_bulk
-  @radius * bulk * 2.0 / F64(@laid)
+  @radius * bulk * 2.0 / F64(@dry_wood_when_new)
 }
 
 pub fn Section.knot(self) -> Knot {
@@ -110,7 +117,7 @@ pub fn Piece.new(
   Piece { id, cut, grain: F64(id % 23) * 61.0, laid_at, sections, pose }
 }
 
-pub spec fn Piece.mass(self) -> Int { @sections.sum(Section.mass) }
+pub spec fn Piece.mass_with_cover(self) -> Int { @sections.sum(Section.mass_with_cover) }
 
 pub spec fn Piece.cover(self) -> Int { @sections.sum(section => section.cover) }
 
@@ -128,7 +135,9 @@ pub fn Piece.is_spent(self) -> Bool {
     section.left() + section.upper.water + section.lower.water == 0
   }
 
-  @sections.all(section => section.mass() == section.upper.ash + section.lower.ash + section.cover)
+  @sections.all(
+    section => section.mass_with_cover() == section.upper.ash + section.lower.ash + section.cover
+  )
 }
 
 pub fn Piece.length(self) -> F64 {
@@ -181,26 +190,28 @@ fn Piece.gives_way(self, at: Int) -> Bool {
   proved require 0 <= at < @sections.size
   spec may_break = @sections.size > 1 and @sections[at].has_too_little()
   spec left = @sections[at].left()
-  spec laid = @sections[at].laid
+  spec when_new = @sections[at].dry_wood_when_new
 
   // The load is pinned down to within a thousandth of the section's wood, which allows for
   // rounding.
   claim if result { may_break }
   claim if 0.0 <= @pose.jolt <= 1.0 and may_break {
-    share = F64(left) * 1000.0 / F64(laid)
+    share = F64(left) * 1000.0 / F64(when_new)
     if result { share < @load_on(at) + 1.0 } else { share > @load_on(at) - 1.0 }
   }
 
   // A log that's left alone stands until it's thin, but never hangs together by nothing. A full
   // knock breaks any weak section that isn't near an end.
-  claim if @pose.jolt == 0.0 and left * 6 >= laid { not result }
-  claim if 0.0 <= @pose.jolt <= 1.0 and may_break and left * 100 < laid { result }
+  claim if @pose.jolt == 0.0 and left * 6 >= when_new { not result }
+  claim if 0.0 <= @pose.jolt <= 1.0 and may_break and left * 100 < when_new { result }
   claim if @pose.jolt == 1.0 and may_break and 2 <= at < @sections.size - 2 { result }
 
   section = @sections[at]
   overhang = F64(min(at, @sections.size - 1 - at))
   load = 0.02 + min(overhang, 5.0) * 0.028 + min(overhang, 2.0) * @pose.jolt * 0.1
-  @sections.size > 1 and section.is_weak() and F64(section.sound()) < F64(section.laid) * load
+  @sections.size > 1
+    and section.is_weak()
+    and F64(section.sound()) < F64(section.dry_wood_when_new) * load
 }
 
 // How many thousandths of its wood a section needs: 20, and 28 for each of up to five sections
@@ -217,7 +228,7 @@ pub fn Piece.break_at(edit self, at: Int, id: Int) -> Piece {
   proved require @sections[at].has_too_little()
   claim identical(@sections + result.sections, old @sections)
   claim @sections.size == at or @sections.size == at + 1
-  claim @mass() + result.mass() == old @mass()
+  claim @mass_with_cover() + result.mass_with_cover() == old @mass_with_cover()
   claim @laid_at is none and result.laid_at is none
 
   joint = if at < @sections.size / 2 { at + 1 } else { at }

@@ -158,7 +158,8 @@ test "a log that's taken from a blaze leaves behind the gas that it has given of
   lay(edit world, :log, y: 12.0)
   when_new = world.hearth.fire.supplied - stack
   pass(edit world, 20)
-  (before, left) = (Tally.of(world.hearth.fire), piece_with(world, log).sections.sum(Section.mass))
+  (before, left) =
+    (Tally.of(world.hearth.fire), piece_with(world, log).sections.sum(Section.mass_with_cover))
   world.take_back()
   after = Tally.of(world.hearth.fire)
   expect left < when_new and world.hearth.fire.supplied == stack + when_new - left

@@ -21,7 +21,7 @@ Slice is vector
 fn Skin.of(section: Section, half: Fuel, side: F64) -> Skin {
   Skin {
     edge: F32(section.bend + side * max(section.thickness(half), 0.2)),
-    charred: F32(1.0 - F64(half.wood) * 2.0 / F64(section.laid)),
+    charred: F32(1.0 - F64(half.wood) * 2.0 / F64(section.dry_wood_when_new)),
     ash: F32(section.ash_coat(half)),
     heat: F32(section.outer_heat(half)),
   }
