@@ -42,3 +42,9 @@ test "a hot jet makes no flame in a shut firebox that has no oxygen" {
 
 // Fresh air, after this much gas has gone up the flue.
 pub fn with_escaped(escaped: Mass) -> Air { Air { escaped } }
+
+// The same air, with this much flame in one cell.
+pub fn flaming(flames: F64, take air: Air) -> Air {
+  air.flames[index(33, 40)] = flames
+  air
+}

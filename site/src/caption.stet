@@ -119,10 +119,10 @@ fn Caption.judge(edit self, hearth: Hearth) {
   }
 
   // A blaze that dips for an instant needn't start over while its line is still up.
-  was = if @line == Mood.blazing { Mood.blazing } else { @mood }
+  last_mood = if @line == Mood.blazing { Mood.blazing } else { @mood }
   fanned = @flares.map(flare => flare.flames).max() else 0.0
   is_open = hearth.draft.damper == 1.0
-  @mood = Mood.of(hearth.fire, was: was, fanned: fanned, line: @line, is_open: is_open)
+  @mood = Mood.of(hearth.fire, last_mood: last_mood, fanned: fanned, line: @line, is_open: is_open)
 }
 
 // "Dying" waits on a match under the cold line that suits the fire, so that has to go up first.

@@ -1,4 +1,4 @@
-import ./air { with_escaped }
+import ./air { flaming, with_escaped }
 import ./body { Disc }
 import ./firebox { center_of, columns }
 import ./piece { burn_down }
@@ -67,6 +67,23 @@ pub fn with_bed(grams: Int) -> Fire {
 }
 
 pub fn with_load(load: Mass) -> Fire { Fire { load, air: with_escaped(load), supplied: load * 2 } }
+
+// One new stick on the grate, which is at this heat all through.
+pub fn with_stick_at(heat: F64) -> Fire {
+  var fire = Fire()
+  fire.lay(:kindling, Pose { at: point(33.0, 44.0) })
+  for edit section in fire.pieces[0].sections {
+    section.upper.heat = heat
+    section.lower.heat = heat
+  }
+
+  fire
+}
+
+// The same fire, with this much flame.
+pub fn with_flames(flames: F64, take fire: Fire) -> Fire {
+  Fire { ..fire, air: flaming(flames, fire.air) }
+}
 
 // The same fire, with this percentage of the room's oxygen in every cell.
 pub fn in_air_of(percent: Int, take fire: Fire) -> Fire {

@@ -20,7 +20,9 @@ pub table Mood | words: Str {
   spent        | "It has burned down to ash."
 }
 
-// Less than this, in micrograms, is only crumbs.
+// ## What's in the grate
+
+// Less dry wood and charcoal than this, in micrograms, is only crumbs.
 const crumbs = 20_000_000
 
 // A grate with less wood, charcoal and ash than this, all told, is empty.
@@ -127,20 +129,36 @@ pub spec fn has_air_to_glow(fire: Fire) -> Bool {
 // There's more flame than flickers ever come to.
 pub spec fn has_clear_flames(fire: Fire) -> Bool { fire.air.flames.sum() > 30.0 }
 
-// Flames flicker, so a mood is easier to keep than to enter. `was` is the last one. `fanned`
-// is the most flame that the bellows have raised lately, which counts as if it were still there.
-// `line` is the mood that's being shown, and `is_open` is whether the damper is fully open.
+// ## Judging the fire
+
+// `last_mood` is the judgment at the frame before, and `line` is the mood that's being shown.
+// `fanned` is the most flame that the bellows have raised lately, which counts as if it were still
+// there. `is_open` is whether the damper is fully open.
 pub fn Mood.of(
   fire: Fire,
-  was: Mood = :cold,
+  last_mood: Mood = :cold,
   fanned: F64 = 0.0,
   line: Mood? = none,
   is_open: Bool = false,
 ) -> Mood {
+  // Only an empty grate is called empty, and clear flames get a mood for flames.
+  claim (result == :empty) == has_only_gas(fire)
+  claim if has_clear_flames(fire) { result is :burning | :blazing | :choked | :empty }
+
+  // The embers are as they're said to be, and banked ones are never overlooked.
   claim if result == :glowing { has_enough_embers(fire) }
   claim if result == :dying { not has_enough_embers(fire) }
+  claim if result == :banked { has_banked_embers(fire) }
+  claim if has_banked_embers(fire) {
+    result is not :dying | :smothered | :cold | :no_kindling | :spent
+  }
+
+  // Cold wood needs air before a match, and a match is only asked for where there's kindling.
+  claim if result == :smothered { not has_fresh_air(fire) }
   claim if result == :cold { has_fresh_air(fire) and has_kindling(fire) }
   claim if result == :no_kindling { has_fresh_air(fire) and not has_kindling(fire) }
+
+  // Embers need 30% of the room's oxygen, or 27% once the line says that they're glowing.
   claim if result is :glowing | :dying {
     has_fresh_air(fire) or (line == Mood.glowing and has_air_to_glow(fire))
   }
@@ -149,65 +167,101 @@ pub fn Mood.of(
     result != :smothered and not (result == :banked and has_enough_embers(fire))
   }
 
-  claim if result == :smothered { not has_fresh_air(fire) }
-  claim if has_clear_flames(fire) { result is :burning | :blazing | :choked | :empty }
-  claim (result == :empty) == has_only_gas(fire)
-  claim if result == :banked { has_banked_embers(fire) }
-  claim if has_banked_embers(fire) {
-    result is not :dying | :smothered | :cold | :no_kindling | :spent
-  }
-
+  // Only a choked grate is called choked, and that takes the place of three other moods.
   claim if result == :choked { fire.bed.is_choking }
   claim if fire.bed.is_choking {
     result is not :burning | :blazing and not (result == :smothered and is_open)
   }
 
-  mood = ignoring_bed(fire, was, fanned, line)
+  if is_empty(fire) { return :empty }
+  air = Freshness.of(fire, line)
+  mood = by_flames(fire, air, last_mood, line, fanned) else without_flames(fire, air)
   is_held_back = mood is :burning | :blazing or (mood == :smothered and is_open)
   if fire.bed.is_choking and is_held_back { :choked } else { mood }
 }
 
-fn ignoring_bed(fire: Fire, was: Mood, fanned: F64, line: Mood?) -> Mood {
-  if is_empty(fire) { return :empty }
+// ## The air
 
-  // With max, the prover would have to know that `fanned` isn't a NaN.
-  present = fire.air.flames.sum()
-  flames = if fanned > present { fanned } else { present }
-  if flames > (if was == :blazing { 280.0 } else { 400.0 }) { return :blazing }
-  is_stale = has_air_under(fire, 30)
-  is_alight = fire.pieces.any(piece => {
-    piece.sections.any(
-      section => section.upper.heat >= glowing_heat or section.lower.heat >= glowing_heat
-    )
-  })
+// These are percentages of the room's oxygen.
+const least_fresh_air = 30
+const least_air_to_keep_glowing = 27
 
-  // In stale air, flames swing widely from moment to moment. So this limit goes by the line, and
-  // they have to stay past it for as long as the line takes to follow.
-  most_flickers = if line is some(:burning | :blazing | :choked) { 10.0 } else { 30.0 }
-  if is_stale and flames > most_flickers { return :burning }
+// Air that isn't fresh is stifling. But it wanders about that limit, so while the line says that
+// the embers are glowing, it's only close until it's under the lower one.
+type Freshness = fresh | close | stifling
 
-  // The air wanders about its limit, so a promise that's up outlasts that by a little.
-  is_stifled = if line == Mood.glowing { has_air_under(fire, 27) } else { is_stale }
-  least_flames = if was is :burning | :choked { 5.0 } else { 15.0 }
-  if is_alight and is_stale {
-    if fanned > least_flames { return :burning }
-    if is_stifled {
-      return if is_banked(fire) { :banked } else { :smothered }
-    }
-  } else if flames > least_flames {
-    return :burning
-  }
-
-  if could_light_wood(fire) { return :glowing }
-  if is_banked(fire) { return :banked }
-  if is_alight { return :dying }
-  if fire.pieces.sum(piece => piece.sections.sum(Section.sound)) < crumbs { return :spent }
-
-  // A match would go out in stale air. Embers can also vanish from under a promise, by Take back.
-  if is_stifled { :smothered } else if is_stale { :dying } else { when_cold(fire) }
+fn Freshness.of(fire: Fire, line: Mood?) -> Freshness {
+  if not has_air_under(fire, least_fresh_air) { return :fresh }
+  is_close = line == Mood.glowing and not has_air_under(fire, least_air_to_keep_glowing)
+  if is_close { :close } else { :stifling }
 }
 
 // Whether the air has under this percentage of the room's oxygen, on average.
 fn has_air_under(fire: Fire, percent: Int) -> Bool {
   fire.air.cells.sum(cell => cell.oxygen) < fire.air.cells.size * fresh_oxygen * percent / 100
+}
+
+// ## Flames
+
+// Flames are measured by the oxygen that they use, in cells of room air a second. They flicker, so
+// it takes more of them to enter a mood than to keep it.
+table FlameLimit | to_enter: F64 | to_keep: F64 {
+  blaze          | 400.0         | 280.0
+  in_stale_air   | 30.0          | 10.0
+  gentle         | 15.0          | 5.0
+}
+
+fn FlameLimit.is_passed_by(self, flames: F64, is_kept: Bool) -> Bool {
+  flames > (if is_kept { @to_keep } else { @to_enter })
+}
+
+// Blazing or burning, or none if there's too little flame for either.
+fn by_flames(fire: Fire, air: Freshness, last_mood: Mood, line: Mood?, fanned: F64) -> Mood? {
+  // With max, the prover would have to know that `fanned` isn't a NaN.
+  present = fire.air.flames.sum()
+  flames = if fanned > present { fanned } else { present }
+  if FlameLimit.blaze.is_passed_by(flames, last_mood == :blazing) { return :blazing }
+
+  // In stale air, flames swing widely from moment to moment. So this limit alone goes by the line,
+  // and they have to stay past it for as long as the line takes to follow.
+  is_stale = air != :fresh
+  says_flames = line is some(:burning | :blazing | :choked)
+  if is_stale and FlameLimit.in_stale_air.is_passed_by(flames, says_flames) { return :burning }
+
+  // Anything less over hot wood in stale air is only a flicker, unless the bellows raised it.
+  steady = if is_stale and is_alight(fire) { fanned } else { flames }
+  if FlameLimit.gentle.is_passed_by(steady, last_mood is :burning | :choked) { return :burning }
+  none
+}
+
+// ## Embers and cold wood
+
+fn without_flames(fire: Fire, air: Freshness) -> Mood {
+  if air != :stifling and could_light_wood(fire) { return :glowing }
+  if is_banked(fire) { return :banked }
+  is_out = not is_alight(fire)
+  if is_out and has_only_crumbs(fire) { return :spent }
+
+  match air {
+    :fresh => if is_out { when_cold(fire) } else { :dying }
+
+    // The line says that there are embers, which have since run low or been taken back.
+    :close => :dying
+
+    // Cold wood is smothered too, since a match would go out.
+    :stifling => :smothered
+  }
+}
+
+// Whether any of the wood is hot enough to burn.
+fn is_alight(fire: Fire) -> Bool {
+  fire.pieces.any(piece => {
+    piece.sections.any(
+      section => section.upper.heat >= glowing_heat or section.lower.heat >= glowing_heat
+    )
+  })
+}
+
+fn has_only_crumbs(fire: Fire) -> Bool {
+  fire.pieces.sum(piece => piece.sections.sum(Section.sound)) < crumbs
 }

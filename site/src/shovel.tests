@@ -222,8 +222,8 @@ test "glowing embers over a choked grate keep their line until the air is under 
   while Mood.of(hearth.fire) != :glowing { run_for(edit hearth, 5) }
   for (percent, expected) in [(29, Mood.glowing), (27, Mood.glowing), (26, Mood.choked)] {
     fire = in_air_of(percent, hearth.fire)
-    expect Mood.of(fire, was: :glowing, line: :glowing, is_open: true) == expected
-    expect Mood.of(fire, was: :choked, line: :dying, is_open: true) == :choked
+    expect Mood.of(fire, last_mood: :glowing, line: :glowing, is_open: true) == expected
+    expect Mood.of(fire, last_mood: :choked, line: :dying, is_open: true) == :choked
   }
 }
 
