@@ -12,104 +12,69 @@ const steps_to_be_sure = steps_a_second
 // Flames die down between puffs, so they're remembered for as long as slow pumping takes.
 const steps_between_puffs = 2 * steps_a_second
 
-// Wood that a match has heated looks like dying embers, until it catches or cools.
-const steps_to_catch = 5 * steps_a_second
-
 // The flames at one of the hearth's steps, while the bellows were at work.
 data Flare { step: Int, flames: F64 }
 
-// `line` is what's shown, and `steps_up` is how long it has been. `due` is the same line, except
-// while "dying" is waiting on a match. `steps_behind` is how long a line other than `due` has been
-// wanted, so that wait doesn't count toward a line for a flicker. A new caption has no line, so its
-// first one goes up at once.
+// `mood` is how the fire was judged at the last frame, and `line` is what's shown. That has been up
+// for `steps_up`, and a change has been called for without a break for `steps_behind`.
+// `hides_dying` belongs to the wait after a match. A new caption has no line, so its first one goes
+// up at once.
 pub type Caption {
   pub readonly line: Mood? = none,
   pub readonly steps_up: Int = 0,
-  due: Mood? = none,
   steps_behind: Int = 0,
+  hides_dying: Bool = false,
   mood: Mood = :cold,
   flares: List<Flare> = [],
 }
-  claim @due == @line or (is_cold(@line) and @due == Mood.dying and @steps_up >= steps_to_read)
+  // Dying is only hidden by a cold line that has had its three seconds.
+  claim if @hides_dying { is_cold(@line) and @steps_up >= steps_to_read }
 
 fn is_cold(line: Mood?) -> Bool { line is some(:cold | :no_kindling) }
-
-pub spec fn is_out(line: Mood?) -> Bool { line is some(:cold | :no_kindling | :spent) }
 
 pub fn Caption.new() -> Caption { Caption {} }
 
 // Chooses the line for a frame that's this many steps after the last one.
 pub fn Caption.follow(edit self, hearth: Hearth, steps: Size) {
   spec was = old @line
+  spec further_behind = old @steps_behind + steps
   spec has_been_read = old @steps_up + steps > 3 * steps_a_second
-  spec is_overdue = has_been_read and old @steps_behind + steps >= steps_a_second
-  spec has_first_wood = was == Mood.empty and not mood.has_only_gas(hearth.fire)
-  spec is_false_promise = was == Mood.glowing and not has_enough_embers(hearth.fire)
+  spec is_overdue = has_been_read and further_behind >= steps_a_second
 
-  claim @line is not none
+  // There's always a line, and a new one only goes up over a fire that allows it.
+  claim @line is some(line) and (line == was or may_go_up(line, hearth))
+
+  // Dead or covered embers are never promised.
   claim if @line == Mood.glowing { has_enough_embers(hearth.fire) }
-  claim if @line == Mood.banked and was != Mood.banked { mood.has_banked_embers(hearth.fire) }
-  claim if @line != was and hearth.fire.bed.is_choking {
-    @line is not some(:burning | :blazing)
-      and not (@line == Mood.smothered and hearth.draft.damper == 1.0)
-  }
 
-  claim if @line != was and @line is some(:cold | :no_kindling) {
-    mood.has_fresh_air(hearth.fire) and (@line == Mood.cold) == mood.has_kindling(hearth.fire)
-  }
-
-  claim if @line == Mood.choked and was != Mood.choked { hearth.fire.bed.is_choking }
-  claim @line == was or was is none or has_been_read or has_first_wood or is_false_promise
+  // A line stays up for over three seconds.
+  claim @line == was or has_been_read or may_be_cut_short(was, hearth.fire)
   claim @steps_up == (if @line == was { old @steps_up + steps } else { 0 })
-  claim if was is none or was == Mood.empty or is_overdue { @is_up_to_date(was, hearth) }
-  claim @is_up_to_date(was, hearth) or @steps_behind == old @steps_behind + steps
 
-  // A fire that's out doesn't turn to dying while a match burns, or for five seconds after.
-  claim if is_out(was) and @line == Mood.dying {
-    hearth.lit_match is none
-      and (if hearth.steps_since_match is some(since) { since > 5 * steps_a_second })
+  // After that, it's never more than a second behind the mood.
+  claim if was is none or was == Mood.empty or is_overdue { @is_up_to_date(was, hearth) }
+  claim @is_up_to_date(was, hearth) or @steps_behind == further_behind
+
+  // The line can't settle on smothered over flames. If it's up already, its time is running out.
+  claim if @line == Mood.smothered and has_clear_flames(hearth.fire) {
+    was == Mood.smothered and not is_overdue and @steps_behind == further_behind
   }
 
-  // A promise goes up in air that has 30% of the room's oxygen, and isn't stifled until that's
-  // under 27%. So air that wanders about one limit can't swing the line.
-  claim if @line == Mood.glowing and was != Mood.glowing { mood.has_fresh_air(hearth.fire) }
+  // A promise isn't stifled until the air has under 27% of the room's oxygen.
   claim if was == Mood.glowing and mood.has_air_to_glow(hearth.fire) {
     @line != Mood.smothered and not (@line == Mood.banked and has_enough_embers(hearth.fire))
   }
 
-  // Over clear flames, "smothered" never goes up. If it's up already, its time is running out.
-  claim if @line == Mood.smothered and has_clear_flames(hearth.fire) {
-    was == Mood.smothered and not is_overdue and @steps_behind == old @steps_behind + steps
+  // A fire that's out doesn't turn to dying while a match burns, or for five seconds after.
+  claim if is_out(was) and @line == Mood.dying {
+    hearth.lit_match is none and not has_had_a_match_lately(hearth)
   }
 
   @steps_up += steps
+  @steps_behind += steps
   @judge(hearth)
-  wanted = @wanted(hearth)
-  @steps_behind = if @due == wanted { 0 } else { @steps_behind + steps }
-  if @due != wanted and not @may_change(hearth.fire) { return }
-  @due = wanted
-  @steps_behind = 0
-
-  is_too_soon = is_cold(@line) and wanted == :dying and may_be_catching(hearth)
-  if @line != wanted and not is_too_soon {
-    @line = wanted
-    @steps_up = 0
-  }
-}
-
-// The line is the mood's, unless a new promise is being held back, or "dying" waits on a match.
-spec fn Caption.is_up_to_date(self, was: Mood?, hearth: Hearth) -> Bool {
-  is_waiting = is_out(was)
-    and @line == mood.when_cold(hearth.fire)
-    and hearth.steps_since_match is some(since)
-    and since <= 5 * steps_a_second
-  @line == @mood
-    or (@mood == :glowing and was != Mood.glowing and @line is some(:dying | :banked))
-    or (is_waiting and @mood is :dying | :glowing)
-}
-
-fn may_be_catching(hearth: Hearth) -> Bool {
-  hearth.steps_since_match is some(since) and since <= steps_to_catch
+  next = @line_for_mood(hearth.fire)
+  if next == :dying { @turn_to_dying(hearth) } else { @turn_to(next, hearth.fire) }
 }
 
 fn Caption.judge(edit self, hearth: Hearth) {
@@ -125,20 +90,19 @@ fn Caption.judge(edit self, hearth: Hearth) {
   @mood = Mood.of(hearth.fire, last_mood: last_mood, fanned: fanned, line: @line, is_open: is_open)
 }
 
-// "Dying" waits on a match under the cold line that suits the fire, so that has to go up first.
-fn Caption.wanted(self, hearth: Hearth) -> Mood {
-  told = @mood_to_tell(hearth.fire)
-  was_out = is_cold(@line) or @line == Mood.spent
-  if told != :dying or not was_out or not may_be_catching(hearth) { return told }
-  cold = mood.when_cold(hearth.fire)
-  if @line == cold { told } else { cold }
-}
-
-// A promise is only begun if it should stay true for long enough to be read.
-fn Caption.mood_to_tell(self, fire: Fire) -> Mood {
+// It's the mood itself, except that a promise is only begun if it should stay true to be read.
+fn Caption.line_for_mood(self, fire: Fire) -> Mood {
   is_new_promise = @mood == :glowing and @line != Mood.glowing
   if not is_new_promise or mood.has_embers_to_spare(fire) { return @mood }
   if mood.is_banked(fire) { :banked } else { :dying }
+}
+
+// ## The usual delays
+
+// Puts up a line if the last one has had its time. A line that's up already is no longer behind.
+fn Caption.turn_to(edit self, line: Mood, fire: Fire) {
+  is_up = @line == line and not @hides_dying
+  if is_up or @may_change(fire) { @put_up(line) }
 }
 
 fn Caption.may_change(self, fire: Fire) -> Bool {
@@ -146,4 +110,75 @@ fn Caption.may_change(self, fire: Fire) -> Bool {
   line == :empty
     or (line == :glowing and not mood.could_light_wood(fire))
     or (@steps_up >= steps_to_read and @steps_behind >= steps_to_be_sure)
+}
+
+fn Caption.put_up(edit self, line: Mood) {
+  if @line != line { @steps_up = 0 }
+  @line = line
+  @hides_dying = false
+  @steps_behind = 0
+}
+
+// ## The wait after a match
+
+// Wood that a match has heated looks like dying embers, until it catches or cools.
+const steps_to_catch = 5 * steps_a_second
+
+// While a fire that was out may be catching, it gets the cold line that suits it. Dying then serves
+// its usual delays hidden behind that line. So it goes up as soon as the wait is over, and the time
+// that it has waited doesn't count toward a line for a flicker.
+fn Caption.turn_to_dying(edit self, hearth: Hearth) {
+  was_out = is_cold(@line) or @line == Mood.spent
+  may_be_catching = hearth.steps_since_match is some(since) and since <= steps_to_catch
+  if not (was_out and may_be_catching) {
+    if @hides_dying { @put_up(:dying) } else { @turn_to(:dying, hearth.fire) }
+    return
+  }
+
+  cold = mood.when_cold(hearth.fire)
+  if @line != cold {
+    @turn_to(cold, hearth.fire)
+  } else if @hides_dying or @may_change(hearth.fire) {
+    @hides_dying = true
+    @steps_behind = 0
+  }
+}
+
+// ## What the claims mean
+
+// What has to be so for each line to go up.
+spec fn may_go_up(line: Mood, hearth: Hearth) -> Bool {
+  fire = hearth.fire
+  match line {
+    :cold => mood.has_fresh_air(fire) and mood.has_kindling(fire)
+    :no_kindling => mood.has_fresh_air(fire) and not mood.has_kindling(fire)
+    :glowing => mood.has_fresh_air(fire)
+    :banked => mood.has_banked_embers(fire)
+    :choked => fire.bed.is_choking
+    :burning | :blazing => not fire.bed.is_choking
+    :smothered => not (fire.bed.is_choking and hearth.draft.damper == 1.0)
+    :empty | :dying | :spent => true
+  }
+}
+
+// There's no line yet, or wood has been laid in an empty grate, or a promise has become false.
+spec fn may_be_cut_short(line: Mood?, fire: Fire) -> Bool {
+  line is none
+    or (line == Mood.empty and not mood.has_only_gas(fire))
+    or (line == Mood.glowing and not has_enough_embers(fire))
+}
+
+// The line is the mood's, unless a new promise is being held back, or dying waits on a match.
+spec fn Caption.is_up_to_date(self, was: Mood?, hearth: Hearth) -> Bool {
+  is_waiting =
+    is_out(was) and @line == mood.when_cold(hearth.fire) and has_had_a_match_lately(hearth)
+  @line == @mood
+    or (@mood == :glowing and was != Mood.glowing and @line is some(:dying | :banked))
+    or (is_waiting and @mood is :dying | :glowing)
+}
+
+pub spec fn is_out(line: Mood?) -> Bool { line is some(:cold | :no_kindling | :spent) }
+
+spec fn has_had_a_match_lately(hearth: Hearth) -> Bool {
+  hearth.steps_since_match is some(since) and since <= 5 * steps_a_second
 }
