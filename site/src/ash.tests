@@ -19,20 +19,23 @@ test "a dent stands for a while, and then crumbles" {
   expect bed.depth(33) > bed.depth(26) - 1.6 and bed.heaps.sum() == 174_000_000
 }
 
-fn bed_of(grams: Int) -> Bed {
+fn bed_with(grams: Int) -> Bed {
   var bed = Bed()
   bed.add(20.5, grams * 1_000_000)
   bed
 }
 
 test "a bed holds back more air as it grows past 150 g, but never all, and stays under the bars" {
-  expect bed_of(0).airway() == 1.0 and bed_of(150).airway() == 1.0
-  for grams in 151..350 { expect bed_of(grams).airway() < bed_of(grams - 1).airway() }
-  expect bed_of(1_000_000).airway() > 0.2 and bed_of(1_000_000).depth(20) < 7.0
+  expect bed_with(0).airway() == 1.0 and bed_with(150).airway() == 1.0
+  for grams in 151..350 {
+    expect bed_with(grams).airway() < bed_with(grams - 1).airway()
+  }
+
+  expect bed_with(1_000_000).airway() > 0.2 and bed_with(1_000_000).depth(20) < 7.0
 }
 
 test "a bed chokes the grate from 250 g until it's under 200 g" {
-  var bed = bed_of(249)
+  var bed = bed_with(249)
   expect not bed.is_choking
   bed.add(20.5, 1_000_000)
   _ = bed.dig(20, 50_000_000)

@@ -1,7 +1,8 @@
 import random
-import ./hearth { burning, overreach, run_for }
+import ./hearth { burning, newest_in, overreach, run_for }
 
-fn perform(edit hearth: Hearth, gestures: [Gesture]) {
+// Half a second passes after each gesture.
+fn make_slowly(edit hearth: Hearth, gestures: [Gesture]) {
   var hand = Hand()
   for gesture in gestures {
     hand.make(gesture, edit hearth)
@@ -34,23 +35,23 @@ test "a click lays one piece of the chosen wood, and a drag tilts it" {
 
 test "a click just under the arch drops wood into an empty grate" {
   var hearth = Hearth()
-  perform(edit hearth, [:choose(:kindling), :move(point(33.0, 5.0)), :press, :release])
+  make_slowly(edit hearth, [:choose(:kindling), :move(point(33.0, 5.0)), :press, :release])
   expect hearth.fire.pieces.size == 1
 }
 
 test "the tongs lift a log, and it falls when they let go" {
   var hearth = with_one(:log)
-  perform(edit hearth, [
+  make_slowly(edit hearth, [
     :choose(:tongs), :move(point(31.0, 41.0)), :press, :move(point(36.0, 15.0)),
   ])
   expect (hearth.fire.pieces[0].pose.at - point(36.0, 15.0)).length() < 2.0
-  perform(edit hearth, [:release, :leave])
+  make_slowly(edit hearth, [:release, :leave])
   expect hearth.fire.pieces[0].pose.at.y > 39.0
 }
 
 test "the tongs close on nothing in empty air" {
   var hearth = with_one(:log)
-  perform(edit hearth, [
+  make_slowly(edit hearth, [
     :choose(:tongs), :move(point(31.0, 25.0)), :press, :move(point(36.0, 10.0)),
   ])
   expect hearth.fire.pieces[0].pose.at.y > 39.0
@@ -60,20 +61,20 @@ test "the poker pushes wood only while it's pressed" {
   is_pressed = each(true, false)
   var hearth = with_one(:round)
   start = if is_pressed { Gesture.press } else { Gesture.release }
-  perform(edit hearth, [:move(point(22.0, 41.0)), start, :move(point(38.0, 41.0))])
+  make_slowly(edit hearth, [:move(point(22.0, 41.0)), start, :move(point(38.0, 41.0))])
   expect (hearth.fire.pieces[0].pose.at.x > 37.0) == is_pressed
 }
 
 test "a dropped match lands on kindling and lights it" {
   var hearth = with_one(:kindling)
-  perform(edit hearth, [:choose(:matches), :move(point(31.0, 20.0)), :press, :release])
+  make_slowly(edit hearth, [:choose(:matches), :move(point(31.0, 20.0)), :press, :release])
   run_for(edit hearth, 5)
   expect hearth.fire.pieces[0].sections.any(section => section.upper.charcoal > 0)
 }
 
 test "changing tools stops the bellows" {
   var hearth = Hearth()
-  perform(edit hearth, [:choose(:bellows), :move(point(20.0, 45.0)), :press, :choose(:poker)])
+  make_slowly(edit hearth, [:choose(:bellows), :move(point(20.0, 45.0)), :press, :choose(:poker)])
   run_for(edit hearth, 1)
   expect hearth.bellows.stroke == 1.0
 }
@@ -85,17 +86,15 @@ fn wedge(edit hearth: Hearth, wood: Wood, pose: Pose, toward: F64) {
   piece = newest_in(hearth)
   top = piece.pose.to_world(point(piece.along(0) * 0.8, 0.0))
   down = Gesture.move(point(toward, 50.0))
-  perform(edit hearth, [:choose(:tongs), :move(top), :press, down, down, :release])
+  make_slowly(edit hearth, [:choose(:tongs), :move(top), :press, down, down, :release])
   run_for(edit hearth, 2)
 }
-
-fn newest_in(hearth: Hearth) -> Piece { hearth.fire.pieces.last() else panic("there's wood") }
 
 // Pulls the newest piece straight up, and says if it has come clear of the grate's horns.
 fn lifts_out(edit hearth: Hearth) -> Bool {
   at = newest_in(hearth).pose.at
   up = Gesture.move(point(at.x, 6.0))
-  perform(edit hearth, [:choose(:tongs), :move(at), :press, up, up])
+  make_slowly(edit hearth, [:choose(:tongs), :move(at), :press, up, up])
   body = newest_in(hearth).body()
   body.pose.at.y + body.corners().1.y < 38.5
 }
@@ -128,7 +127,7 @@ test "whatever the tongs can force into a gap, they can pull out of it" {
 const deepest_dent = 1.5
 
 // Looks at every part of every piece after each step, since wood that's thrown out falls back.
-fn watch(edit hearth: Hearth, steps: Int) {
+fn step_and_check(edit hearth: Hearth, steps: Int) {
   for _ in 0..steps {
     hearth.step()
     for piece in hearth.fire.pieces {
@@ -154,7 +153,7 @@ test "wood that's flung upward with the tongs hits the top of the firebox, and f
 
   for step in 0..180 {
     if step == 15 { hand.make(:release, edit hearth) }
-    watch(edit hearth, 1)
+    step_and_check(edit hearth, 1)
     body = hearth.fire.pieces[0].body()
     highest = min(highest, body.pose.at.y + body.corners().0.y)
   }
@@ -165,7 +164,7 @@ test "wood that's flung upward with the tongs hits the top of the firebox, and f
 type Deed = use(tool: Tool, from: (u8, u8), to: (u8, u8)) | slide_damper(u8)
 
 // These reach well past the firebox on every side.
-fn place_of(pair: (u8, u8)) -> Point { point(F64(pair.0 % 100) - 17.0, F64(pair.1 % 80) - 10.0) }
+fn drawn_point(pair: (u8, u8)) -> Point { point(F64(pair.0 % 100) - 17.0, F64(pair.1 % 80) - 10.0) }
 
 test "an empty grate has room for any wood, wherever it's pressed and dragged" (
   from: (u8, u8),
@@ -173,7 +172,7 @@ test "an empty grate has room for any wood, wherever it's pressed and dragged" (
 ) {
   var hearth = Hearth(), hand = Hand()
   tool = each(Tool.log, :round, :kindling)
-  for gesture in [Gesture.choose(tool), :move(place_of(from)), :press, :move(place_of(to))] {
+  for gesture in [Gesture.choose(tool), :move(drawn_point(from)), :press, :move(drawn_point(to))] {
     hand.make(gesture, edit hearth)
     expect not hand.finds_no_room(hearth)
   }
@@ -191,13 +190,13 @@ test "whatever the hand does, the wood stays in the fireplace at a sane heat" (d
       :use(tool, from, to) => {
         for gesture in [
           Gesture.choose(tool),
-          :move(place_of(from)),
+          :move(drawn_point(from)),
           :press,
-          :move(place_of(to)),
+          :move(drawn_point(to)),
           :release,
         ] {
           hand.make(gesture, edit hearth)
-          watch(edit hearth, 6)
+          step_and_check(edit hearth, 6)
         }
       }
     }
@@ -209,7 +208,7 @@ test "whatever the hand does, the wood stays in the fireplace at a sane heat" (d
   }
 }
 
-fn anywhere(edit rng: random.Rng) -> Point { place_of((u8(rng.below(100)), u8(rng.below(80)))) }
+fn anywhere(edit rng: random.Rng) -> Point { drawn_point((u8(rng.below(100)), u8(rng.below(80)))) }
 
 // A press at a random place seldom lands on wood, so this aims at some, and then jerks it about.
 fn thrash(edit hearth: Hearth, edit rng: random.Rng) {
@@ -223,7 +222,7 @@ fn thrash(edit hearth: Hearth, edit rng: random.Rng) {
 
   for _ in 0..=rng.below(4) {
     hand.make(:move(anywhere(edit rng)), edit hearth)
-    watch(edit hearth, 3 + rng.below(20))
+    step_and_check(edit hearth, 3 + rng.below(20))
   }
 
   hand.make(:release, edit hearth)
@@ -235,7 +234,7 @@ test "logs and embers that are thrashed about never leave the firebox, and settl
   for seed in 0..30 {
     var hearth = copy start, rng = random.new(seed)
     for _ in 0..8 { thrash(edit hearth, edit rng) }
-    watch(edit hearth, 120)
+    step_and_check(edit hearth, 120)
 
     // A log on end can jam between a wall and the grate's horn, in a gap that's a cell too narrow.
     for piece in hearth.fire.pieces { expect overreach(piece) < 0.5 }

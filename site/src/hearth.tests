@@ -1,6 +1,7 @@
 import random
 import ./mood { Mood }
 import ./tally { Tally }
+import ./tending { mean_flames, pass, press_with, started_with }
 
 pub fn run_for(edit hearth: Hearth, seconds: Int) {
   for _ in 0..seconds * steps_a_second { hearth.step() }
@@ -8,16 +9,7 @@ pub fn run_for(edit hearth: Hearth, seconds: Int) {
 
 pub fn flames_in(hearth: Hearth) -> F64 { hearth.fire.air.flames.sum() }
 
-// Flames come and go with each puff of the bellows, so this watches for a whole second.
-fn mean_flames(edit hearth: Hearth) -> F64 {
-  var sum = 0.0
-  for _ in 0..steps_a_second {
-    hearth.step()
-    sum += flames_in(hearth)
-  }
-
-  sum / F64(steps_a_second)
-}
+pub fn newest_in(hearth: Hearth) -> Piece { hearth.fire.pieces.last() else panic("there's wood") }
 
 // How far a piece sticks out past the walls, the floor or the top. A NaN fails any comparison.
 pub fn overreach(piece: Piece) -> F64 {
@@ -209,7 +201,7 @@ test "new wood at most grazes what's there, at any tilt" {
     for _ in 0..1500 {
       var hearth = copy start
       if not hearth.lay(woods[rng.below(5)], near_the_middle(edit rng)) { continue }
-      first = hearth.fire.pieces.last() else panic("it was laid")
+      first = newest_in(hearth)
       second = hearth.room_for(woods[rng.below(5)], near_the_middle(edit rng)) else continue
       expect overlap(second.body(), first.body()) < 0.3
       laid += 1
@@ -228,20 +220,24 @@ test "a log isn't stood on a stack that would leave it sticking up the flue" {
   expect hearth.lay(:log, Pose { at: point(33.0, 10.0) })
 }
 
+fn smothered_for(seconds: Int, lit_for: Int) -> Hearth {
+  var hearth = burning(lit_for)
+  hearth.set_damper(0.0)
+  run_for(edit hearth, seconds)
+  hearth
+}
+
 test "shutting the damper smothers the fire, and the bellows bring it back" {
   set_time_limit(10m)
-  var left_alone = burning(70)
-  left_alone.set_damper(0.0)
-  run_for(edit left_alone, 30)
-  expect flames_in(left_alone) < 5.0
+  var left_alone = started_with(smothered_for(30, lit_for: 70))
+  expect flames_in(left_alone.hearth) < 5.0
 
   var blown = copy left_alone
-  blown.bellows.at = point(30.0, 44.0)
-  blown.bellows.pump(true)
-  run_for(edit blown, 8)
-  run_for(edit left_alone, 8)
+  press_with(edit blown, :bellows, 30.0, 44.0)
+  pass(edit blown, 8)
+  pass(edit left_alone, 8)
   expect mean_flames(edit blown) > 150.0 and mean_flames(edit left_alone) < 5.0
-  expect Tally.of(blown.fire).ash > Tally.of(left_alone.fire).ash
+  expect Tally.of(blown.hearth.fire).ash > Tally.of(left_alone.hearth.fire).ash
 }
 
 // Opens the damper for ten seconds, with or without the bellows, and then lets go of them.
@@ -255,13 +251,6 @@ fn aired(smothered: Hearth, is_pumped: Bool) -> Hearth {
   hearth
 }
 
-fn smothered_for(seconds: Int, lit_for: Int) -> Hearth {
-  var hearth = burning(lit_for)
-  hearth.set_damper(0.0)
-  run_for(edit hearth, seconds)
-  hearth
-}
-
 test "a fire that the bellows have revived goes on blazing after they're put down" {
   set_time_limit(10m)
   (lit_for, shut_for) = each((10, 100), (20, 30), (70, 200))
@@ -271,7 +260,8 @@ test "a fire that the bellows have revived goes on blazing after they're put dow
   var blown = aired(smothered, true)
   expect Tally.of(blown.fire).wood < Tally.of(aired(smothered, false).fire).wood
   run_for(edit blown, 30)
-  expect not blown.bellows.is_working() and mean_flames(edit blown) > 400.0
+  var later = started_with(blown)
+  expect not later.hearth.bellows.is_working() and mean_flames(edit later) > 400.0
 }
 
 test "the bellows save a fire that's too far gone for the damper, and it burns down to ash" {

@@ -2,17 +2,12 @@
 import ./body { Pose }
 import ./fire { with_load }
 import ./firebox { point }
-import ./hand { Tool }
-import ./hearth { Hearth }
+import ./hearth { Hearth, newest_in }
+import ./lines { cold, gentle, no_kindling }
 import ./mood { Mood }
-import ./shovel { banked_fire, is_covered, let_go_at, opened_for, pass, scoop }
+import ./shovel { banked_fire, is_covered }
 import ./tally { Grams }
-import ./world { World, click, cold, gentle, line_of, no_kindling, take_up, watch }
-
-fn click_with(edit world: World, tool: Tool, x: F64, y: F64) {
-  take_up(edit world, tool, x, y)
-  click(edit world)
-}
+import ./tending { click_with, gram, let_go_at, line_of, opened_for, pass, scoop, swept, watch }
 
 test "embers that were banked and went cold ask for kindling, and a fresh stick then lights" {
   set_time_limit(10m)
@@ -22,7 +17,7 @@ test "embers that were banked and went cold ask for kindling, and a fresh stick 
 
   click_with(edit world, :kindling, 33.0, 44.0)
   expect watch(edit world, 5) == [no_kindling, cold]
-  stick = world.hearth.fire.pieces.last() else panic("it was laid")
+  stick = newest_in(world.hearth)
   click_with(edit world, :matches, stick.pose.at.x, stick.pose.at.y + 1.5)
   expect watch(edit world, 7) == [cold, gentle]
 }
@@ -45,8 +40,7 @@ test "a stick that's all covered is no kindling, until the tongs have shaken it"
 }
 
 test "a lone log or round asks for kindling at once, and still does over a match" {
-  var world = World()
-  world.start_over(Hearth())
+  var world = swept()
   world.advance(1)
   click_with(edit world, each(:log, :round), 33.0, 44.0)
   world.advance(0)
@@ -62,7 +56,7 @@ test "a lone log or round asks for kindling at once, and still does over a match
 // Each part of this stick has about 16 g of wood.
 test "two bare parts of a stick are enough for a match, and one isn't" {
   (grams_tipped, expected) = each((6, Mood.cold), (7, Mood.no_kindling))
-  var fire = with_load(grams_tipped * 1_000_000)
+  var fire = with_load(grams_tipped * gram)
   fire.lay(:kindling, Pose { at: point(33.0, 44.0) })
   fire.tip(point(33.0, 20.0))
   expect Mood.of(fire) == expected

@@ -3,19 +3,19 @@ import random
 import ./fire { with_bed }
 import ./hand { Tool }
 import ./hearth { Hearth, after_match, flames_in, stacked_over, steps_a_second }
+import ./lines { burned_down, choked, cold, dying, gentle, glowing, no_kindling }
 import ./mood { Mood }
-import ./shovel { bed_of, choked, opened_for }
-import ./world {
-  World, click, cold, gentle, line_of, no_kindling, promise, spent, take_up, warning, watch,
+import ./tending {
+  ash_in_bed, click_with, gram, line_of, opened_for, press_with, started_with, watch,
 }
+import ./world { World }
 
 const under_bars = 46.5
 const left_of_kindling = 23.5
 
 // The wood in this hearth has had five seconds to settle.
 fn settled(take hearth: Hearth) -> World {
-  var world = World()
-  world.start_over(hearth)
+  var world = started_with(hearth)
   _ = watch(edit world, 5)
   world
 }
@@ -23,20 +23,14 @@ fn settled(take hearth: Hearth) -> World {
 // The same, for one piece on the middle of a swept grate.
 fn settled_piece(wood: Tool) -> World {
   var world = settled(Hearth())
-  take_up(edit world, wood, 33.0, 44.0)
-  click(edit world)
+  click_with(edit world, wood, 33.0, 44.0)
   _ = watch(edit world, 5)
   world
 }
 
-fn hold_match(edit world: World, x: F64, y: F64) {
-  take_up(edit world, :matches, x, y)
-  world.make(:press)
-}
-
 test "a new fire that's lit from under the bars goes straight from cold to burning gently" {
   var world = settled(Hearth.laid())
-  hold_match(edit world, left_of_kindling, under_bars)
+  press_with(edit world, :matches, left_of_kindling, under_bars)
   expect watch(edit world, 7) == [cold, gentle]
 }
 
@@ -46,76 +40,75 @@ test "a new fire isn't called dying, wherever around its kindling a match is hel
   (y, is_held) = (each(41.0, 44.5, under_bars), each(true, false))
   for place in 0..12 {
     var world = copy start
-    hold_match(edit world, firebox.mix(18.3, 47.7, F64(place) / 11.0), y)
+    press_with(edit world, :matches, firebox.mix(18.3, 47.7, F64(place) / 11.0), y)
     if not is_held { world.make(:release) }
-    expect not watch(edit world, 12).has(warning)
+    expect not watch(edit world, 12).has(dying)
   }
 }
 
 test "a stick goes straight from cold to burning gently, and is dying once its flames have gone" {
   set_time_limit(2m)
   var world = settled_piece(:kindling)
-  hold_match(edit world, 33.0, under_bars)
+  press_with(edit world, :matches, 33.0, under_bars)
   expect watch(edit world, 6) == [cold, gentle]
   expect watch(edit world, 41) == [gentle]
-  expect watch(edit world, 5) == [gentle, warning]
+  expect watch(edit world, 5) == [gentle, dying]
 }
 
 test "a log that doesn't catch stays cold" {
   set_time_limit(2m)
   var world = settled_piece(:log)
-  hold_match(edit world, 16.0, under_bars)
+  press_with(edit world, :matches, 16.0, under_bars)
   expect watch(edit world, 8) == [no_kindling] and world.hearth.lit_match is none
   expect watch(edit world, 60) == [no_kindling] and flames_in(world.hearth) == 0.0
 }
 
 test "a fire that's lit over a deep bed goes straight from cold to choked" {
   var world = settled(stacked_over(with_bed(4)))
-  expect bed_of(world) >= 250_000_000
-  hold_match(edit world, each(21.0, left_of_kindling), under_bars)
+  expect ash_in_bed(world) >= 250 * gram
+  press_with(edit world, :matches, each(21.0, left_of_kindling), under_bars)
   expect watch(edit world, 12) == [cold, choked]
 }
 
 test "a lit match doesn't keep up the promise, or put off saying that real embers are dying" {
   set_time_limit(5m)
   var world = opened_for(375)
-  expect line_of(world) == promise
+  expect line_of(world) == glowing
   for step in 0..30 * steps_a_second {
-    if step % (5 * steps_a_second) == 0 { hold_match(edit world, 8.0, 10.0) }
+    if step % (5 * steps_a_second) == 0 { press_with(edit world, :matches, 8.0, 10.0) }
     world.advance(1)
     expect world.hearth.lit_match is not none
     expect line_of(world)
-      == (if mood.could_light_wood(world.hearth.fire) { promise } else { warning })
+      == (if mood.could_light_wood(world.hearth.fire) { glowing } else { dying })
   }
 
-  expect line_of(world) == warning
+  expect line_of(world) == dying
 }
 
 test "each match starts the wait again, and wood that's still hot after it is called dying" {
   set_time_limit(2m)
   var world = settled_piece(:log)
   for _ in 0..3 {
-    hold_match(edit world, 15.0, under_bars)
+    press_with(edit world, :matches, 15.0, under_bars)
     expect watch(edit world, 7) == [no_kindling]
   }
 
   while world.hearth.lit_match is not none { world.advance(1) }
   expect watch(edit world, 5) == [no_kindling]
   world.advance(1)
-  expect line_of(world) == warning
+  expect line_of(world) == dying
 }
 
 test "while the line waits on a match, it follows the kindling that's laid or taken back" {
   set_time_limit(2m)
   var world = settled_piece(:log)
   for _ in 0..3 {
-    hold_match(edit world, 15.0, under_bars)
+    press_with(edit world, :matches, 15.0, under_bars)
     _ = watch(edit world, 7)
   }
 
-  hold_match(edit world, 15.0, under_bars)
-  take_up(edit world, :kindling, 45.0, 30.0)
-  click(edit world)
+  press_with(edit world, :matches, 15.0, under_bars)
+  click_with(edit world, :kindling, 45.0, 30.0)
   expect watch(edit world, 2) == [no_kindling, cold]
   world.take_back()
   expect watch(edit world, 1) == [cold]
@@ -128,7 +121,7 @@ test "flames get their line no later than they would with no wait for the match"
   start = settled(Hearth.laid())
   for x in 21..=40 {
     var world = copy start, unaware = copy start.caption
-    hold_match(edit world, F64(x), under_bars)
+    press_with(edit world, :matches, F64(x), under_bars)
     for _ in 0..8 * steps_a_second {
       world.advance(1)
       if line_of(world) != cold { break }
@@ -142,8 +135,7 @@ test "flames get their line no later than they would with no wait for the match"
 
 test "kindling that only flickers under a dropped match stays cold" {
   var world = settled(Hearth.laid()), most_flames = 0.0
-  take_up(edit world, :matches, 28.5, under_bars)
-  click(edit world)
+  click_with(edit world, :matches, 28.5, under_bars)
   for _ in 0..15 * steps_a_second {
     world.advance(1)
     most_flames = max(most_flames, flames_in(world.hearth))
@@ -164,7 +156,12 @@ test "however matches are put to any wood, cold doesn't turn to dying within fiv
       pieces = world.hearth.fire.pieces
       piece = pieces[rng.below(pieces.size)]
       near = piece.middle_of(rng.below(piece.sections.size))
-      hold_match(edit world, near.x + rng.float() * 6.0 - 3.0, near.y + rng.float() * 8.0 - 2.0)
+      press_with(
+        edit world,
+        :matches,
+        near.x + rng.float() * 6.0 - 3.0,
+        near.y + rng.float() * 8.0 - 2.0,
+      )
       for _ in 0..rng.below(400) {
         if rng.below(200) == 0 {
           world.make(if rng.below(2) == 0 { :release } else { :leave })
@@ -174,7 +171,7 @@ test "however matches are put to any wood, cold doesn't turn to dying within fiv
         was_cold = line_of(world) == cold or line_of(world) == no_kindling
         world.advance(rng.below(5))
         if was_cold and world.hearth.steps - last_seen_alight <= 5 * steps_a_second {
-          expect line_of(world) != warning
+          expect line_of(world) != dying
         }
       }
     }
@@ -184,8 +181,7 @@ test "however matches are put to any wood, cold doesn't turn to dying within fiv
 // One stick has been lit on a swept grate, and left.
 fn burned_down_stick() -> World {
   var world = settled_piece(:kindling)
-  hold_match(edit world, 33.0, 44.5)
-  world.make(:release)
+  click_with(edit world, :matches, 33.0, 44.5)
   _ = watch(edit world, 200)
   world
 }
@@ -193,11 +189,9 @@ fn burned_down_stick() -> World {
 test "a stick that's laid on a match in a burned-down grate isn't called dying as it catches" {
   set_time_limit(5m)
   var world = if each(true, false) { opened_for(540) } else { burned_down_stick() }
-  take_up(edit world, :matches, 33.0, 44.0)
-  click(edit world)
-  expect watch(edit world, 1) == [spent]
-  take_up(edit world, :kindling, 33.0, 44.0)
-  click(edit world)
-  expect watch(edit world, 6) == [spent, cold, gentle]
+  click_with(edit world, :matches, 33.0, 44.0)
+  expect watch(edit world, 1) == [burned_down]
+  click_with(edit world, :kindling, 33.0, 44.0)
+  expect watch(edit world, 6) == [burned_down, cold, gentle]
   expect watch(edit world, 6) == [gentle]
 }

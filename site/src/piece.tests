@@ -55,10 +55,10 @@ test "a break leaves every section where it was" {
   whole = copy left
   right = left.break_at(5, 2)
   expect left.sections.size == 6 and right.sections.size == 12
-  expect (place_of(left, 0) - place_of(whole, 0)).length() < 0.001
-  expect (place_of(right, 11) - place_of(whole, 17)).length() < 0.001
+  expect (middle_on_axis(left, 0) - middle_on_axis(whole, 0)).length() < 0.001
+  expect (middle_on_axis(right, 11) - middle_on_axis(whole, 17)).length() < 0.001
 }
 
-fn place_of(piece: Piece, section: Int) -> Point {
+fn middle_on_axis(piece: Piece, section: Int) -> Point {
   piece.pose.to_world(point(piece.along(section), 0.0))
 }

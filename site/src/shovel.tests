@@ -4,44 +4,15 @@ import ./body { Pose }
 import ./fire { in_air_of, with_bed, with_load }
 import ./hand { Gesture, Hand, Tool }
 import ./hearth { Hearth, corner, flames_in, over, run_for, stacked_over, steps_a_second }
+import ./lines { banked, blazing, burned_down, choked, gentle, glowing, smothered }
 import ./mood { Mood }
 import ./piece { Piece }
 import ./tally { Grams, Tally }
-import ./world { World, blazing, click, gentle, line_of, promise, smothered, take_up, watch }
-
-const gram = 1_000_000
-
-pub fn opened_for(seconds: Int) -> World {
-  var world = World()
-  pass(edit world, seconds)
-  world
+import ./tending {
+  ash_in_bed, click_with, gram, let_go_at, line_of, opened_for, pass, press_with, scoop,
+  started_with, watch,
 }
-
-pub fn pass(edit world: World, seconds: Int) {
-  for _ in 0..seconds * 15 { world.advance(steps_a_second / 15) }
-}
-
-pub fn bed_of(world: World) -> Int { world.hearth.fire.bed.heaps.sum() }
-
-// Presses the shovel, and drags it along the whole bed in a second.
-pub fn scoop(edit world: World) {
-  take_up(edit world, :shovel, 2.0, 51.5)
-  world.make(:press)
-  for x in 2..=62 by 4 {
-    world.make(:move(point(F64(x), 51.5)))
-    world.advance(4)
-  }
-}
-
-pub fn let_go_at(edit world: World, at: Point) {
-  world.make(:move(at))
-  world.make(:release)
-}
-
-fn lay_log(edit world: World) {
-  take_up(edit world, :log, 33.0, 30.0)
-  click(edit world)
-}
+import ./world { World }
 
 // These figures are from before there was a shovel.
 test "a fire that's never shoveled burns as it did, to the microgram, up to 150 g of ash" {
@@ -51,11 +22,11 @@ test "a fire that's never shoveled burns as it did, to the microgram, up to 150 
   expect Tally.of(alone.hearth.fire) == Tally { charcoal: 6808568, ash: 122878973, gas: 4864101273 }
 
   for seconds in [100, 100, 50] {
-    lay_log(edit fed)
+    click_with(edit fed, :log, 33.0, 30.0)
     pass(edit fed, seconds)
   }
 
-  expect bed_of(fed) == 148380791
+  expect ash_in_bed(fed) == 148380791
   expect Tally.of(fed.hearth.fire)
     == Tally { wood: 1099414331, charcoal: 507896477, ash: 155959063, gas: 8357121981 }
 }
@@ -64,18 +35,17 @@ test "the ash of a whole fire can be tipped back or put in the bucket, and the l
   set_time_limit(5m)
   var world = opened_for(540)
   before = Grams { wood: 0, charcoal: 0, ash: 123, bucket: 0, gas: 4870, laid: 4993 }
-  bed = bed_of(world)
+  bed = ash_in_bed(world)
   expect Grams.of(world.hearth.fire) == before
 
   scoop(edit world)
   world.make(:move(point(33.0, 27.0)))
   expect world.hearth.fire.load == 30 * gram and Grams.of(world.hearth.fire) == before
   world.make(:choose(:poker))
-  expect bed_of(world) == bed and Grams.of(world.hearth.fire) == before
+  expect ash_in_bed(world) == bed and Grams.of(world.hearth.fire) == before
 
   was = copy world.hearth
-  take_up(edit world, :shovel, 33.0, 27.0)
-  click(edit world)
+  click_with(edit world, :shovel, 33.0, 27.0)
   expect world.hearth.fire == was.fire
 
   for bucket in [30, 60, 90, 120, 123] {
@@ -84,10 +54,11 @@ test "the ash of a whole fire can be tipped back or put in the bucket, and the l
     expect Grams.of(world.hearth.fire) == Grams { ..before, bucket }
   }
 
-  expect bed_of(world) == 0
+  expect ash_in_bed(world) == 0
 }
 
-fn perform(edit hearth: Hearth, gestures: [Gesture]) {
+// No time passes between these gestures.
+fn make_at_once(edit hearth: Hearth, gestures: [Gesture]) {
   var hand = Hand()
   for gesture in gestures { hand.make(gesture, edit hearth) }
 }
@@ -108,21 +79,20 @@ test "only letting go over the bucket fills it, and anything else tips the load"
     (bucket_rim, Gesture.choose(:tongs), 0),
   )
   var hearth = over(with_bed(2))
-  perform(edit hearth, fill + [:move(at), ending])
+  make_at_once(edit hearth, fill + [:move(at), ending])
   expect hearth.fire.load == 0 and hearth.fire.bucket == bucket * gram
   expect hearth.fire.bed.heaps[47..].sum() == (36 + 30 - bucket) * gram
 }
 
 test "a shovel that isn't pressed takes nothing" {
   var hearth = over(with_bed(2))
-  perform(edit hearth, [:choose(:shovel), :move(point(10.0, 51.0)), :move(point(50.0, 51.0))])
+  make_at_once(edit hearth, [:choose(:shovel), :move(point(10.0, 51.0)), :move(point(50.0, 51.0))])
   expect hearth.fire == with_bed(2)
 }
 
 test "the shovel passes in front of the wood, and moves none of it" {
   var shoveled = opened_for(1), alone = copy shoveled
-  take_up(edit shoveled, :shovel, 5.0, 41.0)
-  shoveled.make(:press)
+  press_with(edit shoveled, :shovel, 5.0, 41.0)
   for x in 5..60 {
     shoveled.make(:move(point(F64(x), 41.0 - F64(x % 15))))
     shoveled.advance(2)
@@ -134,12 +104,9 @@ test "the shovel passes in front of the wood, and moves none of it" {
 
 // ## A choked grate
 
-pub const choked = "The grate is choked with ash. Shovel some out."
-const burned_down = "It has burned down to ash."
-
 // Lets a second pass, with a log laid at 3:20 and every 100 seconds after.
 fn feed(edit world: World, second: Int) {
-  if second >= 200 and second % 100 == 0 { lay_log(edit world) }
+  if second >= 200 and second % 100 == 0 { click_with(edit world, :log, 33.0, 30.0) }
   expect not watch(edit world, 1).has(smothered)
 }
 
@@ -159,7 +126,7 @@ test "a fire that's fed chokes between 10:00 and 15:00, and still burns down to 
   set_time_limit(10m)
   (start, choked_at) = fed_until_choked()
   var world = copy start
-  expect choked_at >= 600 and 250 * gram <= bed_of(world) < 252 * gram
+  expect choked_at >= 600 and 250 * gram <= ash_in_bed(world) < 252 * gram
 
   // The rail that the bars stand on is six cells above the floor.
   expect 5.0 < (world.hearth.fire.bed.depths().max() else 0.0) < 6.0
@@ -176,7 +143,7 @@ test "a fire that's fed chokes between 10:00 and 15:00, and still burns down to 
 
 fn gas_from_two_logs(take world: World) -> Int {
   before = Grams.of(world.hearth.fire)
-  for _ in 0..2 { lay_log(edit world) }
+  for _ in 0..2 { click_with(edit world, :log, 33.0, 30.0) }
   pass(edit world, 60)
   after = Grams.of(world.hearth.fire)
   expect after.laid > before.laid + 2500
@@ -187,7 +154,7 @@ test "shoveling out a choked grate brings the fire back" {
   set_time_limit(10m)
   (start, _) = fed_until_choked()
   var cleared = copy start, waited = copy start
-  while bed_of(cleared) >= 100 * gram {
+  while ash_in_bed(cleared) >= 100 * gram {
     scoop(edit cleared)
     let_go_at(edit cleared, bucket_rim)
   }
@@ -200,10 +167,8 @@ test "shoveling out a choked grate brings the fire back" {
 
 test "a choked fire is only smothered while the damper is shut, however deep the ash" {
   set_time_limit(10m)
-  var world = World()
-  world.start_over(stacked_over(with_bed(each(4, 40))))
-  take_up(edit world, :matches, corner.x, corner.y)
-  click(edit world)
+  var world = started_with(stacked_over(with_bed(each(4, 40))))
+  click_with(edit world, :matches, corner.x, corner.y)
   pass(edit world, 60)
   expect line_of(world) == choked
 
@@ -228,8 +193,6 @@ test "glowing embers over a choked grate keep their line until the air is under 
 }
 
 // ## Banking
-
-const banked = "The embers are banked. Uncover them to wake the fire."
 
 // Tips a load over each third of the grate, from 5:00 to 5:15.
 pub fn banked_fire() -> World {
@@ -262,7 +225,7 @@ test "banked embers keep until 12:00 wherever the damper is, and are cold by 25:
   expect 100 <= Grams.of(world.hearth.fire).charcoal < charcoal
   expect world.hearth.fire.pieces.all(is_covered)
 
-  expect not watch(edit world, 780).has(promise)
+  expect not watch(edit world, 780).has(glowing)
   expect hottest_charcoal(world) < 300.0 and line_of(world) != banked
 }
 
@@ -274,8 +237,7 @@ test "the bellows wake embers that were banked at 5:00, and at 12:00 they light 
   // The nozzle may be over the embers, among them or under the bars.
   for y in [39.0, 44.0, 49.0] {
     var woken = copy world
-    take_up(edit woken, :bellows, 12.0, y)
-    woken.make(:press)
+    press_with(edit woken, :bellows, 12.0, y)
     for x in 0..10 {
       woken.make(:move(point(12.0 + F64(x) * 4.6, y)))
       pass(edit woken, 1)
@@ -283,11 +245,8 @@ test "the bellows wake embers that were banked at 5:00, and at 12:00 they light 
 
     woken.make(:release)
     pass(edit woken, 5)
-    expect line_of(woken) == promise
-    for x in [22.0, 33.0, 44.0] {
-      take_up(edit woken, :kindling, x, 40.0)
-      click(edit woken)
-    }
+    expect line_of(woken) == glowing
+    for x in [22.0, 33.0, 44.0] { click_with(edit woken, :kindling, x, 40.0) }
 
     expect watch(edit woken, 30).any(line => line == gentle or line == blazing)
   }
@@ -297,11 +256,10 @@ test "the line doesn't swing between glowing and banked over damped embers that 
   set_time_limit(10m)
   var world = opened_for(260)
   world.set_damper(0.35)
-  take_up(edit world, :shovel, 2.0, 51.5)
-  world.make(:press)
+  press_with(edit world, :shovel, 2.0, 51.5)
   world.make(:move(point(62.0, 51.5)))
   let_go_at(edit world, point(16.5, 20.0))
-  expect watch(edit world, 360) == [gentle, promise, banked]
+  expect watch(edit world, 360) == [gentle, glowing, banked]
 }
 
 pub fn is_covered(piece: Piece) -> Bool { piece.sections.all(section => section.is_covered()) }
@@ -322,9 +280,8 @@ test "a jab or a lift uncovers that piece, which burns again, and the others kee
     was = piece_near(start, x, 42.0)
 
     // A jab at its middle would touch the coals under it too.
-    take_up(edit world, tool, was.pose.at.x, was.pose.at.y - above)
-    world.make(:press)
-    expect bed_of(world) == bed_of(start) + was.sections.size * gram
+    press_with(edit world, tool, was.pose.at.x, was.pose.at.y - above)
+    expect ash_in_bed(world) == ash_in_bed(start) + was.sections.size * gram
     if tool == :tongs { world.make(:move(point(x, 25.0))) } else { world.make(:release) }
     pass(edit world, 2)
     for piece in world.hearth.fire.pieces {
@@ -401,7 +358,7 @@ test "whatever the hand does to a banked fire, the ledger adds up and no cover i
       expect sections.all(section => section.cover == 0 or section.cover == gram)
       expect sections.all(section => 15.0 < section.upper.heat < 1500.0)
       bare = sections.filter(section => section.cover == 0)
-      if line_of(world) == promise {
+      if line_of(world) == glowing {
         expect bare.sum(section => section.upper.charcoal + section.lower.charcoal) >= 50 * gram
       }
     }

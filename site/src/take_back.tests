@@ -2,25 +2,18 @@
 import random
 import ./firebox { point }
 import ./hand { Tool }
-import ./hearth { Hearth, steps_a_second }
+import ./hearth { Hearth, newest_in, steps_a_second }
+import ./lines { burned_down, empty, no_kindling }
 import ./piece { Piece, Section }
-import ./shovel { bed_of, let_go_at, opened_for, pass, scoop }
 import ./tally { Grams, Tally }
-import ./world { World, click, line_of, no_kindling, take_up, watch }
-
-const empty = "The grate is empty. Lay some kindling, with logs over it."
-const spent = "It has burned down to ash."
-
-fn swept() -> World {
-  var world = World()
-  world.start_over(Hearth())
-  world
+import ./tending {
+  ash_in_bed, click_with, let_go_at, line_of, opened_for, pass, press_with, scoop, swept, watch,
 }
+import ./world { World }
 
-// Lays a piece, and lets three seconds pass.
-fn lay(edit world: World, wood: Tool, x: F64 = 33.0, y: F64 = 20.0) {
-  take_up(edit world, wood, x, y)
-  click(edit world)
+// A piece has three seconds to fall and come to rest.
+fn drop_and_settle(edit world: World, wood: Tool, x: F64 = 33.0, y: F64 = 20.0) {
+  click_with(edit world, wood, x, y)
   pass(edit world, 3)
 }
 
@@ -30,8 +23,6 @@ fn wood_and_laid(world: World) -> (Int, Int) {
 }
 
 fn ids_in(world: World) -> List<Int> { world.hearth.fire.pieces.map(piece => piece.id) }
-
-fn newest_in(world: World) -> Piece { world.hearth.fire.pieces.last() else panic("there's wood") }
 
 // Breaks add pieces to a lit fire, so there the one that was laid needn't be the newest.
 fn piece_with(world: World, id: Int) -> Piece {
@@ -46,8 +37,7 @@ fn expect_nothing_to_take(edit world: World) {
 }
 
 fn lift(edit world: World, piece: Piece) {
-  take_up(edit world, :tongs, piece.pose.at.x, piece.pose.at.y)
-  world.make(:press)
+  press_with(edit world, :tongs, piece.pose.at.x, piece.pose.at.y)
   world.make(:move(point(piece.pose.at.x, 20.0)))
   pass(edit world, 1)
   expect world.hearth.hold is :tongs(grip) and grip.id == piece.id
@@ -55,7 +45,7 @@ fn lift(edit world: World, piece: Piece) {
 
 test "a log, a stick and a round are taken back from last to first, and the grate is empty" {
   var world = swept()
-  for wood in [Tool.log, :kindling, :round] { lay(edit world, wood) }
+  for wood in [Tool.log, :kindling, :round] { drop_and_settle(edit world, wood) }
   expect wood_and_laid(world) == (2074, 2074)
   for grams in [1783, 1635, 0] {
     pass(edit world, 1)
@@ -73,7 +63,7 @@ test "the stack that the page or New fire lays is never taken, though a log on t
   expect_nothing_to_take(edit world)
   world.start_over(Hearth.laid())
   expect_nothing_to_take(edit world)
-  lay(edit world, :log, y: 12.0)
+  drop_and_settle(edit world, :log, y: 12.0)
   expect wood_and_laid(world) == (6956, 6956)
   world.take_back()
   expect_nothing_to_take(edit world)
@@ -82,9 +72,9 @@ test "the stack that the page or New fire lays is never taken, though a log on t
 
 test "a stick is taken back after 15 seconds, but not a log after 35" {
   var world = swept()
-  lay(edit world, :log)
+  drop_and_settle(edit world, :log)
   pass(edit world, 17)
-  lay(edit world, :kindling)
+  drop_and_settle(edit world, :kindling)
   pass(edit world, 12)
   world.take_back()
   expect_nothing_to_take(edit world)
@@ -94,7 +84,7 @@ test "a stick is taken back after 15 seconds, but not a log after 35" {
 test "a piece has 30 seconds, and not a step more" {
   var world = swept()
   pass(edit world, 2)
-  lay(edit world, :round)
+  drop_and_settle(edit world, :round)
   pass(edit world, 27)
   expect world.hearth.next_to_take_back() == 0
   world.advance(1)
@@ -103,9 +93,9 @@ test "a piece has 30 seconds, and not a step more" {
 
 test "a stick is taken from under the log that was moved onto it, and the log drops to the bars" {
   var world = swept()
-  lay(edit world, :log, x: 38.0)
-  on_the_bars = newest_in(world).pose.at.y
-  lay(edit world, :kindling, x: 17.5)
+  drop_and_settle(edit world, :log, x: 38.0)
+  on_the_bars = newest_in(world.hearth).pose.at.y
+  drop_and_settle(edit world, :kindling, x: 17.5)
   lift(edit world, world.hearth.fire.pieces[0])
   for (x, y) in [(38.0, 20.0), (30.0, 20.0), (30.0, 38.0)] {
     world.make(:move(point(x, y)))
@@ -124,8 +114,8 @@ test "a stick is taken from under the log that was moved onto it, and the log dr
 
 test "the tongs let go of a log that's taken back, and moving them then changes nothing" {
   var world = swept()
-  lay(edit world, :log)
-  lift(edit world, newest_in(world))
+  drop_and_settle(edit world, :log)
+  lift(edit world, newest_in(world.hearth))
   world.take_back()
   expect world.hearth.hold is :nothing and ids_in(world).is_empty()
   let_go_at(edit world, point(20.0, 40.0))
@@ -135,17 +125,17 @@ test "the tongs let go of a log that's taken back, and moving them then changes 
 
 test "the tongs keep hold of any other piece" {
   var world = swept()
-  for x in [18.3, 47.7] { lay(edit world, :round, x: x) }
+  for x in [18.3, 47.7] { drop_and_settle(edit world, :round, x: x) }
   lift(edit world, world.hearth.fire.pieces[0])
   world.take_back()
   pass(edit world, 1)
-  expect ids_in(world) == [1] and newest_in(world).pose.at.y < 22.0
+  expect ids_in(world) == [1] and newest_in(world.hearth).pose.at.y < 22.0
 }
 
 test "nothing that was laid before a Sweep or a New fire is taken after it" {
   (is_new_fire, pieces, grams) = each((true, 10, 4993), (false, 0, 0))
   var world = swept()
-  lay(edit world, :log)
+  drop_and_settle(edit world, :log)
   world.start_over(if is_new_fire { Hearth.laid() } else { Hearth() })
   expect_nothing_to_take(edit world)
   expect ids_in(world).size == pieces and wood_and_laid(world) == (grams, grams)
@@ -155,7 +145,7 @@ test "a log that's taken from a blaze leaves behind the gas that it has given of
   set_time_limit(3m)
   var world = opened_for(60)
   (stack, log) = (world.hearth.fire.supplied, world.hearth.fire.next_id)
-  lay(edit world, :log, y: 12.0)
+  drop_and_settle(edit world, :log, y: 12.0)
   when_new = world.hearth.fire.supplied - stack
   pass(edit world, 20)
   (before, left) =
@@ -170,13 +160,13 @@ test "the ash that covers a piece falls into the bed when the piece is taken bac
   set_time_limit(3m)
   var world = opened_for(60)
   log = world.hearth.fire.next_id
-  lay(edit world, :log, y: 12.0)
+  drop_and_settle(edit world, :log, y: 12.0)
   scoop(edit world)
   let_go_at(edit world, point(33.0, 8.0))
   pass(edit world, 2)
-  (cover, bed) = (piece_with(world, log).sections.sum(section => section.cover), bed_of(world))
+  (cover, bed) = (piece_with(world, log).sections.sum(section => section.cover), ash_in_bed(world))
   world.take_back()
-  expect cover > 0 and bed_of(world) == bed + cover
+  expect cover > 0 and ash_in_bed(world) == bed + cover
   expect world.hearth.spills.sum(spill => spill.mass) == cover
 }
 
@@ -184,13 +174,12 @@ test "a stick that has broken is passed over, for the round that was laid before
   set_time_limit(3m)
   var world = opened_for(240)
   round = world.hearth.fire.next_id
-  lay(edit world, :round, x: 55.0)
+  drop_and_settle(edit world, :round, x: 55.0)
   stick = world.hearth.fire.next_id
-  lay(edit world, :kindling, y: 44.0)
+  drop_and_settle(edit world, :kindling, y: 44.0)
   pass(edit world, 20)
   middle = piece_with(world, stick).pose.at
-  take_up(edit world, :poker, middle.x, middle.y)
-  click(edit world)
+  click_with(edit world, :poker, middle.x, middle.y)
   pass(edit world, 1)
   expect piece_with(world, stick).sections.size < 8
 
@@ -203,9 +192,8 @@ test "a stick that has broken is passed over, for the round that was laid before
 
 fn lit_piece(wood: Tool) -> World {
   var world = swept()
-  lay(edit world, wood)
-  take_up(edit world, :matches, 33.0, 44.5)
-  click(edit world)
+  drop_and_settle(edit world, wood)
+  click_with(edit world, :matches, 33.0, 44.5)
   world
 }
 
@@ -216,7 +204,7 @@ test "the grate is empty once its only piece is taken back, though that was scor
   world.take_back()
   expect watch(edit world, 5) == [was, empty] and Grams.of(world.hearth.fire).gas > 0
 
-  lay(edit world, :round, x: 47.7)
+  drop_and_settle(edit world, :round, x: 47.7)
   expect line_of(world) == no_kindling
 }
 
@@ -224,16 +212,17 @@ test "the ash of one stick has still burned down, after a log is laid on it and 
   set_time_limit(3m)
   var world = lit_piece(:kindling)
   pass(edit world, 200)
-  expect line_of(world) == spent
-  lay(edit world, :log)
+  expect line_of(world) == burned_down
+  drop_and_settle(edit world, :log)
   world.take_back()
-  expect watch(edit world, 5) == [no_kindling, spent]
+  expect watch(edit world, 5) == [no_kindling, burned_down]
 }
 
 // What a person would remember of a piece that they laid.
 data Memory { id: Int, step: Int, sections: Int }
 
-// The ticket's rule, worked out from those memories and not from the marks on the wood.
+// The latest piece that was laid within 30 seconds and is still whole. It's worked out from those
+// memories, and not from the marks on the wood.
 fn latest_to_take(world: World, memories: [Memory]) -> Int? {
   pieces = world.hearth.fire.pieces
   memories.last_where(memory => {
@@ -257,8 +246,7 @@ test "however a fire is tended, it's the latest whole piece of the last 30 secon
         if expected is none { refused += 1 } else { taken += 1 }
       } else {
         tool = if rng.below(3) == 0 { Tool.kindling } else { Tool.all[rng.below(8)] }
-        take_up(edit world, tool, 10.0 + rng.float() * 46.0, 20.0 + rng.float() * 25.0)
-        click(edit world)
+        click_with(edit world, tool, 10.0 + rng.float() * 46.0, 20.0 + rng.float() * 25.0)
         for piece in world.hearth.fire.pieces[before.size..] {
           memories.push(Memory {
             id: piece.id,

@@ -1,7 +1,8 @@
 // How the ledger's figures move as a fire is tended. Times are from opening the page.
 import ./hearth { steps_a_second }
-import ./shovel { bucket_rim, let_go_at, scoop }
-import ./world { World, click, take_up }
+import ./shovel { bucket_rim }
+import ./tending { click_with, let_go_at, scoop }
+import ./world { World }
 
 // Expects figures that add up, with no less Ash and no more Wood than at the last reading.
 fn read_again(world: World, edit last: Grams) {
@@ -31,8 +32,7 @@ test "Ash never goes down nor Wood up, as a fire burns out, is fed or is shovele
   expect grams == Grams { wood: 0, charcoal: 0, ash: 123, bucket: 0, gas: 4870, laid: 4993 }
   expect (Tally.of(alone.hearth.fire).ash - 123_700_000).abs() < 50_000
 
-  take_up(edit fed, :log, 33.0, 30.0)
-  click(edit fed)
+  click_with(edit fed, :log, 33.0, 30.0)
   grams = Grams.of(fed.hearth.fire)
   expect grams.ash == at_five.ash and grams.laid > at_five.laid + 1000
   read_each_tick(edit fed, edit grams, 30)

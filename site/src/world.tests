@@ -1,56 +1,24 @@
 // What the line under the title says as a fire is tended. Times are from opening the page.
 import random
 import ./firebox { point }
-import ./hearth { flames_in }
-
-pub const promise = "The embers are glowing. They'd light new wood."
-pub const warning = "The last embers are dying. New wood may need a match."
-pub const cold = "The wood is cold. Put a match to the kindling."
-pub const no_kindling = "It's cold. Lay fresh kindling, and put a match to it."
-pub const spent = "It has burned down to ash."
-pub const gentle = "It's burning gently."
-pub const blazing = "It's blazing."
-pub const smothered = "It's smothered. Work the bellows, or open the damper."
-
-pub fn line_of(world: World) -> Str { world.caption.line?.words else "" }
-
-// Returns each line that's seen, starting with the one that's up already.
-pub fn watch(edit world: World, seconds: Int) -> List<Text> {
-  var lines: List<Text> = [line_of(world)]
-  for _ in 0..seconds * steps_a_second {
-    world.advance(1)
-    if lines.last() != line_of(world) { lines.push(line_of(world)) }
-  }
-
-  lines
-}
-
-pub fn take_up(edit world: World, tool: hand.Tool, x: F64, y: F64) {
-  world.make(:choose(tool))
-  world.make(:move(point(x, y)))
-}
-
-pub fn click(edit world: World) {
-  world.make(:press)
-  world.make(:release)
+import ./lines { blazing, burned_down, cold, dying, gentle, glowing, smothered }
+import ./tending {
+  click_with, line_of, mean_flames, press_with, started_with, swept, take_up, watch,
 }
 
 test "embers are promised to light new wood at 6:00, and are dying at 7:00 and 8:00" {
   set_time_limit(10m)
   var world = World()
   world.advance(0)
-  expect watch(edit world, 360) == [gentle, blazing, gentle, promise]
+  expect watch(edit world, 360) == [gentle, blazing, gentle, glowing]
 
   var fed = copy world
-  for x in [22.0, 33.0, 44.0] {
-    take_up(edit fed, :kindling, x, 45.0)
-    click(edit fed)
-  }
+  for x in [22.0, 33.0, 44.0] { click_with(edit fed, :kindling, x, 45.0) }
 
   _ = watch(edit fed, 6)
   expect line_of(fed) == gentle
 
-  for expected in [warning, warning, spent] {
+  for expected in [dying, dying, burned_down] {
     _ = watch(edit world, 60)
     expect line_of(world) == expected
   }
@@ -101,35 +69,24 @@ test "embers that are damped to 35% at 3:20 stay glowing once they've stopped be
   expect not watch(edit world, 80).has(smothered)
   expect watch(edit world, 6).last() == smothered
   expect watch(edit world, 312) == [smothered]
-  expect watch(edit world, 6) == [smothered, promise]
-  expect watch(edit world, 356) == [promise]
+  expect watch(edit world, 6) == [smothered, glowing]
+  expect watch(edit world, 356) == [glowing]
 }
 
 test "embers that are damped to 35% at 4:20 glow from 4:40 to 11:00" {
   set_time_limit(10m)
   var world = damped(35, at: 260)
-  expect watch(edit world, 23) == [gentle, promise]
-  expect watch(edit world, 377) == [promise]
+  expect watch(edit world, 23) == [gentle, glowing]
+  expect watch(edit world, 377) == [glowing]
 }
 
 test "glowing embers are smothered by a shut damper, and glow again when it's opened" {
   set_time_limit(5m)
   var world = damped(0, at: 280)
-  expect watch(edit world, 50) == [gentle, promise, smothered]
+  expect watch(edit world, 50) == [gentle, glowing, smothered]
   expect watch(edit world, 150) == [smothered]
   world.set_damper(1.0)
-  expect watch(edit world, 5) == [smothered, promise]
-}
-
-// Lets a second pass, and returns how much flame there was in it.
-fn mean_flames(edit world: World) -> F64 {
-  var sum = 0.0
-  for _ in 0..steps_a_second {
-    world.advance(1)
-    sum += flames_in(world.hearth)
-  }
-
-  sum / F64(steps_a_second)
+  expect watch(edit world, 5) == [smothered, glowing]
 }
 
 test "wherever the damper is left, the line comes to suit the flames, and doesn't swing" {
@@ -177,7 +134,8 @@ test "wherever steady pumping raises flames, the line settles on them until it s
       var world = copy start, lines = List<Text>()
       take_up(edit world, :bellows, x, y)
       for second in 0..14 {
-        if is_held { world.make(:press) } else if second % 2 == 0 { click(edit world) }
+        if is_held or second % 2 == 0 { world.make(:press) }
+        if not is_held { world.make(:release) }
         seen = watch(edit world, 1)
         if second >= 6 { lines.extend(seen) }
       }
@@ -195,8 +153,8 @@ test "wherever steady pumping raises flames, the line settles on them until it s
 fn keeps_any_promise(edit world: World) -> Bool {
   for _ in 0..6 * steps_a_second {
     world.advance(1)
-    if line_of(world) != promise { continue }
-    expect watch(edit world, 3) == [promise]
+    if line_of(world) != glowing { continue }
+    expect watch(edit world, 3) == [glowing]
     return true
   }
 
@@ -211,8 +169,7 @@ test "a promise isn't made over embers that are about to burn down to the limit"
     _ = watch(edit embers, 2)
     var world = copy embers
     world.start_over(embers.hearth)
-    take_up(edit world, :bellows, 50.0, 52.0)
-    world.make(:press)
+    press_with(edit world, :bellows, 50.0, 52.0)
     if keeps_any_promise(edit world) { promises += 1 }
   }
 
@@ -235,16 +192,13 @@ test "a promise isn't made over smothered embers that are about to go cold" {
 
 // Sweeps the grate, lays a stick at each of these places along it, and lights the heap.
 fn lit_heap(places: [F64]) -> World {
-  var world = World()
-  world.start_over(Hearth())
+  var world = swept()
   for x in places {
-    take_up(edit world, :kindling, x, 44.0)
-    click(edit world)
+    click_with(edit world, :kindling, x, 44.0)
     world.advance(steps_a_second / 2)
   }
 
-  take_up(edit world, :matches, 33.0, 44.5)
-  click(edit world)
+  click_with(edit world, :matches, 33.0, 44.5)
   world
 }
 
@@ -252,16 +206,15 @@ test "a promise that follows the last flames of a heap of kindling stays up to b
   set_time_limit(5m)
   var world = lit_heap(List.filled(18, 33.0))
   _ = watch(edit world, 38)
-  take_up(edit world, :kindling, 33.0, 44.0)
-  click(edit world)
+  click_with(edit world, :kindling, 33.0, 44.0)
 
   var steps_promised = 0
   for _ in 0..45 * steps_a_second {
     world.advance(1)
-    if line_of(world) == promise { steps_promised += 1 }
+    if line_of(world) == glowing { steps_promised += 1 }
   }
 
-  expect line_of(world) == warning
+  expect line_of(world) == dying
   expect steps_promised == 0 or steps_promised > 3 * steps_a_second
 }
 
@@ -290,8 +243,7 @@ test "embers of any fineness keep the last promise that's made over them, howeve
       var world = copy start
       pieces = start.hearth.fire.pieces
       (from, to) = (pieces[rng.below(pieces.size)].pose.at, pieces[rng.below(pieces.size)].pose.at)
-      take_up(edit world, tool, from.x, from.y)
-      world.make(:press)
+      press_with(edit world, tool, from.x, from.y)
       world.make(:move(to))
       world.advance(2 * steps_a_second)
       world.make(:release)
@@ -302,11 +254,9 @@ test "embers of any fineness keep the last promise that's made over them, howeve
 }
 
 test "a fire that's catching isn't said to be dying" {
-  var world = World()
-  world.start_over(Hearth.laid())
+  var world = started_with(Hearth.laid())
   _ = watch(edit world, 4)
-  take_up(edit world, :matches, corner.x, corner.y)
-  click(edit world)
+  click_with(edit world, :matches, corner.x, corner.y)
   expect watch(edit world, 7) == [cold, gentle]
 }
 
@@ -314,15 +264,14 @@ test "a fire that's been smothered until it's cold needs air before it needs a m
   set_time_limit(5m)
   var world = smothered_at(4)
   _ = watch(edit world, 120)
-  take_up(edit world, :matches, 33.0, 44.0)
-  click(edit world)
+  click_with(edit world, :matches, 33.0, 44.0)
   world.advance(2)
   expect world.hearth.lit_match is none
   expect line_of(world) == smothered
 
   world.set_damper(1.0)
   expect watch(edit world, 30) == [smothered, cold]
-  click(edit world)
+  click_with(edit world, :matches, 33.0, 44.0)
   expect watch(edit world, 10).has(gentle)
 }
 
