@@ -861,43 +861,54 @@ fn press_times(tab: BrowserTab, key: Str, times: Int) {
   for _ in 0..times { tab.press(key) }
 }
 
-fn shovel_by_keys_and_finger(width: Int, height: Int) {
-  tab = open_fireplace()
-  tab.resize(width, height)
-  wait(9m)
-  expect ledger_of(tab) == [0, 0, 123, 4870, 4993]
-
+// Takes the shovel to the bucket and this many key presses back, and drags it there along the bed.
+fn shovel_by_keys(tab: BrowserTab, presses: Int) {
   tab.press_in(css("canvas"), "8")
   press_times(tab, "down", 16)
-  tab.key_down("space")
   press_times(tab, "right", 16)
+  press_times(tab, "left", presses)
+  tab.key_down("space")
+  press_times(tab, "right", presses)
   tab.key_up("space")
   wait(400ms)
-  expect ledger_of(tab) == [0, 0, 123, 30, 4870, 4993]
+}
 
-  (start, end) = (pixel_of(tab, 8.0, 52.0), pixel_of(tab, bucket_x, 52.0))
+fn shovel_by_finger(tab: BrowserTab, from_x: F64) {
+  (start, end) = (pixel_of(tab, from_x, 52.0), pixel_of(tab, bucket_x, 52.0))
   tab.finger_down(css("canvas"), start.0, start.1)
   tab.finger_move(css("canvas"), end.0, end.1)
   tab.finger_up()
   wait(400ms)
-  expect ledger_of(tab) == [0, 0, 123, 60, 4870, 4993]
-  expect_bucket_and_controls_in_view(tab)
 }
 
-// These are three tests so that their nine minutes can pass side by side.
-test "the keys and a finger each put a load in the bucket, in a large window" {
-  set_time_limit(20m)
-  shovel_by_keys_and_finger(1100, 700)
-}
+// Where the keys and a finger each begin to dig in a window, and what the bucket has after each.
+data Turn { window: (Int, Int), presses: Int, after_keys: Int, finger_x: F64, after_finger: Int }
 
-test "the keys and a finger each put a load in the bucket, on a phone" {
-  set_time_limit(20m)
-  shovel_by_keys_and_finger(390, 800)
-}
+// One fire's ash is four loads. The first window has two full ones, and the others share the rest.
+const turns: List<Turn> = [
+  Turn { window: (1100, 700), presses: 15, after_keys: 30, finger_x: 8.0, after_finger: 60 },
+  Turn { window: (390, 800), presses: 7, after_keys: 74, finger_x: 43.5, after_finger: 92 },
+  Turn { window: (800, 360), presses: 17, after_keys: 112, finger_x: 2.0, after_finger: 123 },
+]
 
-test "the keys and a finger each put a load in the bucket, in a very short window" {
+test "the keys and a finger each put ash in the bucket, in a large, a tall and a short window" {
   set_time_limit(20m)
-  shovel_by_keys_and_finger(800, 360)
+  tab = open_fireplace()
+  for turn in turns {
+    tab.resize(turn.window.0, turn.window.1)
+    wait(3m)
+  }
+
+  expect ledger_of(tab) == [0, 0, 123, 4870, 4993]
+  for turn in turns {
+    tab.resize(turn.window.0, turn.window.1)
+    wait(200ms)
+    shovel_by_keys(tab, turn.presses)
+    expect ledger_of(tab) == [0, 0, 123, turn.after_keys, 4870, 4993]
+    shovel_by_finger(tab, turn.finger_x)
+    expect ledger_of(tab) == [0, 0, 123, turn.after_finger, 4870, 4993]
+    expect_bucket_and_controls_in_view(tab)
+  }
 }
 
 // Ash is the palest thing in the firebox, and isn't as orange as a flame or the bricks.
