@@ -2,16 +2,17 @@
 import test_tabs { BrowserTab, becomes_true, css, open_tab, wait }
 import ./lines { cold, empty, gentle, smothered }
 import ./on_page/colors { color_of, count_around, glance, is_flame, look }
-import ./on_page/tabs { click_at, ledger_of, open_fireplace, point_to, slide, touch }
+import ./on_page/tabs {
+  Figures, click_at, ledger_of, only_wood, open_fireplace, open_swept, point_to, slide, touch,
+}
 
 with test_tabs
 
-// Sweeps the grate, and takes up rounds.
-fn start_afresh(tab: BrowserTab) {
-  wait(200ms)
-  tab.click("Sweep")
+fn open_swept_with_round() -> BrowserTab {
+  tab = open_swept()
   tab.click("Round")
   wait(200ms)
+  tab
 }
 
 // Whether there's a round lying at each of three places along the grate.
@@ -31,7 +32,7 @@ test "a fire can be swept out, and a new one built and lit" {
   tab.click("Sweep")
   wait(1s)
   expect tab.is_visible(empty)
-  expect ledger_of(tab) == [0, 0, 0, 0, 0]
+  expect ledger_of(tab) == Figures {}
 
   for _ in 0..3 {
     click_at(tab, 33.0, 42.0)
@@ -39,7 +40,7 @@ test "a fire can be swept out, and a new one built and lit" {
   }
 
   expect tab.is_visible(cold)
-  expect 300 < ledger_of(tab)[0] < 450
+  expect 300 < ledger_of(tab).wood < 450
 
   tab.press("6")
   expect tab.is_visible("Hold it under thin wood, or let it drop.")
@@ -57,8 +58,7 @@ test "the damper smothers the fire, and a new fire opens it again" {
   tab.click("New fire")
   wait(1s)
   expect tab.value("Damper") == "100" and tab.attribute("Match", "aria-pressed") == "true"
-  [wood, _, _, _, laid] = ledger_of(tab) else panic("five figures")
-  expect wood == laid and laid > 4000
+  expect ledger_of(tab) == only_wood(4993)
 }
 
 test "the sound is off until it's asked for, and can be turned off again" {
@@ -82,7 +82,7 @@ test "wood can be laid with the keyboard alone" {
   tab.press("space")
   wait(2s)
   look(tab)
-  expect ledger_of(tab)[4] > 200
+  expect ledger_of(tab).laid > 200
   expect color_of(tab, 21.3, 40.5).g > 50 and color_of(tab, 34.0, 40.5).g < 30
 }
 
@@ -90,8 +90,7 @@ test "wood can be laid with the keyboard alone" {
 
 test "a second finger doesn't move the round that the first is laying" {
   set_time_limit(3m)
-  tab = open_fireplace()
-  start_afresh(tab)
+  tab = open_swept_with_round()
   touch(tab, 18.3, 40.0)
   touch(tab, 47.7, 40.0, finger: 2)
   tab.finger_up()
@@ -104,8 +103,7 @@ type Intrusion = tap | swipe | mouse
 test "a tool obeys the finger that pressed it until that lifts, whatever other pointers do" {
   set_time_limit(5m)
   intrusion = each(Intrusion.all)
-  tab = open_fireplace()
-  start_afresh(tab)
+  tab = open_swept_with_round()
   click_at(tab, 18.3, 40.0)
   tab.click("Tongs")
   wait(500ms)
@@ -151,8 +149,7 @@ test "the fire carries on after the GPU has been lost" {
 
 test "a round that's laid while the GPU is away lands where it was put" {
   set_time_limit(3m)
-  tab = open_fireplace()
-  start_afresh(tab)
+  tab = open_swept_with_round()
   point_to(tab, 18.3, 40.0)
   wait(200ms)
   tab.lose_gpu()
@@ -165,8 +162,7 @@ test "a round that's laid while the GPU is away lands where it was put" {
 test "a stack that's laid by mouse, keys and finger is the same, whenever the GPU is lost" {
   set_time_limit(5m)
   lost_before = each(0..4)
-  tab = open_fireplace()
-  start_afresh(tab)
+  tab = open_swept_with_round()
   for step in 0..4 {
     if step == lost_before { tab.lose_gpu() }
     wait(200ms)
@@ -185,5 +181,5 @@ test "a stack that's laid by mouse, keys and finger is the same, whenever the GP
 
   wait(8s)
   expect rounds_on_the_grate(tab) == [true, true, true]
-  expect 700 < ledger_of(tab)[4] < 1200
+  expect 700 < ledger_of(tab).laid < 1200
 }

@@ -1,5 +1,6 @@
 // Helpers for looking at the picture.
 import test_tabs { BrowserTab, TestColor, css, wait }
+import ./tabs { pixel_of, usual_window }
 
 with test_tabs
 
@@ -15,7 +16,8 @@ fn draw_for(tab: BrowserTab, time: Duration) {
 }
 
 pub fn color_of(tab: BrowserTab, x: F64, y: F64) -> TestColor {
-  tab.color_at(css("canvas"), (x + 17.0) * 7.0, (y + 5.16) * 7.0)
+  (across, down) = pixel_of(usual_window, x, y)
+  tab.color_at(css("canvas"), across, down)
 }
 
 // Flames flicker and smoke drifts, so this counts the cells with a kind of color in a small block.

@@ -2,53 +2,59 @@
 import random
 import test_tabs { BoundingBox, BrowserTab, css, wait }
 import ../lines { cold, gentle }
-import ./tabs { box_of, line_of, open_fireplace, pixel_of }
+import ./tabs { Window, line_of, open_fireplace, pixel_of, resized, touch }
 
 with test_tabs
 
-fn bucket_in(window: BoundingBox) -> BoundingBox { box_of(window, (59.5, 47.3), (67.5, 57.0)) }
+// The part of a window that shows the picture between two corners.
+fn box_of(window: Window, from: (F64, F64), to: (F64, F64)) -> BoundingBox {
+  (left, top) = pixel_of(window, from.0, from.1)
+  (right, bottom) = pixel_of(window, to.0, to.1)
+  BoundingBox { x: left, y: top, width: right - left, height: bottom - top }
+}
+
+fn bucket_in(window: Window) -> BoundingBox { box_of(window, (59.5, 47.3), (67.5, 57.0)) }
 
 // This takes in the horns, and the rail that the bars stand on.
-fn bars_in(window: BoundingBox) -> BoundingBox { box_of(window, (7.0, 38.4), (59.0, 47.1)) }
+fn bars_in(window: Window) -> BoundingBox { box_of(window, (7.0, 38.4), (59.0, 47.1)) }
 
-pub fn expect_bucket_and_controls_in_view(tab: BrowserTab) {
-  window = tab.bounding_box(css("canvas"))
-  bucket = bucket_in(window)
-  expect bucket.x + bucket.width <= window.width and bucket.y + bucket.height <= window.height
-  (words, groups) =
-    (tab.bounding_boxes(css("header, aside, .hint")), tab.bounding_boxes(css(".group")))
-  expect not (words + groups).any(box => box.overlaps(bucket))
-  expect not groups.any(group => group.overlaps(bars_in(window)))
-
-  tools = tab.bounding_boxes(css(".tools button"))
-  expect tools.size == 8 and not tab.overflows_horizontally(css(".tools"))
-  others = tab.bounding_boxes(css(".others > *"))
-  expect not tab.overflows_horizontally(css(".others"))
-  for box in tools + others {
-    expect box.x >= 0.0 and box.x + box.width <= window.width and box.width >= 20.0
-    expect box.y + box.height <= window.height and not words.any(other => other.overlaps(box))
-  }
-
-  // A slip from Take back mustn't hit New fire or Sweep.
-  [take_back, _, _, _, new_fire, sweep] = others else panic("six other controls")
-  expect min(new_fire.x, sweep.x) - (take_back.x + take_back.width) > 100.0
+fn is_inside(box: BoundingBox, window: Window) -> Bool {
+  0.0 <= box.x <= F64(window.width) - box.width and 0.0 <= box.y <= F64(window.height) - box.height
 }
 
-// Resizes the window, and returns the boxes of the two groups of controls and all that's in them.
-fn controls_clear_of_the_fire(tab: BrowserTab, width: Int, height: Int) -> List<BoundingBox> {
-  tab.resize(width, height)
-  window = BoundingBox { x: 0.0, y: 0.0, width: F64(width), height: F64(height) }
-  controls = tab.bounding_boxes(css(".group, .group > *"))
-  in_the_way =
-    controls.count(box => box.overlaps(bucket_in(window)) or box.overlaps(bars_in(window)))
-  expect (width, height, in_the_way) == (width, height, 0)
-  for box in controls {
-    expect box.x >= 0.0 and box.x + box.width <= window.width
-    expect box.y >= 0.0 and box.y + box.height <= window.height
-  }
-
-  controls
+// The two groups of controls, each followed by all that's in it.
+fn controls_of(tab: BrowserTab) -> List<BoundingBox> {
+  tab.bounding_boxes(css(".group, .group > *"))
 }
+
+// Expects the bucket and every control to be in view with nothing over them, and no control to be
+// over the bars. A failure names the window.
+pub fn expect_clear_layout(tab: BrowserTab, window: Window) {
+  (bucket, bars) = (bucket_in(window), bars_in(window))
+  words = tab.bounding_boxes(css("header, aside, .hint"))
+  controls = controls_of(tab)
+  [take_back, _, _, _, new_fire, sweep] =
+    tab.bounding_boxes(css(".others > *")) else panic("six other controls")
+  slip = min(new_fire.x, sweep.x) - (take_back.x + take_back.width)
+
+  checks = [
+    ("the bucket is in view", is_inside(bucket, window)),
+    ("nothing is over the bucket", not (words + controls).any(box => box.overlaps(bucket))),
+    ("no control is over the bars", not controls.any(box => box.overlaps(bars))),
+    ("all 14 controls are shown, in their two groups", controls.size == 16),
+    ("each control is in view", controls.all(box => is_inside(box, window) and box.width >= 20.0)),
+    (
+      "no words are over a control",
+      not controls.any(box => words.any(other => other.overlaps(box))),
+    ),
+    ("each group holds its controls", not tab.overflows_horizontally(css(".group"))),
+    ("a slip from Take back can't hit New fire or Sweep", slip > 100.0),
+  ]
+  for (rule, holds) in checks { expect (window, rule, holds) == (window, rule, true) }
+}
+
+// The picture's wall is slow to make at each new size, and the layout doesn't need it.
+fn stop_the_picture(tab: BrowserTab) { tab.lose_gpu(missing_for: 1h) }
 
 test "the controls fit a phone" {
   set_time_limit(3m)
@@ -65,13 +71,14 @@ test "the controls fit a phone" {
 test "the bucket, the eight tools and the other controls have nothing over them, in windows of many shapes" {
   set_time_limit(20m)
   tab = open_fireplace()
-  wait(100ms)
 
-  // The layout needs no frames, and the first at each size would be slow.
+  // The largest window gets a few frames too.
+  tab.resize(1920, 1080)
+  wait(200ms)
+  stop_the_picture(tab)
   for width in [320, 375, 480, 540, 600, 700, 840, 1100, 1920] {
     for height in [320, 400, 500, 560, 600, 640, 700, 840, 1080] {
-      tab.resize(width, height)
-      expect_bucket_and_controls_in_view(tab)
+      expect_clear_layout(tab, resized(tab, width, height))
     }
   }
 }
@@ -80,13 +87,12 @@ test "on a touch screen the bucket and the bars are clear, and a finger lights t
   set_time_limit(10m)
   tab = open_fireplace(has_touch_screen: true)
   for (width, height) in [(800, 360), (568, 320), (480, 320), (320, 320), (390, 800)] {
-    tab.resize(width, height)
+    window = resized(tab, width, height)
     wait(200ms)
-    expect_bucket_and_controls_in_view(tab)
+    expect_clear_layout(tab, window)
 
     tab.tap("New fire")
-    (x, y) = pixel_of(tab, 24.5, 43.8)
-    tab.finger_down(css("canvas"), x, y)
+    touch(tab, 24.5, 43.8, window: window)
     wait(400ms)
     expect line_of(tab) == cold
     wait(4s)
@@ -107,6 +113,7 @@ test "in any window the controls are clear of the fire, and a finger's are as la
   set_time_limit(20m)
   (mouse, touch_screen) = (open_fireplace(), open_fireplace(has_touch_screen: true))
   wait(100ms)
+  for tab in [mouse, touch_screen] { stop_the_picture(tab) }
 
   // Where there's room, a finger still gets taller buttons.
   expect touch_screen.bounding_box("Poker").height > mouse.bounding_box("Poker").height
@@ -120,8 +127,9 @@ test "in any window the controls are clear of the fire, and a finger's are as la
   }
 
   for (width, height) in windows {
-    for_mouse = controls_clear_of_the_fire(mouse, width, height)
-    for k, box in controls_clear_of_the_fire(touch_screen, width, height) {
+    for tab in [mouse, touch_screen] { expect_clear_layout(tab, resized(tab, width, height)) }
+    for_mouse = controls_of(mouse)
+    for k, box in controls_of(touch_screen) {
       expect box.width >= for_mouse[k].width and box.height >= for_mouse[k].height
     }
   }

@@ -1,6 +1,6 @@
 // The ledger's figures, as the page shows them.
 import test_tabs { css, wait }
-import ./tabs { bucket_x, bucket_y, ledger_of, open_fireplace, point_to }
+import ./tabs { Figures, bucket_x, bucket_y, ledger_of, open_fireplace, point_to }
 
 with test_tabs
 
@@ -9,7 +9,7 @@ test "the ledger names each form of the wood, and adds up" {
   tab = open_fireplace()
   wait(20s)
   expect tab.texts(css("dt")) == ["Wood", "Charcoal", "Ash", "Gas", "Laid"]
-  [wood, charcoal, ash, gas, laid] = ledger_of(tab) else panic("five figures")
+  Figures { wood, charcoal, ash, gas, laid, .. } = ledger_of(tab)
   expect wood > gas > charcoal > ash > 0
   expect wood + charcoal + ash + gas == laid
   for (name, grams) in [("wood", wood), ("charcoal", charcoal), ("ash", ash), ("gas", gas)] {
@@ -24,7 +24,7 @@ test "the ledger's Ash doesn't flicker as the page opens" {
   var ash = List<Int>()
   for _ in 0..80 {
     wait(250ms)
-    ash.push(ledger_of(tab)[2])
+    ash.push(ledger_of(tab).ash)
   }
 
   expect ash == ash.sorted() and ash.first() == 0 and ash.last() == 1
@@ -45,8 +45,8 @@ test "the ledger has a line for the bucket once that has a gram, until the fire 
   tab.pointer_up()
   wait(400ms)
   expect tab.texts(css("dt")) == ["Wood", "Charcoal", "Ash", "In the bucket", "Gas", "Laid"]
-  [wood, charcoal, ash, bucket, gas, laid] = ledger_of(tab) else panic("six figures")
-  expect bucket == 6 and ash > bucket and wood + charcoal + ash + gas == laid
+  Figures { wood, charcoal, ash, bucket, gas, laid } = ledger_of(tab)
+  expect bucket == 6 and ash > 6 and wood + charcoal + ash + gas == laid
 
   // There's a little on the shovel by now too.
   point_to(tab, 10.0, 52.0)
@@ -57,5 +57,5 @@ test "the ledger has a line for the bucket once that has a gram, until the fire 
   tab.pointer_up()
   wait(400ms)
   expect tab.texts(css("dt")) == ["Wood", "Charcoal", "Ash", "Gas", "Laid"]
-  expect ledger_of(tab)[2] == 0
+  expect ledger_of(tab).ash == 0
 }

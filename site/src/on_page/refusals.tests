@@ -1,6 +1,6 @@
 // What the hint says when wood is let go and there's no room for it.
 import test_tabs { BrowserTab, css, role, wait }
-import ./tabs { click_at, laid_in, open_fireplace, point_to, slide, touch }
+import ./tabs { click_at, ledger_of, open_fireplace, point_to, slide, touch }
 
 with test_tabs
 
@@ -23,11 +23,11 @@ fn tap_until_refused(tab: BrowserTab) {
   wait(500ms)
   picture = tab.bounding_box(css("canvas"))
   for _ in 0..12 {
-    before = laid_in(tab)
+    before = ledger_of(tab).laid
     tab.finger_down(css("canvas"), picture.width / 2.0, picture.height * 0.18)
     tab.finger_up()
     wait(500ms)
-    if laid_in(tab) == before { return }
+    if ledger_of(tab).laid == before { return }
     expect not tab.is_visible(no_room)
     wait(1500ms)
   }
@@ -47,12 +47,12 @@ test "a tap that's refused says that there's no room, and then the hint comes ba
   set_time_limit(5m)
   tab = open_fireplace()
   tap_until_refused(tab)
-  laid = laid_in(tab)
+  laid = ledger_of(tab).laid
   expect tab.is_visible(no_room)
   wait(2s)
   expect tab.is_visible(no_room)
   wait(1500ms)
-  expect tab.is_visible(hint_for_wood) and laid_in(tab) == laid
+  expect tab.is_visible(hint_for_wood) and ledger_of(tab).laid == laid
 }
 
 test "a very short window shows a refusal clear of the controls, but no hints" {
@@ -83,7 +83,7 @@ test "a refusal stays up when the mouse leaves the picture" {
   stand_on_the_stack(tab)
   tab.hover("Sound")
   wait(2500ms)
-  expect tab.is_visible(no_room) and laid_in(tab) == 4993
+  expect tab.is_visible(no_room) and ledger_of(tab).laid == 4993
 }
 
 test "a tooltip waits for a refusal, which it would cover" {
@@ -154,7 +154,7 @@ test "a refusal shows for three seconds by the clock, however the wood was let g
     }
 
     wait(400ms)
-    expect tab.is_visible(hint_for_wood) and laid_in(tab) == 4993
+    expect tab.is_visible(hint_for_wood) and ledger_of(tab).laid == 4993
   }
 }
 

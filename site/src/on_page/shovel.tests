@@ -2,8 +2,11 @@
 import test_tabs { BrowserTab, TestColor, css, wait }
 import ../lines { banked, glowing }
 import ./colors { color_of, count_around, glance, is_flame, is_gray, look }
-import ./layout { expect_bucket_and_controls_in_view }
-import ./tabs { bucket_x, ledger_of, line_of, open_fireplace, pixel_of, point_to, press_times }
+import ./layout { expect_clear_layout }
+import ./tabs {
+  Figures, Window, bucket_x, ledger_of, line_of, open_fireplace, point_to, press_times, resized,
+  slide, touch,
+}
 
 with test_tabs
 
@@ -21,10 +24,9 @@ fn shovel_by_keys(tab: BrowserTab, presses: Int) {
   wait(400ms)
 }
 
-fn shovel_by_finger(tab: BrowserTab, from_x: F64) {
-  (start, end) = (pixel_of(tab, from_x, 52.0), pixel_of(tab, bucket_x, 52.0))
-  tab.finger_down(css("canvas"), start.0, start.1)
-  tab.finger_move(css("canvas"), end.0, end.1)
+fn shovel_by_finger(tab: BrowserTab, window: Window, from_x: F64) {
+  touch(tab, from_x, 52.0, window: window)
+  slide(tab, bucket_x, 52.0, window: window)
   tab.finger_up()
   wait(400ms)
 }
@@ -47,15 +49,16 @@ test "the keys and a finger each put ash in the bucket, in a large, a tall and a
     wait(3m)
   }
 
-  expect ledger_of(tab) == [0, 0, 123, 4870, 4993]
+  at_nine = Figures { ash: 123, gas: 4870, laid: 4993 }
+  expect ledger_of(tab) == at_nine
   for turn in turns {
-    tab.resize(turn.window.0, turn.window.1)
+    window = resized(tab, turn.window.0, turn.window.1)
     wait(200ms)
     shovel_by_keys(tab, turn.presses)
-    expect ledger_of(tab) == [0, 0, 123, turn.after_keys, 4870, 4993]
-    shovel_by_finger(tab, turn.finger_x)
-    expect ledger_of(tab) == [0, 0, 123, turn.after_finger, 4870, 4993]
-    expect_bucket_and_controls_in_view(tab)
+    expect ledger_of(tab) == Figures { ..at_nine, bucket: turn.after_keys }
+    shovel_by_finger(tab, window, turn.finger_x)
+    expect ledger_of(tab) == Figures { ..at_nine, bucket: turn.after_finger }
+    expect_clear_layout(tab, window)
   }
 }
 

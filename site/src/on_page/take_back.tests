@@ -2,10 +2,10 @@
 import test_tabs { BrowserTab, css, wait }
 import ../lines { empty }
 import ./colors { color_of, difference, glance }
-import ./layout { expect_bucket_and_controls_in_view }
+import ./layout { expect_clear_layout }
 import ./tabs {
-  click_at, laid_in, ledger_of, line_of, open_fireplace, open_swept, pixel_of, point_to,
-  press_times,
+  Figures, click_at, ledger_of, line_of, only_wood, open_fireplace, open_swept, point_to,
+  press_times, resized, touch,
 }
 
 with test_tabs
@@ -20,12 +20,12 @@ test "Take back removes a round, a stick and a log in turn, and is then dimmed" 
   set_time_limit(5m)
   tab = open_swept()
   for tool in ["Log", "Kindling", "Round"] { lay_wood(tab, tool) }
-  expect ledger_of(tab) == [2074, 0, 0, 0, 2074]
+  expect ledger_of(tab) == only_wood(2074)
   for grams in [1783, 1635, 0] {
     expect not tab.is_disabled("Take back")
     tab.click("Take back")
     wait(1s)
-    expect ledger_of(tab) == [grams, 0, 0, 0, grams]
+    expect ledger_of(tab) == only_wood(grams)
   }
 
   expect tab.is_disabled("Take back") and tab.attribute("Round", "aria-pressed") == "true"
@@ -48,13 +48,13 @@ test "Backspace takes a log off a New fire, but none of that stack, nor a log fr
   expect tab.is_disabled("Take back")
   tab.press("backspace")
   wait(400ms)
-  expect ledger_of(tab) == [4993, 0, 0, 0, 4993]
+  expect ledger_of(tab) == only_wood(4993)
 
   lay_wood(tab, "Log")
-  expect laid_in(tab) == 6956
+  expect ledger_of(tab).laid == 6956
   press_times(tab, "backspace", 2)
   wait(400ms)
-  expect ledger_of(tab) == [4993, 0, 0, 0, 4993] and tab.attribute("Log", "aria-pressed") == "true"
+  expect ledger_of(tab) == only_wood(4993) and tab.attribute("Log", "aria-pressed") == "true"
 }
 
 test "Take back is dimmed once a log has had its 30 seconds" {
@@ -66,7 +66,7 @@ test "Take back is dimmed once a log has had its 30 seconds" {
   wait(12s)
   tab.click("Take back")
   wait(400ms)
-  expect ledger_of(tab) == [1635, 0, 0, 0, 1635] and tab.is_disabled("Take back")
+  expect ledger_of(tab) == only_wood(1635) and tab.is_disabled("Take back")
 }
 
 test "Backspace takes a log out of the tongs, and out of the picture" {
@@ -87,7 +87,7 @@ test "Backspace takes a log out of the tongs, and out of the picture" {
   point_to(tab, 45.0, 35.0)
   tab.pointer_up()
   wait(400ms)
-  expect ledger_of(tab) == [0, 0, 0, 0, 0] and tab.attribute("Tongs", "aria-pressed") == "true"
+  expect ledger_of(tab) == Figures {} and tab.attribute("Tongs", "aria-pressed") == "true"
 }
 
 test "Backspace takes one piece however long it's held, even one that no frame has shown" {
@@ -100,34 +100,33 @@ test "Backspace takes one piece however long it's held, even one that no frame h
   for _ in 0..3 { tab.key_repeat("backspace") }
   tab.key_up("backspace")
   wait(8s)
-  expect laid_in(tab) == 1635
+  expect ledger_of(tab).laid == 1635
 
   tab.press_in("Damper", "backspace")
   wait(400ms)
-  expect laid_in(tab) == 0
+  expect ledger_of(tab).laid == 0
 }
 
 test "a finger can take back a log in any window, and lays no more even when that's dimmed" {
   set_time_limit(10m)
   tab = open_fireplace()
   for (width, height) in [(1100, 700), (390, 800), (800, 360), (320, 320)] {
-    tab.resize(width, height)
+    window = resized(tab, width, height)
     wait(200ms)
-    expect_bucket_and_controls_in_view(tab)
+    expect_clear_layout(tab, window)
     for label in ["Sweep", "Log"] { tab.tap(label) }
-    (x, y) = pixel_of(tab, 33.0, 35.0)
-    tab.finger_down(css("canvas"), x, y)
+    touch(tab, 33.0, 35.0, window: window)
     tab.finger_up()
     wait(400ms)
-    expect laid_in(tab) == 1635
+    expect ledger_of(tab).laid == 1635
 
     tab.tap("Take back")
     wait(400ms)
-    expect laid_in(tab) == 0 and tab.is_disabled("Take back")
+    expect ledger_of(tab).laid == 0 and tab.is_disabled("Take back")
     tab.finger_down(css(".others"), 15.0, 15.0)
     tab.finger_up()
     wait(400ms)
-    expect laid_in(tab) == 0
+    expect ledger_of(tab).laid == 0
   }
 
   // The button had the focus when it was dimmed.
