@@ -1,7 +1,7 @@
 @import "stet/look";
 @palette { color: #e8863a; gray: warm }
 
-:root { --font-size: 14px; --font-heading: Georgia, "Times New Roman", serif; --panel: rgb(14 10 8 / 0.72); --button: 3.9rem; --damper: 5.8rem; }
+:root { --font-size: 14px; --font-heading: Georgia, "Times New Roman", serif; --panel: rgb(14 10 8 / 0.72); --damper: 5.8rem; }
 html, body { margin: 0; height: 100%; overflow: hidden; background: black; }
 main { color: #efe2d2; }
 canvas { position: fixed; inset: 0; width: 100%; height: 100%; touch-action: none; cursor: crosshair; }
@@ -39,53 +39,96 @@ footer { inset: auto 0.4rem 0.6rem; display: grid; justify-items: center; gap: 0
 .group input { width: 100%; height: 1.25rem; min-height: 0; margin: 0; }
 .group button[aria-pressed="true"] { color: #ffb765; background: rgb(232 134 58 / 0.2); }
 
-/* The eight tools share the width of seven buttons, and the other five that of four. The longer names take more of it. */
-.tools { box-sizing: content-box; width: calc(7 * var(--button)); }
-.others { box-sizing: content-box; width: calc(var(--damper) + 4 * var(--button)); }
+/* The layouts below choose the width of each group. The longer names take more of it. */
+.tools { box-sizing: content-box; width: var(--tools-width); }
+.others { box-sizing: content-box; width: var(--others-width); }
 .group.tools button { flex: auto; min-width: 0; padding-inline: 0; }
 .group.others button { flex: auto; min-width: 0; padding-inline: 0.1rem; }
 .others label { flex-shrink: 100; width: var(--damper); min-width: 3.8rem; }
 
-/* A wide window has room for all five at full size, without a second row. */
-@media (min-width: 56rem) { .others { width: calc(var(--damper) + 5 * var(--button)); } }
-
 /* A tooltip opens just where the hint is, and mustn't cover a refusal. */
 main:has(.refusal) .floating-panel { visibility: hidden; }
 
-/* In a tall window there's no wall beside the fire, so the words go above it. */
+/* THE LAYOUTS
+
+   A window gets one layout from each of four lists. No query undoes another, so their order doesn't
+   matter. The sizes here are pixels, at the usual 16 to a rem.
+
+   Words    beside    the default
+            above     no wider than 5:4
+
+   Width    medium    the default
+            narrow    up to 480 wide
+            wide      from 896 wide
+
+   Buttons  named     the default
+            icons     up to 480 high,
+                      or landscape and up to 832 wide,
+                      or up to 608 by 688, and no thinner than 17:25
+
+   Height   tall      the default
+            squat     over 480 and up to 528 high, and up to 368 wide
+            short     up to 480 high. That's also tiny up to 560 wide, and low up to 416 high
+
+   The two groups of controls share a row if they fit, and otherwise take one each.
+
+   Most edges come from keeping the controls off the bucket, which stage.view_for puts in the same
+   place in the picture whatever the window. In a landscape one, the strip under the bucket is 14%
+   of the height. In an upright one, it's 47% of the height, less 34% of the width. */
+
+/* Words. At 5:4 there's too little wall beside the fire for them, so they go above it. */
 @media (max-aspect-ratio: 5 / 4) {
   header { top: 0.8rem; left: 1rem; width: calc(100vw - 13rem); }
   h1 { font-size: 1.25rem; }
   aside { top: 1.1rem; right: 1rem; }
 }
 
-/* In a narrow one the other controls have a row to themselves, as wide as the tools'. */
-@media (max-width: 30rem) {
-  :root { --button: 13vw; }
-  .others { width: calc(7 * var(--button)); }
-}
+/* Width.
+   Medium: the eight tools share the room of seven buttons, and the five other buttons that of four.
+   Narrow: seven named buttons need 28.5rem, so they shrink from 30rem, where 13vw is their full
+   size. The other controls have a row to themselves, as wide as the tools'.
+   Wide: one row with all five at full size needs 54.8rem. */
+:root { --named-button: 3.9rem; --tools-width: calc(7 * var(--button)); --others-width: calc(var(--damper) + 4 * var(--button)); }
+@media (width <= 30rem) { :root { --named-button: 13vw; --others-width: var(--tools-width); } }
+@media (width >= 56rem) { :root { --others-width: calc(var(--damper) + 5 * var(--button)); } }
 
-/* In a small one, the tools have to fit on the hearthstone in one row. In a small square one, their names would push them up over the bucket. */
-@media (max-height: 30rem) { .hint:not(.refusal), h1 { display: none; } }
-@media (max-height: 30rem), (max-width: 52rem) and (orientation: landscape), (max-width: 38rem) and (max-height: 43rem) and (min-aspect-ratio: 17 / 25) {
+/* Buttons. They give up their names in three kinds of window, where those would cover the bucket.
+   - One named row is about 4rem high, and only fits under the bucket in a window over 30rem high.
+   - It's 50.9rem wide, and a landscape window has no room for two.
+   - Two rows are about 8rem high. They pass beside the bucket in a window over 38rem wide, and under
+     it in one that's over 43rem high, or thinner than 17:25. */
+:root { --button: var(--named-button); --icon-button: 2.4rem; }
+@media (height <= 30rem),
+  (width <= 52rem) and (orientation: landscape),
+  (width <= 38rem) and (height <= 43rem) and (min-aspect-ratio: 17 / 25) {
+  :root { --button: var(--icon-button); }
   footer { bottom: 0.2rem; }
-  :root { --button: 2.4rem; }
   .group button, .group label { font-size: 0; gap: 0; }
 }
 
-/* In a tiny one they take two rows anyway, which keep to the left of the bucket. */
-@media (max-height: 30rem) and (max-width: 35rem) {
-  :root { --button: 2.3rem; }
-  .bar { justify-content: start; }
-}
+/* Height. The look makes buttons 44 pixels high on a touch screen. In squat and low windows that
+   would push them up over the bucket or the bars, so they keep a mouse's 2rem.
 
-/* In a narrow one that's a little higher, two rows only just fit under the bucket. */
-@media (max-width: 23rem) and (30rem < height <= 33rem) {
+   Squat: at 17:25, two named rows need a window 33rem high, which is about 23rem wide. In a smaller
+   one they only fit if they're pressed together. */
+@media (width <= 23rem) and (30rem < height <= 33rem) {
   footer { bottom: 0.2rem; }
   .bar { row-gap: 0.1rem; }
+  .group button { min-height: 2rem; }
 }
 
-/* The look makes buttons taller on a touch screen. Here that would push them up over the bucket or the bars, so they're as a mouse has them. */
-@media (max-height: 26rem), (max-width: 23rem) and (30rem < height <= 33rem) {
-  .group button { min-height: 2rem; }
+/* Short: the fire needs the room that the title and the hint would take. */
+@media (height <= 30rem) {
+  .hint:not(.refusal), h1 { display: none; }
+
+  /* Tiny: one row of icons needs 34.4rem. These are smaller, and two rows keep left of the bucket. */
+  @media (width <= 35rem) {
+    :root { --icon-button: 2.3rem; }
+    .bar { justify-content: start; }
+  }
+
+  /* Low: a row of a finger's icons is 3.4rem high, which is about all that's under the bucket. */
+  @media (height <= 26rem) {
+    .group button { min-height: 2rem; }
+  }
 }

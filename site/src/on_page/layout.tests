@@ -56,6 +56,49 @@ pub fn expect_clear_layout(tab: BrowserTab, window: Window) {
 // The picture's wall is slow to make at each new size, and the layout doesn't need it.
 fn stop_the_picture(tab: BrowserTab) { tab.lose_gpu(missing_for: 1h) }
 
+// What a window's layout looks like.
+data Looks { rows: Int, has_names: Bool, has_title_and_hint: Bool }
+
+fn looks_of(tab: BrowserTab) -> Looks {
+  [tools, others] = tab.bounding_boxes(css(".group")) else panic("two groups")
+  expect tab.is_visible(css("h1")) == tab.is_visible(css(".hint"))
+  Looks {
+    rows: if others.y >= tools.y + tools.height { 2 } else { 1 },
+
+    // With a mouse, a button that's only an icon is 32 pixels high.
+    has_names: tab.bounding_box("Poker").height > 32.0,
+    has_title_and_hint: tab.is_visible(css("h1")),
+  }
+}
+
+test "the buttons lose their names, and then the title and the hint go, as the window shrinks" {
+  set_time_limit(3m)
+  tab = open_fireplace()
+  wait(100ms)
+  stop_the_picture(tab)
+  for (width, height, expected) in [
+    (833, 481, Looks { rows: 1, has_names: true, has_title_and_hint: true }),
+    (833, 480, Looks { rows: 1, has_names: false, has_title_and_hint: false }),
+    (832, 600, Looks { rows: 1, has_names: false, has_title_and_hint: true }),
+    (390, 800, Looks { rows: 2, has_names: true, has_title_and_hint: true }),
+  ] {
+    tab.resize(width, height)
+    expect looks_of(tab) == expected
+  }
+}
+
+test "a finger gets taller buttons than a mouse, except in a low or a squat window" {
+  set_time_limit(3m)
+  (has_touch_screen, heights) = each((true, [44.0, 32.0, 32.0]), (false, [32.0, 32.0, 32.0]))
+  tab = open_fireplace(has_touch_screen: has_touch_screen)
+  wait(100ms)
+  stop_the_picture(tab)
+  for k, (width, height) in [(800, 420), (800, 416), (360, 500)] {
+    tab.resize(width, height)
+    expect tab.bounding_box("Poker").height == heights[k]
+  }
+}
+
 test "the controls fit a phone" {
   set_time_limit(3m)
   tab = open_fireplace()
