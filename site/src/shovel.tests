@@ -55,6 +55,10 @@ test "the ash of a whole fire can be tipped back or put in the bucket, and the l
   }
 
   expect ash_in_bed(world) == 0
+
+  // Ash in the bucket still counts, so the grate isn't called empty.
+  expect watch(edit world, 10) == [burned_down]
+  expect Grams.of(world.hearth.fire) == Grams { ..before, bucket: 123 }
 }
 
 // No time passes between these gestures.

@@ -3,8 +3,9 @@ import random
 import ./firebox { point }
 import ./hand { Tool }
 import ./hearth { Hearth, newest_in, steps_a_second }
-import ./lines { burned_down, empty, no_kindling }
+import ./lines { burned_down, cold, empty, no_kindling }
 import ./piece { Piece, Section }
+import ./shovel { bucket_rim }
 import ./tally { Grams, Tally }
 import ./tending {
   ash_in_bed, click_with, let_go_at, line_of, opened_for, pass, press_with, scoop, swept, watch,
@@ -56,6 +57,20 @@ test "a log, a stick and a round are taken back from last to first, and the grat
   expect_nothing_to_take(edit world)
   pass(edit world, 5)
   expect line_of(world) == empty
+}
+
+test "the line and Laid follow as a stick and then a log are taken back" {
+  var world = swept()
+  for (wood, x) in [(Tool.log, 40.0), (Tool.kindling, 17.5)] {
+    click_with(edit world, wood, x, 40.0)
+    pass(edit world, 5)
+  }
+
+  for (line, grams) in [(cold, 1783), (no_kindling, 1635), (empty, 0)] {
+    expect line_of(world) == line and wood_and_laid(world) == (grams, grams)
+    world.take_back()
+    pass(edit world, 5)
+  }
 }
 
 test "the stack that the page or New fire lays is never taken, though a log on top of it is" {
@@ -168,6 +183,23 @@ test "the ash that covers a piece falls into the bed when the piece is taken bac
   world.take_back()
   expect cover > 0 and ash_in_bed(world) == bed + cover
   expect world.hearth.spills.sum(spill => spill.mass) == cover
+}
+
+test "a covered log that's taken off a burned-down fire leaves the ledger as it was before" {
+  set_time_limit(5m)
+  var world = opened_for(540)
+  scoop(edit world)
+  let_go_at(edit world, bucket_rim)
+  drop_and_settle(edit world, :log)
+  expect Grams.of(world.hearth.fire).laid == 6641
+
+  scoop(edit world)
+  let_go_at(edit world, point(33.0, 20.0))
+  expect newest_in(world.hearth).sections.any(Section.is_covered)
+  world.take_back()
+  expect Grams.of(world.hearth.fire)
+    == Grams { wood: 0, charcoal: 0, ash: 123, bucket: 30, gas: 4870, laid: 4993 }
+  expect watch(edit world, 5).last() == burned_down
 }
 
 test "a stick that has broken is passed over, for the round that was laid before it" {

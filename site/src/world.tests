@@ -24,6 +24,55 @@ test "embers are promised to light new wood at 6:00, and are dying at 7:00 and 8
   }
 }
 
+// A line, and the second at which it should go up.
+data Turn { line: Str, at: Int }
+
+// Watches from one second to another, and expects just these turns, each to within two seconds.
+fn expect_turns(edit world: World, from: Int, to: Int, turns: [Turn]) {
+  var seen = 0
+  for second in from..to {
+    for line in watch(edit world, 1)[1..] {
+      turn = turns.get(seen) else panic("one turn too many")
+      expect line == turn.line and turn.at - 2 <= second < turn.at + 2
+      seen += 1
+    }
+  }
+
+  expect seen == turns.size
+}
+
+test "the opening fire's line turns at its usual times, left alone or damped as its embers glow" {
+  set_time_limit(10m)
+  var alone = World()
+  alone.advance(0)
+  expect line_of(alone) == gentle
+  expect_turns(edit alone, 0, 330, [
+    Turn { line: blazing, at: 14 },
+    Turn { line: gentle, at: 196 },
+    Turn { line: glowing, at: 281 },
+  ])
+
+  var part_shut = copy alone
+  part_shut.set_damper(0.3)
+  expect_turns(edit part_shut, 330, 480, [
+    Turn { line: dying, at: 465 },
+    Turn { line: smothered, at: 468 },
+  ])
+
+  expect_turns(edit alone, 330, 350, [])
+  var shut = copy alone
+  shut.set_damper(0.0)
+  expect_turns(edit shut, 350, 460, [
+    Turn { line: dying, at: 414 },
+    Turn { line: smothered, at: 449 },
+  ])
+
+  expect_turns(edit alone, 350, 540, [
+    Turn { line: dying, at: 388 },
+    Turn { line: burned_down, at: 500 },
+  ])
+}
+
 // The damper has just been slid to a percentage, this many seconds after the page opened.
 fn damped(percent: Int, at: Int) -> World {
   var world = World()
@@ -258,6 +307,18 @@ test "a fire that's catching isn't said to be dying" {
   _ = watch(edit world, 4)
   click_with(edit world, :matches, corner.x, corner.y)
   expect watch(edit world, 7) == [cold, gentle]
+}
+
+test "a new fire stays cold behind a shut damper, and once it's lit burns until it's smothered" {
+  set_time_limit(3m)
+  var world = started_with(Hearth.laid())
+  world.set_damper(0.0)
+  world.advance(0)
+  expect watch(edit world, 30) == [cold]
+  click_with(edit world, :matches, corner.x, corner.y)
+  expect watch(edit world, 3) == [cold, gentle]
+  expect watch(edit world, 32) == [gentle]
+  expect watch(edit world, 15) == [gentle, smothered]
 }
 
 test "a fire that's been smothered until it's cold needs air before it needs a match" {
