@@ -32,32 +32,32 @@ fn shovel_by_finger(tab: BrowserTab, window: Window, from_x: F64) {
 }
 
 // Where the keys and a finger each begin to dig in a window, and what the bucket has after each.
-data Turn { window: (Int, Int), presses: Int, after_keys: Int, finger_x: F64, after_finger: Int }
+data Digs { window: (Int, Int), presses: Int, after_keys: Int, finger_x: F64, after_finger: Int }
 
 // One fire's ash is four loads. The first window has two full ones, and the others share the rest.
-const turns: List<Turn> = [
-  Turn { window: (1100, 700), presses: 15, after_keys: 30, finger_x: 8.0, after_finger: 60 },
-  Turn { window: (390, 800), presses: 7, after_keys: 74, finger_x: 43.5, after_finger: 92 },
-  Turn { window: (800, 360), presses: 17, after_keys: 112, finger_x: 2.0, after_finger: 123 },
+const digs_by_window: List<Digs> = [
+  Digs { window: (1100, 700), presses: 15, after_keys: 30, finger_x: 8.0, after_finger: 60 },
+  Digs { window: (390, 800), presses: 7, after_keys: 74, finger_x: 43.5, after_finger: 92 },
+  Digs { window: (800, 360), presses: 17, after_keys: 112, finger_x: 2.0, after_finger: 123 },
 ]
 
 test "the keys and a finger each put ash in the bucket, in a large, a tall and a short window" {
   set_time_limit(20m)
   tab = open_fireplace()
-  for turn in turns {
-    tab.resize(turn.window.0, turn.window.1)
+  for digs in digs_by_window {
+    tab.resize(digs.window.0, digs.window.1)
     wait(3m)
   }
 
   at_nine = Figures { ash: 123, gas: 4870, laid: 4993 }
   expect ledger_of(tab) == at_nine
-  for turn in turns {
-    window = resized(tab, turn.window.0, turn.window.1)
+  for digs in digs_by_window {
+    window = resized(tab, digs.window.0, digs.window.1)
     wait(200ms)
-    shovel_by_keys(tab, turn.presses)
-    expect ledger_of(tab) == Figures { ..at_nine, bucket: turn.after_keys }
-    shovel_by_finger(tab, window, turn.finger_x)
-    expect ledger_of(tab) == Figures { ..at_nine, bucket: turn.after_finger }
+    shovel_by_keys(tab, digs.presses)
+    expect ledger_of(tab) == Figures { ..at_nine, bucket: digs.after_keys }
+    shovel_by_finger(tab, window, digs.finger_x)
+    expect ledger_of(tab) == Figures { ..at_nine, bucket: digs.after_finger }
     expect_clear_layout(tab, window)
   }
 }
