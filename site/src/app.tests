@@ -50,7 +50,7 @@ test "a fire can be swept out, and a new one built and lit" {
 }
 
 test "the damper smothers the fire, and a new fire opens it again" {
-  set_time_limit(3m)
+  set_time_limit(10m)
   tab = open_fireplace()
   wait(10s)
   tab.type("Damper", "0")

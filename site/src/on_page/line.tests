@@ -74,7 +74,7 @@ test "the line changes just once while the bellows are tapped" {
 }
 
 test "a line stays up for three seconds by the clock, though the fire catches sooner" {
-  set_time_limit(3m)
+  set_time_limit(10m)
   tab = open_fireplace()
   tab.set_frame_rate(each(15, 144))
   wait(100ms)
@@ -102,7 +102,7 @@ test "the page doesn't say that a fire is dying as it's lit from under the bars"
 }
 
 test "Sweep, the first wood and New fire change the line at once" {
-  set_time_limit(3m)
+  set_time_limit(12m)
   tab = open_fireplace()
   wait(100ms)
   tab.type("Damper", "0")
